@@ -1,0 +1,59 @@
+// Races that are small enough to work out by hand.
+import ./race { Estimate, Pile, Race, Votes }
+
+// Ames has 2,000 votes, Bell 1,700 and Cruz 300. From 1,200 to 2,800 ballots remain.
+//
+//   Pile                  Counted           Shares       Remaining
+//   Port · Election day    400 500 100      40 50 10     200 to   600
+//   Port · Mail            300 600 100      30 60 10     600 to 1,400
+//   Vale · Election day  1,300 600 100      65 30  5     100 to   300
+//   Vale · Mail          nothing yet                     300 to   500
+pub fn small_race() -> Race {
+  Race {
+    title: "Mayor",
+    candidates: ["Ames", "Bell", "Cruz"],
+    piles: [
+      Pile {
+        id: 1,
+        district: "Port",
+        area: :city,
+        kind: :election_day,
+        counted: [400, 500, 100],
+        remaining: Estimate { low: 200, high: 600 },
+      },
+      Pile {
+        id: 2,
+        district: "Port",
+        area: :city,
+        kind: :mail,
+        counted: [300, 600, 100],
+        remaining: Estimate { low: 600, high: 1400 },
+      },
+      Pile {
+        id: 3,
+        district: "Vale",
+        area: :rural,
+        kind: :election_day,
+        counted: [1300, 600, 100],
+        remaining: Estimate { low: 100, high: 300 },
+      },
+      Pile {
+        id: 4,
+        district: "Vale",
+        area: :rural,
+        kind: :mail,
+        counted: [0, 0, 0],
+        remaining: Estimate { low: 300, high: 500 },
+      },
+    ],
+  }
+}
+
+// A race whose only pile is Port's mail, with as many of Ames, Bell and Cruz as `counted` has votes
+// for.
+pub fn one_pile(counted: List<Int>, low: Votes, high: Votes) -> Race {
+  names: List<Text> = ["Ames", "Bell", "Cruz"]
+  remaining = Estimate { low, high }
+  pile = Pile { id: 1, district: "Port", area: :city, kind: :mail, counted, remaining }
+  Race { title: "Mayor", candidates: names[..counted.size], piles: [pile] }
+}
