@@ -1,0 +1,73 @@
+// Turns a scenario into whole votes.
+import ./apportion { apportion }
+import ./race { Candidate, Pile, Race, Votes }
+import ./scenario { Scenario, ballots_at }
+import ./shares { Shares, whole }
+import ./standing { Contest }
+
+// One pile's uncounted ballots, as each candidate's votes.
+pub type Projection {
+  pub readonly ballots: Votes,
+  pub readonly shares: Shares,
+  pub readonly votes: List<Int>,
+}
+  claim @votes.sum() == @ballots and @votes.size == @shares.parts.size
+  claim every votes in @votes { votes >= 0 }
+
+  // Rounding never costs or gains anyone a whole vote.
+  claim every i in 0..@votes.size {
+    -whole < @ballots * @shares.parts[i] - @votes[i] * whole < whole
+  }
+
+pub fn Projection.new(ballots: Votes, shares: Shares) -> Projection {
+  Projection { ballots, shares, votes: apportion(ballots, shares.parts) }
+}
+
+// How many votes of the lead the chaser wins back here. It's negative if the lead grows.
+pub fn Projection.gain(self, contest: Contest) -> Int {
+  @votes[contest.chaser] - @votes[contest.leader]
+}
+
+// The whole race under one scenario. `piles` is in the race's order.
+pub type Outlook { pub readonly counted: List<Int>, pub readonly piles: List<Projection> }
+
+pub fn project(race: Race, scenario: Scenario) -> Outlook {
+  // Whatever the scenario is, the counted votes are the race's own.
+  claim result.counted.size == race.candidates.size
+  claim every candidate in 0..race.candidates.size {
+    result.counted[candidate] == race.counted_for(candidate)
+  }
+
+  // Every pile is projected, with a number of votes that's within its estimate.
+  claim result.piles.size == race.piles.size
+  claim every i in 0..race.piles.size {
+    race.piles[i].remaining.low <= result.piles[i].votes.sum() <= race.piles[i].remaining.high
+  }
+
+  Outlook {
+    counted: List.filled_by(race.candidates.size, candidate => race.counted_for(candidate)),
+    piles: race.piles.map(pile => project_pile(race, scenario, pile)),
+  }
+}
+
+fn project_pile(race: Race, scenario: Scenario, pile: Pile) -> Projection {
+  claim pile.remaining.low <= result.ballots <= pile.remaining.high
+
+  Projection(ballots_at(pile.remaining, scenario.turnout_of(pile)), scenario.shares_of(race, pile))
+}
+
+pub fn Outlook.ballots(self) -> Int { @piles.sum(pile => pile.ballots) }
+
+pub fn Outlook.projected_for(self, candidate: Candidate) -> Int {
+  @piles.sum(pile => pile.votes[candidate])
+}
+
+pub fn Outlook.final_for(self, candidate: Candidate) -> Int {
+  @counted[candidate] + @projected_for(candidate)
+}
+
+pub fn Outlook.finals(self) -> List<Int> {
+  List.filled_by(@counted.size, candidate => @final_for(candidate))
+}
+
+pub fn Outlook.gain(self, contest: Contest) -> Int { @piles.sum(pile => pile.gain(contest)) }

@@ -1,0 +1,54 @@
+// What the analyst supposes about the uncounted ballots. A scenario holds no counted votes, so it
+// can be laid over the count again whenever that changes.
+import json { Json }
+import ./race { Estimate, Pile, Race, Votes }
+import ./shares { Shares }
+
+pub const full_turnout = 100
+
+// A place in a pile's estimate, from 0 at its low end to 100 at its high end. Unlike a number of
+// ballots, it still makes sense after the estimate has been revised.
+pub type Turnout = Int where 0 <= it <= full_turnout
+
+// Both maps are keyed by a pile's id, and have only what the analyst has moved.
+pub data Scenario { turnouts: Map<Size, Turnout> = Map(), shares: Map<Size, Shares> = Map() }
+
+Scenario is Json
+
+// Where a pile's shares come from until the analyst moves them.
+pub type Basis = own_count | district_count | race_count | even_split
+
+pub fn ballots_at(estimate: Estimate, turnout: Turnout) -> Votes {
+  claim estimate.low <= result <= estimate.high
+  claim if turnout == 0 { result == estimate.low }
+  claim if turnout == full_turnout { result == estimate.high }
+
+  estimate.low + (estimate.high - estimate.low) * turnout / full_turnout
+}
+
+pub fn Scenario.turnout_of(self, pile: Pile) -> Turnout {
+  @turnouts.get(pile.id) else (full_turnout / 2)
+}
+
+pub fn Scenario.shares_of(self, race: Race, pile: Pile) -> Shares {
+  require pile.counted.size == race.candidates.size
+  claim result.parts.size == race.candidates.size
+
+  match @shares.get(pile.id) {
+    some(chosen) if chosen.parts.size == race.candidates.size => chosen
+    else => Shares.of_votes(nearest_count(race, pile).1)
+  }
+}
+
+// Finds the counted votes that say the most about a pile, which may have none of its own yet.
+pub fn nearest_count(race: Race, pile: Pile) -> (Basis, List<Int>) {
+  if pile.counted.sum() > 0 { return (:own_count, pile.counted) }
+
+  count = race.candidates.size
+  neighbors = race.piles.filter(other => other.district == pile.district)
+  in_district = List.filled_by(count, candidate => neighbors.sum(other => other.counted[candidate]))
+  if in_district.sum() > 0 { return (:district_count, in_district) }
+
+  in_race = List.filled_by(count, candidate => race.counted_for(candidate))
+  if in_race.sum() > 0 { (:race_count, in_race) } else { (:even_split, List.filled(count, 1)) }
+}
