@@ -1,0 +1,50 @@
+// What the chaser would need, and where, to finish ahead of the leader. A tie isn't enough.
+import ./projection { Outlook, Projection }
+import ./search { tipping_point }
+import ./shares { whole }
+import ./standing { Contest }
+
+// The fewest of `contested` ballots that overturn `lead`, if the leader gets the rest of them.
+pub fn votes_needed(lead: Int, contested: Int) -> Int? {
+  require lead >= 0 and contested >= 0
+  claim (result is none) == (contested <= lead)
+  claim if result is some(needed) {
+    needed <= contested
+      and every votes in 0..=contested { (votes > lead + contested - votes) == (votes >= needed) }
+  }
+
+  if contested > lead { (contested + lead) / 2 + 1 } else { none }
+}
+
+// The chaser's gain in a pile if `swing` is added to their share of it.
+fn gain_after(pile: Projection, contest: Contest, swing: Int) -> Int {
+  Projection(pile.ballots, pile.shares.swung(contest.chaser, swing)).gain(contest)
+}
+
+// The swing, the same in every pile, at which the chaser's gain reaches `wanted`.
+pub fn swing_to_gain(piles: [Projection], contest: Contest, wanted: Int) -> Int? {
+  claim (result is none) == (total_gain_after(piles, contest, whole) < wanted)
+  claim if result is some(swing) {
+    total_gain_after(piles, contest, swing) >= wanted
+      and (swing == -whole or total_gain_after(piles, contest, swing - 1) < wanted)
+  }
+
+  tipping_point(-whole, whole, swing => total_gain_after(piles, contest, swing) >= wanted)
+}
+
+fn total_gain_after(piles: [Projection], contest: Contest, swing: Int) -> Int {
+  piles.sum(pile => gain_after(pile, contest, swing))
+}
+
+// The even swing that just puts the chaser ahead. It's negative if they have votes to spare.
+pub fn break_even_swing(outlook: Outlook, contest: Contest) -> Int? {
+  swing_to_gain(outlook.piles, contest, contest.lead + 1)
+}
+
+// The share of one pile that puts the chaser ahead, if every other pile stays as it is.
+pub fn share_needed_alone(outlook: Outlook, contest: Contest, position: Size) -> Int? {
+  pile = outlook.piles[position]
+  gain_elsewhere = outlook.gain(contest) - pile.gain(contest)
+  swing = try swing_to_gain([pile], contest, contest.lead + 1 - gain_elsewhere)
+  max(0, pile.shares.parts[contest.chaser] + swing)
+}
