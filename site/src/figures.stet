@@ -1,0 +1,18 @@
+// How the page writes its numbers.
+
+// Writes tenths as a number with one decimal place.
+pub fn tenths(number: Int) -> Text { "{number / 10}.{number % 10}" }
+
+pub fn percent(share: Int) -> Text { "{tenths(share)}%" }
+
+// `part` as a share of `total`, to the nearest tenth of a percent. A share of nothing is 0.
+pub fn share_of(part: Int, total: Int) -> Int {
+  if total == 0 { 0 } else { (part * 1000 + total / 2) / total }
+}
+
+pub fn vote_count(count: Int) -> Text { count.with_noun("vote", "votes") }
+
+pub fn ballot_count(count: Int) -> Text { count.with_noun("ballot", "ballots") }
+
+expect percent(share_of(2, 3)) == "66.7%"
+expect vote_count(1) == "1 vote" and ballot_count(12_000) == "12,000 ballots"

@@ -1,0 +1,78 @@
+// The state of the count, and where the working scenario would take it.
+import ./figures { ballot_count, percent, share_of, vote_count }
+import ./race { Candidate, Race }
+import ./standing { Contest, contest, is_unreachable }
+import ./state
+
+pub view Scoreboard() {
+  live closest = contest(state.race)
+
+  <section class="scoreboard" aria-label="The count so far">
+    <div>
+      <p class="eyebrow">{state.race.title}</p>
+      <h2 id="headline">{headline(state.race, @closest)}</h2>
+      <p id="standing">
+        if is_unreachable(state.race, @closest) {
+          <span class="badge success">"Unreachable"</span>
+        } else {
+          <span class="badge warning">"Not settled"</span>
+        }
+        <span>{what_remains(state.race)}</span>
+      </p>
+    </div>
+    <div class="totals">
+      <p class="key" aria-hidden="true">
+        <span>"Counted"</span> <span>"Projected"</span> <span>"Finish"</span>
+      </p>
+      <ul>
+        for candidate, name in state.race.candidates key candidate {
+          <Total candidate={candidate} name={name}/>
+        }
+      </ul>
+    </div>
+  </section>
+}
+
+view Total(candidate: Candidate, name: Str) {
+  live counted = state.outlook.counted[candidate]
+  live projected = state.outlook.projected_for(candidate)
+  live finish = state.outlook.final_for(candidate)
+
+  <li class="total candidate-{candidate}">
+    <strong>{name}</strong>
+    <div class="bar">
+      <div class="counted" style.width="{bar_width(state.race, @counted)}%"></div>
+      <div class="projected" style.width="{bar_width(state.race, @projected)}%"></div>
+    </div>
+    <span>{@counted.with_commas()} <i class="sr-only">" counted"</i></span>
+    <span class="muted">"+{@projected.with_commas()}" <i class="sr-only">" projected"</i></span>
+    <span class="finish">{@finish.with_commas()} <i class="sr-only">" at the finish"</i></span>
+  </li>
+}
+
+// The scale is the most that anyone could finish with, so that no slider moves a counted bar.
+fn bar_width(race: Race, votes: Int) -> F64 {
+  F64(share_of(votes, race.counted_for(contest(race).leader) + race.most_remaining())) / 10.0
+}
+
+fn headline(race: Race, closest: Contest) -> Text {
+  (leader, chaser) = (race.candidates[closest.leader], race.candidates[closest.chaser])
+  if race.total_counted() == 0 {
+    "No votes are counted yet"
+  } else if closest.lead == 0 {
+    "{leader} and {chaser} are level"
+  } else {
+    "{leader} leads {chaser} by {vote_count(closest.lead)}"
+  }
+}
+
+fn what_remains(race: Race) -> Text {
+  (low, high) = (race.fewest_remaining(), race.most_remaining())
+  if race.piles.is_empty() {
+    "No estimates have been entered."
+  } else if low == high {
+    "An estimated {ballot_count(high)} left to count."
+  } else {
+    "An estimated {low.with_commas()} to {ballot_count(high)} left to count."
+  }
+}
