@@ -24,3 +24,18 @@ body { background: light-dark(#f5f2eb, #111216); overflow-wrap: break-word }
   letter-spacing: 0.08em;
   text-transform: uppercase;
 }
+
+.panel {
+  display: flex;
+  flex-direction: column;
+  gap: 0.8rem;
+  min-width: 0;
+  padding: 1rem clamp(0.75rem, 2vw, 1.25rem);
+  border: 1px solid var(--border);
+  border-radius: 10px;
+  background: var(--card);
+}
+
+.panel > header { display: flex; flex-wrap: wrap; gap: 0.25rem 0.75rem; align-items: baseline }
+.panel > header h2 { font-size: 1.3rem }
+.panel > header p { color: var(--muted-foreground) }

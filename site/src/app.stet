@@ -1,5 +1,6 @@
 // An election night desk, for working out what the uncounted ballots would have to do.
 import site
+import ./mixer { Mixer }
 import ./scoreboard { Scoreboard }
 
 const config = site.Config { base: "./" }
@@ -11,6 +12,7 @@ view Page() {
     </header>
     <main>
       <Scoreboard/>
+      <div class="pair"><Mixer/></div>
     </main>
   </div>
 }

@@ -28,6 +28,17 @@ pub fn Echo.reaches(self, moved: Pile, other: Pile) -> Bool {
   }
 }
 
+// Whether this is the same slider or drag as `earlier`, moved on to a new place.
+pub fn Move.continues(self, earlier: Move) -> Bool {
+  match (self, earlier) {
+    (:share(id, candidate, _, echo), :share(_, _, share, _)) =>
+      earlier == :share(id, candidate, share, echo)
+    (:turnout(id, _, echo), :turnout(_, turnout, _)) => earlier == :turnout(id, turnout, echo)
+    (:aim(_, _, _), :aim(_, _, _)) => true
+    else => false
+  }
+}
+
 // An echo repeats the change and not the new value, so piles that differed still do.
 pub fn after(race: Race, start: Scenario, move: Move) -> Scenario {
   match move {

@@ -1,6 +1,6 @@
 // What the page tests share.
 import json
-import test_tabs { BrowserTab, open_tab }
+import test_tabs { BrowserTab, css, open_tab }
 import ./desk { Desk }
 import ./race { Race }
 
@@ -9,4 +9,18 @@ pub fn open_race(race: Race) -> BrowserTab {
   tab.store(:local, "desk", json.encode(Desk { race }))
   tab.reload()
   tab
+}
+
+// Each candidate's counted votes, as the scoreboard shows them.
+pub fn counted(tab: BrowserTab) -> List<Int> {
+  tab.texts(css(".total .bar + span")).map(leading_number)
+}
+
+// Each candidate's projected finish, as the scoreboard shows it.
+pub fn finishes(tab: BrowserTab) -> List<Int> {
+  tab.texts(css(".total .finish")).map(leading_number)
+}
+
+fn leading_number(text: Text) -> Int {
+  text.cut(' ').0.replace(",", "").to_int() else panic("the text doesn't begin with a number")
 }

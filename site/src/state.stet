@@ -1,11 +1,46 @@
 // The desk that's open, which is saved in the browser. Only the functions here can change it.
 import storage
+import ./moves { Echo, Move }
 import ./projection { project }
 import ./sample
-import ./standing
+import ./scenario { Scenario }
+import ./standing { contest }
 
-live store = storage.slot("desk", sample.desk())
+// A run of moves on one control. Each is applied to `start`, so that rounding doesn't pile up, and
+// dragging to an end and back leaves every share as it was.
+data Gesture { start: Scenario, first_move: Move }
+
+live store = storage.slot("desk", sample.desk(), on.outside_change: end_gesture())
+
+var gesture: Gesture? = none
+var picked_id: Size? = none
+pub var echo = Echo.alone
 
 pub live race = @store.value.race
 pub live scenario = @store.value.scenario
 pub live outlook = project(@race, @scenario)
+pub live chase = contest(@race)
+pub live leader_name = @race.candidates[@chase.leader]
+pub live chaser_name = @race.candidates[@chase.chaser]
+
+// Until a pile is picked, the sliders are for the one that may have the most left in it.
+pub live picked_position: Size = {
+  id = @picked_id else @race.piles.max_by(pile => pile.remaining.high)?.id
+  @race.piles.find_where(pile => id == pile.id) else 0
+}
+
+pub fn pick_pile(id: Size) { @picked_id = id }
+
+pub fn choose_echo(chosen: Echo) { @echo = chosen }
+
+pub fn slide(move: Move) {
+  current = match @gesture {
+    some(held) if move.continues(held.first_move) => held
+    else => Gesture { start: @scenario, first_move: move }
+  }
+
+  @store.change(desk => desk.slide(current.start, move))
+  @gesture = current
+}
+
+pub fn end_gesture() { @gesture = none }

@@ -1,0 +1,78 @@
+import test_tabs { BrowserTab, css }
+import ./fixtures { one_pile, small_race }
+import ./pages { counted, finishes, open_race }
+
+with test_tabs
+
+fn percentages(tab: BrowserTab) -> List<Text> {
+  ["Ames", "Bell", "Cruz"].map(name => tab.value("{name}'s percentage"))
+}
+
+test "raising one share lowers the others, and leaves the counted votes alone" {
+  tab = open_race(small_race())
+  expect tab.texts(css("#pile-name, #basis")) == ["Port · Mail", "Shares follow this pile's count"]
+
+  tab.type("Bell's share", "800")
+  expect percentages(tab) == ["15.0", "80.0", "5.0"]
+  expect tab.texts(css(".slider .votes")) == ["150", "800", "50"]
+  expect tab.is_visible("Shares are set by you")
+  expect counted(tab) == [2000, 1700, 300]
+  expect finishes(tab) == [2700, 2880, 420]
+}
+
+test "turnout moves within the estimate, and the votes add up to it" {
+  tab = open_race(small_race())
+  tab.type("Turnout", "1")
+  expect tab.texts(css(".slider .ballots, .slider .votes")) == ["608 ballots", "182", "365", "61"]
+  expect counted(tab) == [2000, 1700, 300]
+}
+
+test "dragging to the end and back restores the rivals' shares" {
+  tab = open_race(small_race())
+  for share in ["601", "1000", "0", "600"] { tab.type("Bell's share", share) }
+  expect percentages(tab) == ["30.0", "60.0", "10.0"]
+}
+
+test "a percentage can be typed, unless it's impossible" {
+  tab = open_race(small_race())
+  for typed in ["55.0", "140", "-3"] {
+    tab.type("Cruz's percentage", typed)
+    tab.press("enter")
+    expect percentages(tab) == ["15.0", "30.0", "55.0"]
+  }
+}
+
+test "an echo carries only the moves that are made while it's on" {
+  tab = open_race(small_race())
+  tab.type("Bell's share", "660")
+  tab.click("All mail")
+  tab.type("Bell's share", "800")
+
+  // Vale's 400 mail ballots go from 30% to 44% for Bell, and split 208, 176 and 16.
+  expect finishes(tab) == [2648, 2936, 416]
+}
+
+test "the marked share is the first that puts the chaser ahead" {
+  tab = open_race(small_race())
+  expect tab.texts(css("#pile-need"))
+    == ["With the other piles as they are, Bell passes Ames at 69.8% of this one."]
+  expect tab.attribute(css(".candidate-1 .mark"), "style") == "left: 69.8%;"
+
+  tab.type("Bell's share", "697")
+  expect finishes(tab) == [2777, 2777, 446]
+  tab.type("Bell's share", "698")
+  expect finishes(tab) == [2777, 2778, 445]
+}
+
+test "a pile that's fully counted has nothing to trade" {
+  tab = open_race(one_pile([6, 4], 0, 0))
+  expect tab.is_disabled("Turnout") and tab.is_disabled("Bell's share")
+  expect tab.is_visible("This scenario leaves no ballots to count here.")
+}
+
+test "the scenario is still there after a reload" {
+  tab = open_race(small_race())
+  tab.type("Bell's share", "800")
+  tab.reload()
+  expect percentages(tab) == ["15.0", "80.0", "5.0"]
+}
