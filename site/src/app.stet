@@ -1,5 +1,6 @@
 // An election night desk, for working out what the uncounted ballots would have to do.
 import site
+import widgets/tooltips
 import ./mixer { Mixer }
 import ./scoreboard { Scoreboard }
 
@@ -14,5 +15,6 @@ view Page() {
       <Scoreboard/>
       <div class="pair"><Mixer/></div>
     </main>
+    <tooltips.Tooltips/>
   </div>
 }

@@ -10,6 +10,9 @@ pub fn share_of(part: Int, total: Int) -> Int {
   if total == 0 { 0 } else { (part * 1000 + total / 2) / total }
 }
 
+// `part` as a percentage of `total`, for a width or a height in a style.
+pub fn extent(part: Int, total: Int) -> F64 { F64(share_of(part, total)) / 10.0 }
+
 pub fn vote_count(count: Int) -> Text { count.with_noun("vote", "votes") }
 
 pub fn ballot_count(count: Int) -> Text { count.with_noun("ballot", "ballots") }

@@ -1,11 +1,12 @@
 // The sliders for one pile's turnout and shares.
-import ./figures { ballot_count, percent }
+import ./figures { ballot_count, extent, percent }
 import ./moves { Echo }
 import ./needs { share_needed_alone }
 import ./projection { Projection }
 import ./race { Candidate, Pile }
 import ./scenario { Basis, Turnout, full_turnout, nearest_count }
 import ./shares { Share, whole }
+import ./stacks { Stacks }
 import ./state
 
 type Percentage = Decimal(1)
@@ -17,6 +18,7 @@ pub view Mixer() {
       <p>"Pick a pile, and trade its turnout and its shares."</p>
     </header>
     if state.race.piles.get(state.picked_position) is some(pile) {
+      <Stacks picked={pile}/>
       <Sliders key={pile.id} pile={pile} projection={state.outlook.piles[state.picked_position]}/>
     }
   </section>
@@ -100,12 +102,12 @@ view ShareSlider(pile: Pile, projection: Projection, candidate: Candidate, mark:
         aria-label="{@name}'s share"
         aria-valuetext={percent(@share)}
         disabled={pile.remaining.high == 0}
-        style.--filled="{F64(@share) / 10.0}%"
+        style.--filled="{extent(@share, whole)}%"
         value={@share}
         on.input={set_share(value)}
       />
       if mark is some(needed) {
-        <div class="marks"><i class="mark" style.left="{F64(needed) / 10.0}%"></i></div>
+        <div class="marks"><i class="mark" style.left="{extent(needed, whole)}%"></i></div>
       }
     </div>
     <span class="percentage">

@@ -12,11 +12,11 @@ pub type Votes = Int where 0 <= it <= max_votes, "Enter a whole number from 0 to
 // A candidate is known by their position in the race's list.
 pub type Candidate = Size
 
-pub table Kind | label: Str     | ballots: Str {
-  election_day | "Election day" | "election day ballots"
-  early        | "Early"        | "early ballots"
-  mail         | "Mail"         | "mail ballots"
-  provisional  | "Provisional"  | "provisional ballots"
+pub table Kind | label: Str     | short_label: Str {
+  election_day | "Election day" | "Day"
+  early        | "Early"        | "Early"
+  mail         | "Mail"         | "Mail"
+  provisional  | "Provisional"  | "Prov."
 }
 
 pub table Area | label: Str | adjective: Str {
@@ -63,3 +63,13 @@ pub fn Race.fewest_remaining(self) -> Int { @piles.sum(pile => pile.remaining.lo
 pub fn Race.most_remaining(self) -> Int { @piles.sum(pile => pile.remaining.high) }
 
 pub fn Race.position_of(self, id: Size) -> Size? { @piles.find_where(pile => pile.id == id) }
+
+// The districts' names, in the order of their first piles.
+pub fn Race.districts(self) -> List<Text> {
+  var names = List<Text>()
+  for pile in @piles {
+    if not names.has(pile.district) { names.push(pile.district) }
+  }
+
+  names
+}

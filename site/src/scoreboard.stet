@@ -1,5 +1,5 @@
 // The state of the count, and where the working scenario would take it.
-import ./figures { ballot_count, percent, share_of, vote_count }
+import ./figures { ballot_count, extent, vote_count }
 import ./race { Candidate, Race }
 import ./standing { Contest, contest, is_unreachable }
 import ./state
@@ -52,7 +52,7 @@ view Total(candidate: Candidate, name: Str) {
 
 // The scale is the most that anyone could finish with, so that no slider moves a counted bar.
 fn bar_width(race: Race, votes: Int) -> F64 {
-  F64(share_of(votes, race.counted_for(contest(race).leader) + race.most_remaining())) / 10.0
+  extent(votes, race.counted_for(contest(race).leader) + race.most_remaining())
 }
 
 fn headline(race: Race, closest: Contest) -> Text {
