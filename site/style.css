@@ -7,7 +7,9 @@
   --radius: 6px;
 }
 
-body { background: light-dark(#f5f2eb, #111216); overflow-wrap: break-word }
+html, body { background: light-dark(#f5f2eb, #111216); overflow-wrap: break-word }
+h1, h2, h3, p { margin: 0 }
+h2, h3 { font-family: var(--font-heading) }
 
 /* The race is invented, so the first two colors aren't any party's red and blue. */
 .candidate-0 { --candidate: light-dark(#0b7078, #4cc4cc) }

@@ -1,6 +1,7 @@
 // An election night desk, for working out what the uncounted ballots would have to do.
 import site
 import widgets/tooltips
+import ./break_even { BreakEven }
 import ./mixer { Mixer }
 import ./scoreboard { Scoreboard }
 
@@ -13,7 +14,7 @@ view Page() {
     </header>
     <main>
       <Scoreboard/>
-      <div class="pair"><Mixer/></div>
+      <div class="pair"><BreakEven/> <Mixer/></div>
     </main>
     <tooltips.Tooltips/>
   </div>

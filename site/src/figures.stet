@@ -13,6 +13,12 @@ pub fn share_of(part: Int, total: Int) -> Int {
 // `part` as a percentage of `total`, for a width or a height in a style.
 pub fn extent(part: Int, total: Int) -> F64 { F64(share_of(part, total)) / 10.0 }
 
+pub fn signed(number: Int) -> Text { "{sign(number)}{number.abs().with_commas()}" }
+
+fn sign(number: Int) -> Str {
+  if number > 0 { "+" } else if number < 0 { "−" } else { "" }
+}
+
 pub fn vote_count(count: Int) -> Text { count.with_noun("vote", "votes") }
 
 pub fn ballot_count(count: Int) -> Text { count.with_noun("ballot", "ballots") }

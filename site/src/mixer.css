@@ -37,6 +37,7 @@ strong, label, #echo-label { color: var(--color); font-weight: 700 }
   border-radius: 50%;
   appearance: none;
   background: var(--card);
+  box-shadow: none;
 }
 
 [type="range"]::-moz-range-thumb {

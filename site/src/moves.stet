@@ -17,6 +17,7 @@ pub type Move =
   | nudge(candidate: Candidate, swing: Int, turnout_steps: Int)
   | aim(contest: Contest, ballots: Int, margin: F64)
   | break_even(contest: Contest)
+  | reset
 
 pub fn Echo.reaches(self, moved: Pile, other: Pile) -> Bool {
   match self {
@@ -59,6 +60,7 @@ pub fn after(race: Race, start: Scenario, move: Move) -> Scenario {
       swing = break_even_swing(project(race, start), contest) else return start
       swung(race, start, race.piles, contest.chaser, swing)
     }
+    :reset => Scenario {}
   }
 }
 

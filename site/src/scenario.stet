@@ -26,6 +26,8 @@ pub fn ballots_at(estimate: Estimate, turnout: Turnout) -> Votes {
   estimate.low + (estimate.high - estimate.low) * turnout / full_turnout
 }
 
+pub fn Scenario.is_untouched(self) -> Bool { @turnouts.is_empty() and @shares.is_empty() }
+
 pub fn Scenario.turnout_of(self, pile: Pile) -> Turnout {
   @turnouts.get(pile.id) else (full_turnout / 2)
 }

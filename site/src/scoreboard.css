@@ -10,7 +10,7 @@ h2 { margin-block: 0.15rem 0.5rem; font-size: clamp(1.5rem, 2.4vw, 2.1rem); line
 
 .totals {
   display: grid;
-  grid-template-columns: fit-content(9rem) 1fr repeat(3, minmax(4.2rem, auto));
+  grid-template-columns: fit-content(9rem) 1fr repeat(3, minmax(3.8rem, auto));
   gap: 0.3rem 0.75rem;
   font-variant-numeric: tabular-nums;
 }

@@ -2,6 +2,7 @@
 import storage
 import ./moves { Echo, Move }
 import ./projection { project }
+import ./race { Candidate }
 import ./sample
 import ./scenario { Scenario }
 import ./standing { contest }
@@ -14,12 +15,13 @@ live store = storage.slot("desk", sample.desk(), on.outside_change: end_gesture(
 
 var gesture: Gesture? = none
 var picked_id: Size? = none
+var followed: Candidate? = none
 pub var echo = Echo.alone
 
 pub live race = @store.value.race
 pub live scenario = @store.value.scenario
 pub live outlook = project(@race, @scenario)
-pub live chase = contest(@race)
+pub live chase = contest(@race, @followed)
 pub live leader_name = @race.candidates[@chase.leader]
 pub live chaser_name = @race.candidates[@chase.chaser]
 
@@ -30,6 +32,8 @@ pub live picked_position: Size = {
 }
 
 pub fn pick_pile(id: Size) { @picked_id = id }
+
+pub fn follow(candidate: Candidate) { @followed = candidate }
 
 pub fn choose_echo(chosen: Echo) { @echo = chosen }
 

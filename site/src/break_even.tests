@@ -1,0 +1,52 @@
+import test_tabs { css }
+import ./fixtures { one_pile, small_race }
+import ./pages { counted, finishes, open_race }
+
+with test_tabs
+
+test "the figures say what the chaser needs, gets and ends with" {
+  tab = open_race(small_race())
+
+  // Cruz takes 170 of the 2,000, and 1,066 to 764 overturns a lead of 300.
+  expect tab.texts(css("#needed dd")) == ["53.3%", "1,066 votes, if others take 170"]
+  expect tab.texts(css("#given dd")) == ["49.0%", "980 of 2,000 ballots"]
+  expect tab.texts(css("#outcome dd")) == ["170 short", "of Ames"]
+
+  tab.type("Bell's share", "697")
+  expect tab.texts(css("#outcome dd")) == ["Level", "with Ames"]
+  tab.type("Bell's share", "800")
+  expect tab.texts(css("#outcome dd")) == ["180 ahead", "of Ames"]
+}
+
+test "a needed share is rounded up" {
+  // 5,051 of 10,000 is 50.51%.
+  expect open_race(one_pile([200, 100], 10_000, 10_000)).texts(css("#needed dd"))
+    == ["50.6%", "5,051 votes"]
+}
+
+test "another trailing candidate can be followed" {
+  tab = open_race(small_race())
+  tab.click("Follow Cruz")
+  expect tab.is_visible("What Cruz needs")
+  expect tab.texts(css("#needed dd"))
+    == ["Too many", "This scenario leaves the two of them 1,020 ballots"]
+  expect tab.texts(css("#outcome dd")) == ["2,380 short", "of Ames"]
+  expect tab.is_visible("Ames leads Bell by 300 votes")
+}
+
+test "the scenario can be swung to break-even, twice, and reset" {
+  tab = open_race(one_pile([600, 400], 1000, 1000))
+  for _ in 0..2 {
+    tab.click("Swing to break-even")
+    expect finishes(tab) == [999, 1001] and counted(tab) == [600, 400]
+  }
+
+  tab.click("Reset sliders")
+  expect finishes(tab) == [1200, 800] and tab.is_disabled("Reset sliders")
+}
+
+test "there's no break-even when the lead is unreachable" {
+  tab = open_race(one_pile([900, 100], 50, 100))
+  expect tab.is_disabled("Swing to break-even")
+  expect tab.count(css("#break-even-line")) == 0 and tab.is_visible("Even +100 isn't enough")
+}
