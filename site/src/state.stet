@@ -1,5 +1,7 @@
 // The desk that's open, which is saved in the browser. Only the functions here can change it.
 import storage
+import extra/undo
+import ./desk { Desk }
 import ./moves { Echo, Move }
 import ./projection { project }
 import ./race { Candidate }
@@ -9,10 +11,11 @@ import ./standing { contest }
 
 // A run of moves on one control. Each is applied to `start`, so that rounding doesn't pile up, and
 // dragging to an end and back leaves every share as it was.
-data Gesture { start: Scenario, first_move: Move }
+data Gesture { start: Scenario, first_move: Move, has_undo_step: Bool = false }
 
-live store = storage.slot("desk", sample.desk(), on.outside_change: end_gesture())
+live store = storage.slot("desk", sample.desk(), on.outside_change: on_change_in_another_tab())
 
+var history = undo.History<Desk>.new(max_steps: 200)
 var gesture: Gesture? = none
 var picked_id: Size? = none
 var followed: Candidate? = none
@@ -24,6 +27,8 @@ pub live outlook = project(@race, @scenario)
 pub live chase = contest(@race, @followed)
 pub live leader_name = @race.candidates[@chase.leader]
 pub live chaser_name = @race.candidates[@chase.chaser]
+pub live can_undo = @history.can_undo()
+pub live can_redo = @history.can_redo()
 
 // Until a pile is picked, the sliders are for the one that may have the most left in it.
 pub live picked_position: Size = {
@@ -38,13 +43,40 @@ pub fn follow(candidate: Candidate) { @followed = candidate }
 pub fn choose_echo(chosen: Echo) { @echo = chosen }
 
 pub fn slide(move: Move) {
-  current = match @gesture {
+  var current = match @gesture {
     some(held) if move.continues(held.first_move) => held
     else => Gesture { start: @scenario, first_move: move }
   }
 
-  @store.change(desk => desk.slide(current.start, move))
+  (before, start) = (@store.value, current.start)
+  @store.change(desk => desk.slide(start, move))
+  if not current.has_undo_step and @store.value != before {
+    @history.record(before)
+    current.has_undo_step = true
+  }
+
   @gesture = current
 }
 
 pub fn end_gesture() { @gesture = none }
+
+pub fn undo_change() {
+  var desk = copy @store.value
+  if @history.undo(edit desk) { restore(desk) }
+}
+
+pub fn redo_change() {
+  var desk = copy @store.value
+  if @history.redo(edit desk) { restore(desk) }
+}
+
+fn restore(desk: Desk) {
+  @store.set(desk)
+  end_gesture()
+}
+
+// An undo would erase what the other tab has done.
+fn on_change_in_another_tab() {
+  @history.clear()
+  end_gesture()
+}

@@ -1,0 +1,40 @@
+import test_tabs { open_tab }
+import ./fixtures { one_pile }
+import ./pages { finishes, open_race }
+
+with test_tabs
+
+test "a run of moves on one slider is one step to undo and redo" {
+  tab = open_race(one_pile([600, 400], 0, 2000))
+  expect tab.is_disabled("Undo")
+  for share in ["500", "600", "700"] { tab.type("Bell's share", share) }
+  tab.type("Turnout", "100")
+  expect finishes(tab) == [1200, 1800]
+
+  tab.press("ctrl+z")
+  expect finishes(tab) == [900, 1100]
+  tab.click("Undo")
+  expect finishes(tab) == [1200, 800] and tab.is_disabled("Undo")
+  tab.click("Redo")
+  tab.press("ctrl+shift+z")
+  expect finishes(tab) == [1200, 1800] and tab.is_disabled("Redo")
+}
+
+test "two tabs that slide in turn keep each other's moves, and can't undo them" {
+  first = open_race(one_pile([600, 400], 0, 2000))
+  second = open_tab("/")
+  first.type("Bell's share", "500")
+  second.type("Turnout", "100")
+  expect first.is_disabled("Undo")
+
+  first.type("Bell's share", "700")
+  expect finishes(first) == [1200, 1800] and finishes(second) == [1200, 1800]
+}
+
+test "the sliders go on working when the browser's storage is full" {
+  tab = open_race(one_pile([600, 400], 0, 2000))
+  tab.set_storage_full(true)
+  tab.type("Bell's share", "700")
+  tab.type("Turnout", "100")
+  expect finishes(tab) == [1200, 1800]
+}
