@@ -42,7 +42,15 @@ polyline { fill: none; stroke: var(--foreground); stroke-width: 2.5; vector-effe
   translate: -50% -50%;
   background: #f3bd5b;
   box-shadow: 0 0 0 6px #f3bd5b66;
+  cursor: grab;
+  touch-action: none;
 }
+
+#dot:active { cursor: grabbing }
+
+/* This gives a finger more to aim at. */
+#dot::before { position: absolute; inset: -0.75rem; content: "" }
+#dot span { position: absolute; top: 1.8rem; left: 50%; translate: -50%; font-size: 0.75rem; white-space: nowrap }
 
 @media (width < 36rem) {
   .tick { font-size: 0.65rem }

@@ -6,25 +6,78 @@ import ./projection { Outlook, project }
 import ./scenario { Scenario }
 import ./state
 
+// How far an arrow key moves the dot: a point of share, or a twentieth of each pile's range.
+const key_swing = 10
+const key_turnout = 5
+
+// The frame is held still during a drag, or it would slide away under the pointer.
+data Drag { pointer: Int, frame: Frame }
+
 pub view Chart() {
+  var drag: Drag? = none
+
   live untouched = project(state.race, Scenario {})
-  live frame = frame_for([@untouched, state.outlook])
+  live frame = @drag?.frame else frame_for([@untouched, state.outlook])
+
+  fn grab(pointer: PointerEvent) {
+    if pointer.button != 0 { return }
+    state.end_gesture()
+    @drag = Drag { pointer: pointer.id, frame: @frame }
+  }
+
+  fn drag_to(pointer: PointerEvent) {
+    if @drag?.pointer != pointer.id { return }
+    ballots = @frame.ballots_at(pointer.x / pointer.width)
+    state.slide(:aim(state.chase, ballots, @frame.points_at(pointer.y / pointer.height)))
+  }
+
+  fn drop() {
+    @drag = none
+    state.end_gesture()
+  }
+
+  fn cancel() {
+    if @drag is not none { state.cancel_gesture() }
+    @drag = none
+  }
 
   <figure class="chart">
     <figcaption>
       "{state.chaser_name}'s margin over {state.leader_name} in the uncounted ballots, in points"
     </figcaption>
-    <div id="plot">
+    <div id="plot" on.pointermove={drag_to(event)}>
       <Zones frame={@frame}/>
       <Axes frame={@frame}/>
-      <div
+      <button
         id="dot"
+        class="plain"
+        aria-label="This scenario. Drag it, or use the arrow keys."
         style.left="{@frame.x(state.outlook.ballots())}%"
         style.top="{@frame.y(margin_in(state.outlook))}%"
-      ></div>
+        on.pointerdown={grab(event)}
+        on.pointermove={}
+        on.pointerup={drop()}
+        on.pointercancel={cancel()}
+        on.keydown={if event.key == "Escape" { cancel() } else if @drag is none { nudge(event) }}
+      >
+        if state.scenario.is_untouched() { <span>"Drag me"</span> }
+      </button>
     </div>
     <p class="axis-title">"Uncounted ballots that come in"</p>
   </figure>
+}
+
+fn nudge(key: KeyEvent) {
+  (swing, turnout_steps) = match key.key {
+    "ArrowUp" => (key_swing, 0)
+    "ArrowDown" => (-key_swing, 0)
+    "ArrowRight" => (0, key_turnout)
+    "ArrowLeft" => (0, -key_turnout)
+    else => return
+  }
+
+  key.prevent_default()
+  state.slide(:nudge(state.chase.chaser, swing, turnout_steps))
 }
 
 fn margin_in(outlook: Outlook) -> F64 { margin(outlook.gain(state.chase), outlook.ballots()) }

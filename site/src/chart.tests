@@ -1,6 +1,6 @@
-import test_tabs { css }
+import test_tabs { BrowserTab, css }
 import ./fixtures { small_race }
-import ./pages { open_race }
+import ./pages { counted, finishes, open_race }
 
 with test_tabs
 
@@ -21,4 +21,59 @@ test "the line, the estimates and the dot are drawn where the axes say" {
   // This ties the race, with a gain of 300 in 2,000 ballots.
   tab.type("Bell's share", "697")
   expect tab.attribute(css("#dot"), "style") == "left: 50%; top: 50%;"
+}
+
+// Presses the dot, and moves it to a fraction of the plot's width and height.
+fn drag_dot(tab: BrowserTab, across: F64, down: F64) {
+  plot = tab.bounding_box(css("#plot"))
+  tab.hover(css("#dot"))
+  tab.pointer_down()
+  tab.point_at(css("#plot"), across * plot.width, down * plot.height)
+}
+
+test "the dot follows a drag across the line, and the count stays as it was" {
+  tab = open_race(small_race())
+  drag_dot(tab, 0.698, 0.25)
+  (plot, dot) = (tab.bounding_box(css("#plot")), tab.bounding_box(css("#dot")))
+  expect (dot.y + dot.height / 2.0 - (plot.y + plot.height / 4.0)).abs() < 4.0
+  tab.pointer_up()
+
+  // That's 2,400 ballots, won by 22.5 points. Each of four piles may round by a vote.
+  finish = finishes(tab)
+  expect finish.sum() == 4000 + 2400 and 240 <= finish[1] - finish[0] < 248
+  expect counted(tab) == [2000, 1700, 300]
+
+  tab.point_at(css("#plot"), 100.0, 100.0)
+  expect finishes(tab) == finish
+}
+
+test "Escape takes back a drag, but not the one before it" {
+  tab = open_race(small_race())
+  drag_dot(tab, 0.3, 0.5)
+  tab.pointer_up()
+  before = finishes(tab)
+
+  drag_dot(tab, 1.02, 0.1)
+  expect finishes(tab).sum() == 4000 + 2800
+  tab.press("escape")
+  tab.pointer_up()
+  tab.press("escape")
+  expect finishes(tab) == before
+}
+
+test "a touch that's interrupted changes nothing" {
+  tab = open_race(small_race())
+  tab.finger_down(css("#dot"), 12.0, 12.0)
+  tab.finger_move(css("#plot"), 300.0, 20.0)
+  expect tab.has_text(css("#outcome"), "ahead")
+  tab.cancel_touch()
+  expect finishes(tab) == [2850, 2680, 470]
+}
+
+test "the arrow keys move every pile" {
+  tab = open_race(small_race())
+  tab.press_in(css("#dot"), "up")
+  expect tab.texts(css("#given dd")) == ["50.0%", "1,000 of 2,000 ballots"]
+  tab.press("right")
+  expect finishes(tab).sum() == 4000 + 2080
 }

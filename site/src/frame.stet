@@ -37,6 +37,15 @@ fn Frame.exact_x(self, ballots: F64) -> F64 { 100.0 * (ballots - F64(@left)) / F
 
 pub fn Frame.y(self, points: F64) -> F64 { 100.0 * (F64(@top) - points) / F64(@top - @bottom) }
 
+// These two take a fraction of the width or the height, and stop at the frame's edges.
+pub fn Frame.ballots_at(self, across: F64) -> Int {
+  (F64(@left) + across * F64(@right - @left)).round().to_int_clamped(@left, @right)
+}
+
+pub fn Frame.points_at(self, down: F64) -> F64 {
+  F64(@top) - down.clamp(0.0, 1.0) * F64(@top - @bottom)
+}
+
 // The places at which the chaser would win back exactly `lead`. There are none if that's above the
 // frame all the way across.
 pub fn Frame.break_even_line(self, lead: Int) -> List<(F64, F64)> {

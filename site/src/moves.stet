@@ -91,7 +91,7 @@ fn turned_out(take scenario: Scenario, piles: [Pile], steps: Int) -> Scenario {
   scenario
 }
 
-// Comes as near as it can to `ballots` in all, of which the chaser gains the fraction `margin`.
+// Comes as near as it can to `ballots` in all, which the chaser wins by `margin` points.
 fn aimed(race: Race, start: Scenario, contest: Contest, ballots: Int, margin: F64) -> Scenario {
   steps = tipping_point(
     -full_turnout,
@@ -101,8 +101,8 @@ fn aimed(race: Race, start: Scenario, contest: Contest, ballots: Int, margin: F6
 
   scenario = turned_out(start, race.piles, steps else full_turnout)
   outlook = project(race, scenario)
-  gain =
-    (margin * F64(outlook.ballots())).round().to_int_clamped(-outlook.ballots(), outlook.ballots())
+  gain = (margin / 100.0 * F64(outlook.ballots())).round()
+    .to_int_clamped(-outlook.ballots(), outlook.ballots())
   swung(
     race,
     scenario,

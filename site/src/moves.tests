@@ -48,7 +48,7 @@ test "break-even does nothing when the lead can't be overturned" {
 
 test "aiming reaches the ballots and the margin that were asked for" {
   chase = contest(small_race())
-  outlook = outlook_after(:aim(chase, 2400, 0.25))
+  outlook = outlook_after(:aim(chase, 2400, 25.0))
   expect outlook.ballots() == 2400
   expect 600 <= outlook.gain(chase) < 608
 }

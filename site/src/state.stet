@@ -60,6 +60,11 @@ pub fn slide(move: Move) {
 
 pub fn end_gesture() { @gesture = none }
 
+pub fn cancel_gesture() {
+  if @gesture is some(held) and held.has_undo_step { undo_change() }
+  end_gesture()
+}
+
 pub fn undo_change() {
   var desk = copy @store.value
   if @history.undo(edit desk) { restore(desk) }
