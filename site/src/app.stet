@@ -7,6 +7,7 @@ import ./break_even { BreakEven }
 import ./mixer { Mixer }
 import ./scoreboard { Scoreboard }
 import ./state
+import ./where_table { WhereTable }
 
 const config = site.Config { base: "./" }
 
@@ -36,6 +37,7 @@ view Page() {
     <main>
       <Scoreboard/>
       <div class="pair"><BreakEven/> <Mixer/></div>
+      <WhereTable/>
     </main>
     <tooltips.Tooltips/>
   </div>

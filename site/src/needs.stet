@@ -1,5 +1,8 @@
 // What the chaser would need, and where, to finish ahead of the leader. A tie isn't enough.
+import fields
+import ./figures { share_of }
 import ./projection { Outlook, Projection }
+import ./race { Race }
 import ./search { tipping_point }
 import ./shares { whole }
 import ./standing { Contest }
@@ -47,4 +50,38 @@ pub fn share_needed_alone(outlook: Outlook, contest: Contest, position: Size) ->
   gain_elsewhere = outlook.gain(contest) - pile.gain(contest)
   swing = try swing_to_gain([pile], contest, contest.lead + 1 - gain_elsewhere)
   max(0, pile.shares.parts[contest.chaser] + swing)
+}
+
+// One pile as the chaser sees it. The last four fields are their shares of it.
+pub data PileNeed {
+  id: Size,
+  name: Text,
+  ballots: Int,
+  gain: Int,
+  so_far: Int?,
+  share: Int,
+  with_even_swing: Int?,
+  alone: Int?,
+}
+
+PileNeed is fields.Fields
+
+pub fn pile_needs(race: Race, outlook: Outlook, contest: Contest) -> List<PileNeed> {
+  even_swing = break_even_swing(outlook, contest)
+  List.filled_by(race.piles.size, position => {
+    (pile, projection) = (race.piles[position], outlook.piles[position])
+    counted = pile.counted.sum()
+    PileNeed {
+      id: pile.id,
+      name: pile.name(),
+      ballots: projection.ballots,
+      gain: projection.gain(contest),
+      so_far: if counted > 0 { share_of(pile.counted[contest.chaser], counted) } else { none },
+      share: projection.shares.parts[contest.chaser],
+      with_even_swing: even_swing.map(
+        swing => projection.shares.swung(contest.chaser, swing).parts[contest.chaser]
+      ),
+      alone: share_needed_alone(outlook, contest, position),
+    }
+  })
 }
