@@ -1,18 +1,17 @@
 // The state of the count, and where the working scenario would take it.
-import ./figures { ballot_count, extent, vote_count }
+import ./figures { ballot_count, extent }
 import ./race { Candidate, Race }
-import ./standing { Contest, contest, is_unreachable }
+import ./sentence { headline }
+import ./standing { contest, is_unreachable }
 import ./state
 
 pub view Scoreboard() {
-  live closest = contest(state.race)
-
   <section class="scoreboard" aria-label="The count so far">
     <div>
       <p class="eyebrow">{state.race.title}</p>
-      <h2 id="headline">{headline(state.race, @closest)}</h2>
+      <h2 id="headline">{headline(state.race)}</h2>
       <p id="standing">
-        if is_unreachable(state.race, @closest) {
+        if is_unreachable(state.race, contest(state.race)) {
           <span class="badge success">"Unreachable"</span>
         } else {
           <span class="badge warning">"Not settled"</span>
@@ -53,17 +52,6 @@ view Total(candidate: Candidate, name: Str) {
 // The scale is the most that anyone could finish with, so that no slider moves a counted bar.
 fn bar_width(race: Race, votes: Int) -> F64 {
   extent(votes, race.counted_for(contest(race).leader) + race.most_remaining())
-}
-
-fn headline(race: Race, closest: Contest) -> Text {
-  (leader, chaser) = (race.candidates[closest.leader], race.candidates[closest.chaser])
-  if race.total_counted() == 0 {
-    "No votes are counted yet"
-  } else if closest.lead == 0 {
-    "{leader} and {chaser} are level"
-  } else {
-    "{leader} leads {chaser} by {vote_count(closest.lead)}"
-  }
 }
 
 fn what_remains(race: Race) -> Text {

@@ -1,0 +1,95 @@
+// The sentence that the presenter reads. What's counted is given exactly, and what's projected is
+// rounded, begins with "if", and only says what could happen.
+import ./apportion { position_of_largest }
+import ./figures { ballot_count, vote_count }
+import ./projection { Outlook, project }
+import ./race { Candidate, Race }
+import ./scenario { Scenario }
+import ./standing { Contest, contest, is_unreachable }
+
+// A finish within one vote in this many, which is half a percent, isn't given to either side.
+const close_finish = 200
+
+type Tone = too_soon | unreachable | dead_heat | open
+
+// It isn't given the scenario, so no slider can make the presenter call the race.
+fn tone(race: Race) -> Tone {
+  claim if result == :unreachable {
+    contest(race).lead > race.piles.sum(pile => pile.remaining.high)
+  }
+
+  if is_unreachable(race, contest(race)) {
+    :unreachable
+  } else if race.total_counted() == 0 {
+    :too_soon
+  } else if race.most_remaining() == 0 {
+    :dead_heat
+  } else {
+    :open
+  }
+}
+
+pub fn for_presenter(race: Race, scenario: Scenario) -> Text {
+  (standing, most) = (headline(race), ballot_count(race.most_remaining()))
+  match tone(race) {
+    :too_soon => "{standing}, so it is too early to say who is ahead."
+    :unreachable => "{standing} with at most {most} thought to remain, so on our estimates that lead is unreachable, though the result is not yet official."
+    :dead_heat =>
+      "{standing} with no ballots thought to remain, though the result is not yet official."
+    :open => "{standing} with up to {most} thought to remain, so it is too early to call; {supposing(race, project(race, scenario))}."
+  }
+}
+
+pub fn headline(race: Race) -> Text {
+  closest = contest(race)
+  (leader, chaser) = (race.candidates[closest.leader], race.candidates[closest.chaser])
+  if race.total_counted() == 0 {
+    "No votes are counted yet"
+  } else if closest.lead == 0 {
+    "{leader} and {chaser} are level"
+  } else {
+    "{leader} leads {chaser} by {vote_count(closest.lead)}"
+  }
+}
+
+fn supposing(race: Race, outlook: Outlook) -> Text {
+  (now, finals) = (contest(race), outlook.finals())
+  order = List<Candidate>.filled_by(finals.size, at => at).sorted_by(at => -finals[at])
+  (first, second) = (order[0], order[1])
+  (first_name, margin) = (race.candidates[first], finals[first] - finals[second])
+
+  ending = if margin * close_finish <= finals.sum() {
+    "{first_name} and {race.candidates[second]} could finish neck and neck"
+  } else if first == now.leader and now.lead > 0 {
+    "{first_name} could hold on by about {vote_count(rounded(margin))}"
+  } else {
+    passed = if first == now.leader { second } else { now.leader }
+    "{first_name} could finish about {vote_count(rounded(margin))} ahead, helped most by {best_pile(race, outlook, first, passed)}"
+  }
+
+  "{condition(race, outlook, if first == now.leader { second } else { first })}, {ending}"
+}
+
+fn condition(race: Race, outlook: Outlook, challenger: Candidate) -> Text {
+  ballots = outlook.ballots()
+  if ballots == 0 { return "if no more come in" }
+
+  // Rounding up mustn't promise more ballots than the same sentence says there can be.
+  roughly = min(rounded(ballots), race.most_remaining()).with_commas()
+  percent = (100 * outlook.projected_for(challenger) + ballots / 2) / ballots
+  "if {race.candidates[challenger]} takes about {percent}% of roughly {roughly} more"
+}
+
+// Names the pile where `winner` gains the most on `passed`.
+fn best_pile(race: Race, outlook: Outlook, winner: Candidate, passed: Candidate) -> Text {
+  gains = outlook.piles.map(pile => pile.votes[winner] - pile.votes[passed])
+  best = race.piles[position_of_largest(gains)]
+  "{best.kind.label.lower_ascii()} ballots in {best.district}"
+}
+
+// Rounds to two significant digits.
+fn rounded(number: Int) -> Int {
+  var unit = 1
+  while number / unit >= 100 { unit *= 10 }
+  (number + unit / 2) / unit * unit
+}

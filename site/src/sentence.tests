@@ -1,0 +1,69 @@
+import ./fixtures { one_pile, small_race }
+import ./moves { after }
+import ./scenario { Turnout }
+import ./shares { Share }
+
+fn untouched(race: Race) -> Text { for_presenter(race, Scenario {}) }
+
+fn with_share(race: Race, pile: Size, candidate: Candidate, share: Share) -> Text {
+  for_presenter(race, after(race, Scenario {}, :share(pile, candidate, share, :alone)))
+}
+
+test "a leader who stays ahead could hold on" {
+  expect untouched(small_race())
+    == "Ames leads Bell by 300 votes with up to 2,800 ballots thought to remain, so it is too early to call; if Bell takes about 49% of roughly 2,000 more, Ames could hold on by about 170 votes."
+}
+
+test "a comeback says where it would come from" {
+  expect with_share(small_race(), 2, 1, 800).ends_with(
+    "if Bell takes about 59% of roughly 2,000 more, Bell could finish about 180 votes ahead, helped most by mail ballots in Port."
+  )
+  expect with_share(small_race(), 4, 1, 1000).ends_with("by mail ballots in Vale.")
+}
+
+test "a finish within half a percent goes to neither side" {
+  race = one_pile([600, 400], 1000, 1000)
+  expect with_share(race, 1, 1, 605).ends_with("Bell and Ames could finish neck and neck.")
+  expect with_share(race, 1, 1, 606).contains("Bell could finish about 12 votes ahead")
+}
+
+test "a candidate who comes from third is the one who is named" {
+  expect with_share(one_pile([300, 200, 100], 1000, 1000), 1, 2, 900).contains(
+    "if Cruz takes about 90% of roughly 1,000 more, Cruz could finish about 640 votes ahead"
+  )
+}
+
+test "nobody holds on from a tie" {
+  expect with_share(one_pile([5, 5], 10, 10), 1, 0, 900)
+    .contains("Ames could finish about 8 votes ahead")
+}
+
+test "an unreachable lead is still not official" {
+  expect untouched(one_pile([600, 400], 0, 199))
+    == "Ames leads Bell by 200 votes with at most 199 ballots thought to remain, so on our estimates that lead is unreachable, though the result is not yet official."
+}
+
+test "an empty count and a final tie project nothing" {
+  expect untouched(one_pile([0, 0], 5, 9))
+    == "No votes are counted yet, so it is too early to say who is ahead."
+  expect untouched(one_pile([7, 7], 0, 0))
+    == "Ames and Bell are level with no ballots thought to remain, though the result is not yet official."
+}
+
+test "the ballots are never rounded past the highest estimate" {
+  expect untouched(one_pile([6, 4], 2780, 2780)).contains("roughly 2,780 more")
+  expect untouched(one_pile([5, 4], 0, 1)).contains("if no more come in")
+}
+
+test "the word unreachable depends on the count alone" (
+  first: u8,
+  second: u8,
+  high: u8,
+  share: Share,
+  turnout: Turnout,
+) {
+  race = one_pile([first, second], 0, high)
+  turned_out = after(race, Scenario {}, :turnout(1, turnout, :alone))
+  said = for_presenter(race, after(race, turned_out, :share(1, 0, share, :alone)))
+  expect said.contains("unreachable") == ((Int(first) - second).abs() > high)
+}
