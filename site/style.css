@@ -5,6 +5,9 @@
 :root {
   --font-heading: "Iowan Old Style", Charter, Georgia, "Liberation Serif", serif;
   --radius: 6px;
+  --studio: #171e30;
+  --studio-text: #f4f1ea;
+  --on-air: #f3bd5b;
 }
 
 html, body { background: light-dark(#f5f2eb, #111216); overflow-wrap: break-word }
@@ -41,3 +44,17 @@ h2, h3 { font-family: var(--font-heading) }
 .panel > header { display: flex; flex-wrap: wrap; gap: 0.25rem 0.75rem; align-items: baseline }
 .panel > header h2 { font-size: 1.3rem }
 .panel > header p { color: var(--muted-foreground) }
+
+/* A saved scenario's number, on its card and on the chart. */
+.pin {
+  display: grid;
+  flex: none;
+  place-content: center;
+  width: 1.35rem;
+  height: 1.35rem;
+  min-height: 0;
+  border: 1.5px solid var(--foreground);
+  border-radius: 50%;
+  background: var(--card);
+  font: 700 0.72rem var(--font-sans);
+}

@@ -2,9 +2,11 @@
 import icons { Icon }
 import site
 import widgets/shortcuts
+import widgets/toasts
 import widgets/tooltips
 import ./break_even { BreakEven }
 import ./mixer { Mixer }
+import ./presenter { Presenter }
 import ./scoreboard { Scoreboard }
 import ./state
 import ./where_table { WhereTable }
@@ -37,8 +39,10 @@ view Page() {
     <main>
       <Scoreboard/>
       <div class="pair"><BreakEven/> <Mixer/></div>
+      <Presenter/>
       <WhereTable/>
     </main>
+    <toasts.ToastList/>
     <tooltips.Tooltips/>
   </div>
 }

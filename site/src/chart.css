@@ -33,15 +33,17 @@ polyline { fill: none; stroke: var(--foreground); stroke-width: 2.5; vector-effe
   white-space: nowrap;
 }
 
+.pin { translate: -50% -50% }
+
 #dot {
   width: 1.6rem;
   height: 1.6rem;
   min-height: 0;
-  border: 3px solid #161b28;
+  border: 3px solid var(--studio);
   border-radius: 50%;
   translate: -50% -50%;
-  background: #f3bd5b;
-  box-shadow: 0 0 0 6px #f3bd5b66;
+  background: var(--on-air);
+  box-shadow: 0 0 0 6px color-mix(in srgb, var(--on-air) 40%, transparent);
   cursor: grab;
   touch-action: none;
 }

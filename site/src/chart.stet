@@ -17,7 +17,8 @@ pub view Chart() {
   var drag: Drag? = none
 
   live untouched = project(state.race, Scenario {})
-  live frame = @drag?.frame else frame_for([@untouched, state.outlook])
+  live pinned = state.saved.map(saved => project(state.race, saved.scenario))
+  live frame = @drag?.frame else frame_for(@pinned + [@untouched, state.outlook])
 
   fn grab(pointer: PointerEvent) {
     if pointer.button != 0 { return }
@@ -48,6 +49,7 @@ pub view Chart() {
     <div id="plot" on.pointermove={drag_to(event)}>
       <Zones frame={@frame}/>
       <Axes frame={@frame}/>
+      <Pins frame={@frame} outlooks={@pinned}/>
       <button
         id="dot"
         class="plain"
@@ -130,5 +132,21 @@ view Axes(frame: Frame) {
     <span class="tick" style.left="{frame.x(ballots)}%" aria-hidden="true">
       {ballots.with_commas()}
     </span>
+  }
+}
+
+// `outlooks` has one for each saved scenario.
+view Pins(frame: Frame, outlooks: [Outlook]) {
+  for position, saved in state.saved {
+    <button
+      class="plain pin"
+      aria-label="Go to {saved.name}"
+      data-tip={saved.name}
+      style.left="{frame.x(outlooks[position].ballots())}%"
+      style.top="{frame.y(margin_in(outlooks[position]))}%"
+      on.click={state.open_scenario(saved)}
+    >
+      {position + 1}
+    </button>
   }
 }

@@ -4,8 +4,12 @@ import ./moves { Move }
 import ./race { Race }
 import ./scenario { Scenario }
 
-pub data Desk { race: Race, scenario: Scenario = Scenario {} }
+pub data Saved { key name: Text, scenario: Scenario }
 
+// `scenario` is the working one, which the sliders show.
+pub data Desk { race: Race, scenario: Scenario = Scenario {}, saved: List<Saved> = [] }
+
+Saved is Json
 Desk is Json
 
 // Every slider and every drag comes through here. `start` is the scenario as the gesture began.
@@ -14,4 +18,13 @@ pub fn Desk.slide(edit self, start: Scenario, move: Move) {
   claim identical(self, Desk { ..old self, scenario: @scenario })
 
   @scenario = moves.after(@race, start, move)
+}
+
+// Saves the working scenario, in place of any that has the same name.
+pub fn Desk.save_scenario(edit self, name: Str) {
+  saved = Saved { name, scenario: @scenario }
+  match @saved.find_where(other => other.name == name) {
+    some(position) => @saved[position] = saved
+    none => @saved.push(saved)
+  }
 }

@@ -11,6 +11,11 @@ pub fn open_race(race: Race) -> BrowserTab {
   tab
 }
 
+pub fn save_as(tab: BrowserTab, name: Str) {
+  tab.type("Scenario name", name)
+  tab.click("Save scenario")
+}
+
 // Each candidate's counted votes, as the scoreboard shows them.
 pub fn counted(tab: BrowserTab) -> List<Int> {
   tab.texts(css(".total .bar + span")).map(leading_number)

@@ -1,7 +1,9 @@
 // The invented race that a first visit opens with. Whitlock leads on the rural districts, which
 // count quickly, while most of the cities' mail is still in its envelopes.
-import ./desk { Desk }
+import ./desk { Desk, Saved }
+import ./moves { after }
 import ./race { Area, Estimate, Kind, Pile, Race, Votes }
+import ./scenario { Scenario }
 
 // Each row has a district, its area, a ballot type, the counted votes, and the low and high
 // estimates.
@@ -20,7 +22,22 @@ const rows: List<(Text, Area, Kind, List<Int>, Votes, Votes)> = [
   ("High Tarn", :rural, :mail, [1509, 1024, 133], 1500, 3000),
 ]
 
-pub fn desk() -> Desk { Desk { race: sample_race() } }
+pub fn desk() -> Desk {
+  race = sample_race()
+  (okafor, port_ansel_mail) = (1, 1)
+  mail_surge = after(race, Scenario {}, :share(port_ansel_mail, okafor, 710, :same_kind))
+  thin_cities = after(race, Scenario {}, :turnout(port_ansel_mail, 5, :same_area))
+  full_cities = after(race, Scenario {}, :turnout(port_ansel_mail, 95, :same_area))
+
+  Desk {
+    race,
+    saved: [
+      Saved { name: "Late mail breaks for Okafor", scenario: mail_surge },
+      Saved { name: "The cities come in light", scenario: thin_cities },
+      Saved { name: "The cities come in heavy", scenario: full_cities },
+    ],
+  }
+}
 
 fn sample_race() -> Race {
   var piles = List<Pile>()

@@ -1,7 +1,7 @@
 // The desk that's open, which is saved in the browser. Only the functions here can change it.
 import storage
 import extra/undo
-import ./desk { Desk }
+import ./desk { Desk, Saved }
 import ./moves { Echo, Move }
 import ./projection { project }
 import ./race { Candidate }
@@ -23,6 +23,7 @@ pub var echo = Echo.alone
 
 pub live race = @store.value.race
 pub live scenario = @store.value.scenario
+pub live saved = @store.value.saved
 pub live outlook = project(@race, @scenario)
 pub live chase = contest(@race, @followed)
 pub live leader_name = @race.candidates[@chase.leader]
@@ -62,6 +63,22 @@ pub fn end_gesture() { @gesture = none }
 
 pub fn cancel_gesture() {
   if @gesture is some(held) and held.has_undo_step { undo_change() }
+  end_gesture()
+}
+
+pub fn save_scenario(name: Str) { change(desk => desk.save_scenario(name)) }
+
+pub fn open_scenario(chosen: Saved) { change(desk => desk.scenario = chosen.scenario) }
+
+pub fn delete_scenario(name: Str) {
+  change(desk => desk.saved.retain(other => other.name != name))
+}
+
+// Makes a change that's one step to undo.
+fn change<E>(make_change: pure fn(edit Desk) fails E) fails E {
+  before = @store.value
+  @store.change(make_change)
+  if @store.value != before { @history.record(before) }
   end_gesture()
 }
 
