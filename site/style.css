@@ -31,6 +31,7 @@ h2, h3 { font-family: var(--font-heading) }
 }
 
 .panel {
+  --background: var(--card);
   display: flex;
   flex-direction: column;
   gap: 0.8rem;

@@ -1,10 +1,9 @@
 // What the chaser would need, and where, to finish ahead of the leader. A tie isn't enough.
 import fields
-import ./figures { share_of }
 import ./projection { Outlook, Projection }
 import ./race { Race }
 import ./search { tipping_point }
-import ./shares { whole }
+import ./shares { Shares, whole }
 import ./standing { Contest }
 
 // The fewest of `contested` ballots that overturn `lead`, if the leader gets the rest of them.
@@ -76,7 +75,7 @@ pub fn pile_needs(race: Race, outlook: Outlook, contest: Contest) -> List<PileNe
       name: pile.name(),
       ballots: projection.ballots,
       gain: projection.gain(contest),
-      so_far: if counted > 0 { share_of(pile.counted[contest.chaser], counted) } else { none },
+      so_far: if counted > 0 { Shares.of_votes(pile.counted).parts[contest.chaser] } else { none },
       share: projection.shares.parts[contest.chaser],
       with_even_swing: even_swing.map(
         swing => projection.shares.swung(contest.chaser, swing).parts[contest.chaser]

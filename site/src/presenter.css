@@ -12,7 +12,7 @@ section { display: grid; grid-template-columns: minmax(0, 1fr); gap: 0.75rem; ou
 }
 
 .prompter > div { flex: 99 1 28rem; min-width: 0 }
-h2 { margin-bottom: 0.3rem; color: var(--on-air); font-family: inherit }
+#presenter-title { margin-bottom: 0.3rem; color: var(--on-air); font-family: inherit }
 #sentence { font: clamp(1.1rem, 1.6vw, 1.35rem) / 1.35 var(--font-heading) }
 form { display: grid; flex: 1 1 13rem; gap: 0.5rem }
 form button { width: 100% }

@@ -16,8 +16,7 @@ pub view WhereTable() {
   ]
 
   live rows = pile_needs(state.race, state.outlook, state.chase)
-  live table =
-    data_table.table(@rows, row => "{row.id}", @columns, default_sort: "-gain", is_paged: false)
+  live table = data_table.table(@rows, row => "{row.id}", @columns, default_sort: "-gain")
   live largest_gain = @rows.map(row => row.gain.abs()).max() else 0
 
   <section id="where" class="panel" aria-labelledby="where-title">
@@ -41,6 +40,7 @@ pub view WhereTable() {
         }
       }
     </data_table.Table>
+    if @table.page_count > 1 { <data_table.Footer table={@table}/> }
   </section>
 }
 
