@@ -1,0 +1,37 @@
+import ./fixtures { one_pile, small_race }
+
+fn port_mail() -> Pile { small_race().piles[1] }
+
+test "a batch moves votes from the estimate to the count" {
+  pile = with_batch(port_mail(), [100, 300, 50])
+  expect pile.counted == [400, 900, 150] and pile.remaining == Estimate { low: 150, high: 950 }
+}
+
+test "a batch may use up the highest estimate, but not pass it" {
+  expect with_batch(port_mail(), [700, 700, 0]).remaining == Estimate { low: 0, high: 0 }
+  expect with_batch(port_mail(), [700, 700, 1]) fails :batch_too_large
+  expect with_batch(one_pile([max_votes, 0], 0, 9).piles[0], [1, 0]) fails :too_many_votes
+}
+
+test "a district can't have two piles of one type, however it's spelled" {
+  expect with_pile(small_race(), none, Pile {
+    ..port_mail(),
+    district: "PORT",
+  }) fails :duplicate_pile
+
+  expect with_pile(small_race(), port_mail(), Pile {
+    ..port_mail(),
+    district: "Vale",
+  }) fails :duplicate_pile
+}
+
+test "a new pile gets a new id, and its district has one area" {
+  race = with_pile(small_race(), none, Pile { ..port_mail(), kind: :early, area: :suburb })
+  expect race.piles.map(pile => pile.id) == [1, 2, 3, 4, 5]
+  expect race.piles.map(pile => pile.area) == [:suburb, :suburb, :rural, :rural, :suburb]
+}
+
+test "an edit is refused if the pile has changed since it was seen" {
+  race = with_pile(small_race(), port_mail(), with_batch(port_mail(), [1, 2, 3]))
+  expect with_pile(race, port_mail(), port_mail()) fails :changed_elsewhere
+}
