@@ -59,3 +59,7 @@ h2, h3 { font-family: var(--font-heading) }
   background: var(--card);
   font: 700 0.72rem var(--font-sans);
 }
+
+.fields { display: grid; grid-template-columns: repeat(auto-fit, minmax(7rem, 1fr)); gap: 0.75rem; align-items: end }
+.fields label { min-width: 0; margin: 0 }
+.fields legend { font-weight: 700 }

@@ -13,5 +13,11 @@
 h1 { font-size: clamp(1rem, 4vw, 1.25rem) }
 h1 em { color: var(--on-air) }
 .tools { display: flex; margin-inline-start: auto }
-main { display: grid; grid-template-columns: minmax(0, 1fr); gap: 1.25rem; padding-block: 1.25rem 4rem }
+main { padding-block: 1.25rem 4rem }
+main, .scenarios { display: grid; grid-template-columns: minmax(0, 1fr); gap: 1.25rem }
 .pair { display: grid; grid-template-columns: repeat(auto-fit, minmax(min(29rem, 100%), 1fr)); gap: 1.25rem }
+
+@media (width < 46rem) {
+  .masthead { column-gap: 0; padding-top: 0.4rem }
+  .screens { order: 1; width: 100% }
+}

@@ -2,9 +2,11 @@
 import icons { Icon }
 import site
 import widgets/shortcuts
+import widgets/tabs
 import widgets/toasts
 import widgets/tooltips
 import ./break_even { BreakEven }
+import ./count { Count }
 import ./mixer { Mixer }
 import ./presenter { Presenter }
 import ./scoreboard { Scoreboard }
@@ -13,12 +15,19 @@ import ./where_table { WhereTable }
 
 const config = site.Config { base: "./" }
 
+table Screen | label: Str {
+  scenarios  | "Scenarios"
+  count      | "The count"
+}
+
 type Command = undo | redo
 
 const commands = [
   shortcuts.Command { id: Command.undo, label: "Undo", keys: "mod+z" },
   shortcuts.Command { id: Command.redo, label: "Redo", keys: "mod+shift+z" },
 ]
+
+var screen = Screen.scenarios
 
 view Page() {
   var listener = shortcuts.Listener()
@@ -34,17 +43,45 @@ view Page() {
   <div on.keydown={press(event)}>
     <header class="masthead dark">
       <h1>"What the " <em>"Uncounted"</em> " Must Do"</h1>
+      <tabs.Tabs
+        id="screens"
+        class="screens"
+        aria-label="Screens"
+        items={Screen.all}
+        selected={@screen}
+        on.select={@screen = value}
+      >
+        view label(choice) { {choice.label} }
+      </tabs.Tabs>
       <div class="tools"><UndoButtons/></div>
     </header>
     <main>
       <Scoreboard/>
-      <div class="pair"><BreakEven/> <Mixer/></div>
-      <Presenter/>
-      <WhereTable/>
+      <tabs.Panel id="screens">
+        match @screen {
+          :scenarios => <Scenarios/>
+          :count => <Count/>
+        }
+      </tabs.Panel>
     </main>
     <toasts.ToastList/>
     <tooltips.Tooltips/>
   </div>
+}
+
+view Scenarios() {
+  if state.race.piles.is_empty() {
+    <div class="panel empty">
+      <p>"There's nothing to project until the race has a pile of ballots."</p>
+      <button class="primary" on.click={@screen = :count}>"Enter the count"</button>
+    </div>
+  } else {
+    <div class="scenarios">
+      <div class="pair"><BreakEven/> <Mixer/></div>
+      <Presenter/>
+      <WhereTable/>
+    </div>
+  }
 }
 
 view UndoButtons() {

@@ -28,3 +28,10 @@ pub fn Desk.save_scenario(edit self, name: Str) {
     none => @saved.push(saved)
   }
 }
+
+// The scenarios forget the pile too, since a later one may be given its id.
+pub fn Desk.remove_pile(edit self, id: Size) {
+  @race = Race { ..@race, piles: @race.piles.filter(pile => pile.id != id) }
+  @scenario.forget(id)
+  for edit saved in @saved { saved.scenario.forget(id) }
+}

@@ -1,8 +1,13 @@
-// The rules for entering the count. This is the only code that changes counted votes.
+// The rules for entering the count.
 import unicode
 import ./race { Estimate, Pile, Race, max_votes }
 
-pub type Refusal = duplicate_pile | changed_elsewhere | batch_too_large | too_many_votes
+pub table Refusal   | reason: Str {
+  duplicate_pile    | "That district already has a pile of that type."
+  changed_elsewhere | "This has been changed in another tab. Cancel, and open it again."
+  batch_too_large   | "That's more than the highest estimate. Edit the pile's estimate first."
+  too_many_votes    | "A pile can't hold more than 999,999,999 votes for one candidate."
+}
 
 // Moves newly counted votes out of what's left, and into the count. A batch that's larger than the
 // highest estimate shows that estimate to be wrong. Taking it would leave an estimate of zero that

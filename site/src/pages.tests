@@ -11,6 +11,22 @@ pub fn open_race(race: Race) -> BrowserTab {
   tab
 }
 
+pub fn open_count(race: Race) -> BrowserTab {
+  tab = open_race(race)
+  tab.click("The count")
+  tab
+}
+
+// Types each text into the field with that label.
+pub fn fill(tab: BrowserTab, entries: [(Str, Str)]) {
+  for (label, text) in entries { tab.type(label, text) }
+}
+
+// The rows of the count's table, without their buttons.
+pub fn pile_rows(tab: BrowserTab) -> List<Text> {
+  tab.texts(css("#count tbody tr")).map(row => row.replace(" Edit", ""))
+}
+
 pub fn save_as(tab: BrowserTab, name: Str) {
   tab.type("Scenario name", name)
   tab.click("Save scenario")

@@ -42,6 +42,11 @@ pub fn Scenario.shares_of(self, race: Race, pile: Pile) -> Shares {
   }
 }
 
+pub fn Scenario.forget(edit self, id: Size) {
+  _ = @turnouts.swap_remove(id)
+  _ = @shares.swap_remove(id)
+}
+
 // Finds the counted votes that say the most about a pile, which may have none of its own yet.
 pub fn nearest_count(race: Race, pile: Pile) -> (Basis, List<Int>) {
   if pile.counted.sum() > 0 { return (:own_count, pile.counted) }

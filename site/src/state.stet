@@ -1,10 +1,12 @@
 // The desk that's open, which is saved in the browser. Only the functions here can change it.
 import storage
 import extra/undo
+import widgets/toasts
 import ./desk { Desk, Saved }
+import ./entry { with_pile }
 import ./moves { Echo, Move }
 import ./projection { project }
-import ./race { Candidate }
+import ./race { Candidate, Pile }
 import ./sample
 import ./scenario { Scenario }
 import ./standing { contest }
@@ -74,6 +76,12 @@ pub fn delete_scenario(name: Str) {
   change(desk => desk.saved.retain(other => other.name != name))
 }
 
+pub fn put_pile(seen: Pile?, pile: Pile) {
+  change(desk => desk.race = with_pile(desk.race, seen, pile))
+}
+
+pub fn remove_pile(id: Size) { change(desk => desk.remove_pile(id)) }
+
 // Makes a change that's one step to undo.
 fn change<E>(make_change: pure fn(edit Desk) fails E) fails E {
   before = @store.value
@@ -93,6 +101,11 @@ pub fn redo_change() {
 }
 
 fn restore(desk: Desk) {
+  // Someone who is undoing their sliders mustn't take back real votes without noticing.
+  if desk.race.piles != @race.piles {
+    toasts.show("That changed the count or its estimates.", kind: :warning)
+  }
+
   @store.set(desk)
   end_gesture()
 }

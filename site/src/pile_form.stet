@@ -1,0 +1,125 @@
+// Adds a pile, or corrects or removes one.
+import unicode
+import widgets/dialog
+import ./entry { is_same_name }
+import ./race { Area, Estimate, Kind, Pile, Votes }
+import ./state
+
+pub view PileForm(original: Pile?, on.close) {
+  var district: Text = original?.district else ""
+  var area = original?.area else Area.city
+  var kind = original?.kind else Kind.election_day
+  var counted = first_counts(original)
+  var low = original?.remaining.low
+  var high = original?.remaining.high
+  var problem: Text? = none
+
+  live neighbor = state.race.piles.first_where(pile => is_same_name(pile.district, @district))
+
+  fn submit() {
+    (some(fewest), some(most)) = (@low, @high)
+      else return refuse("Enter both estimates. If nothing is left to count, enter 0.")
+    if fewest > most {
+      return refuse("The lowest estimate can't be above the highest.")
+    }
+
+    // A new pile joins its district under the spelling that's already there.
+    name: Text = if original is none and @neighbor is some(known) {
+      known.district
+    } else {
+      unicode.trim(@district)
+    }
+
+    if name.is_empty() { return refuse("Give the district a name.") }
+
+    remaining = Estimate { low: fewest, high: most }
+    pile = Pile {
+      id: 0,
+      district: name,
+      area: @area,
+      kind: @kind,
+      counted: blanks_as_zero(@counted),
+      remaining,
+    }
+
+    state.put_pile(original, pile) catch refusal { return refuse(refusal.reason) }
+    on.close()
+  }
+
+  fn refuse(reason: Str) { @problem = reason }
+
+  fn remove(pile: Pile) {
+    state.remove_pile(pile.id)
+    on.close()
+  }
+
+  <dialog.AlertDialog aria-labelledby="pile-title" on.close={on.close()}>
+    <h2 id="pile-title">
+      if original is some(pile) { {pile.name()} } else { "A new pile" }
+    </h2>
+    <form on.submit={submit()}>
+      <label>
+        "District"
+        <input
+          list="districts"
+          maxlength="60"
+          autocomplete="off"
+          value={edit @district}
+          on.input={@area = @neighbor?.area else @area}
+        />
+      </label>
+      <datalist id="districts">
+        for name in state.race.districts() { <option value={name}></option> }
+      </datalist>
+      <div class="fields">
+        <label>
+          "Ballot type"
+          <select value={edit @kind}>
+            for choice in Kind.all { <option value={choice.name}>{choice.label}</option> }
+          </select>
+        </label>
+        <label>
+          "Area"
+          <select value={edit @area}>
+            for choice in Area.all { <option value={choice.name}>{choice.label}</option> }
+          </select>
+        </label>
+      </div>
+      <VoteFields legend="Votes counted so far" votes={edit @counted}/>
+      <fieldset class="fields">
+        <legend>"Ballots left to count"</legend>
+        <label>"Lowest estimate" <input inputmode="numeric" value={edit @low}/></label>
+        <label>"Highest estimate" <input inputmode="numeric" value={edit @high}/></label>
+      </fieldset>
+      if @problem is some(reason) { <p class="alert danger" role="alert">{reason}</p> }
+      <footer>
+        if original is some(pile) {
+          <button type="button" class="ghost danger" on.click={remove(pile)}>"Remove pile"</button>
+        }
+        <button type="button" class="end" on.click={on.close()}>"Cancel"</button>
+        <button class="primary">"Save pile"</button>
+      </footer>
+    </form>
+  </dialog.AlertDialog>
+}
+
+// A field for each candidate's votes.
+pub view VoteFields(legend: Str, edit votes: List<Votes?>) {
+  <fieldset class="fields">
+    <legend>{legend}</legend>
+    for candidate, name in state.race.candidates key candidate {
+      // Another tab may have added a candidate since the form opened.
+      if candidate >= @votes.size { continue }
+      <label>
+        {name} <input inputmode="numeric" placeholder="0" value={edit @votes[candidate]}/>
+      </label>
+    }
+  </fieldset>
+}
+
+pub fn blanks_as_zero(votes: [Votes?]) -> List<Int> { votes.map(count => Int(count else 0)) }
+
+fn first_counts(original: Pile?) -> List<Votes?> {
+  pile = original else return List.filled(state.race.candidates.size, none)
+  pile.counted.map(count => Votes.of(count))
+}

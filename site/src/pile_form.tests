@@ -1,0 +1,105 @@
+import test_tabs { css, open_tab }
+import ./fixtures { small_race }
+import ./pages { counted, fill, finishes, open_count, open_race, pile_rows, save_as }
+
+with test_tabs
+
+test "the count lists every pile" {
+  expect pile_rows(open_count(small_race())) == [
+    "Port · Election day City 400 500 100 200 600",
+    "Port · Mail City 300 600 100 600 1,400",
+    "Vale · Election day Rural 1,300 600 100 100 300",
+    "Vale · Mail Rural 0 0 0 300 500",
+  ]
+}
+
+test "a new pile joins its district, and a blank count is 0" {
+  tab = open_count(small_race())
+  tab.click("Add a pile")
+  fill(tab, [
+    ("District", "vale "), ("Ballot type", "Early"), ("Bell", "1,000"), ("Lowest estimate", "5"),
+    ("Highest estimate", "9"),
+  ])
+  tab.click("Save pile")
+  expect pile_rows(tab)[4] == "Vale · Early Rural 0 1,000 0 5 9"
+  expect tab.is_visible("Bell leads Ames by 700 votes")
+}
+
+test "each mistake in a pile is explained, and changes nothing" {
+  tab = open_count(small_race())
+  tab.click("Add a pile")
+  for (label, typed, reason) in [
+    ("Lowest estimate", "50", "Enter both estimates. If nothing is left to count, enter 0."),
+    ("Highest estimate", "40", "The lowest estimate can't be above the highest."),
+    ("Highest estimate", "50", "Give the district a name."),
+    ("District", "Port", "That district already has a pile of that type."),
+  ] {
+    tab.type(label, typed)
+    tab.click("Save pile")
+    expect tab.texts(css("form .alert")) == [reason]
+  }
+
+  tab.click("Cancel")
+  expect pile_rows(tab).size == 4 and tab.is_disabled("Undo")
+}
+
+test "a count that isn't a whole number isn't taken for 0" {
+  tab = open_count(small_race())
+  tab.click("Edit Port · Mail")
+  for typed in ["-5", "2.5", "many", "1000000000"] {
+    tab.type("Ames", typed)
+    tab.click("Save pile")
+  }
+
+  tab.click("Cancel")
+  expect counted(tab) == [2000, 1700, 300]
+}
+
+test "a saved scenario's sentence follows a corrected count" {
+  tab = open_race(small_race())
+  save_as(tab, "Steady")
+  tab.click("The count")
+  tab.click("Edit Vale · Election day")
+  tab.type("Ames", "3801")
+  tab.click("Save pile")
+  tab.click("Scenarios")
+  expect tab.has_text(
+    css("blockquote"),
+    "Ames leads Bell by 2,801 votes with at most 2,800 ballots",
+  )
+
+  tab.click("Undo")
+  expect tab.has_text(css("blockquote"), "too early to call")
+  expect tab.is_visible("That changed the count or its estimates.")
+}
+
+test "a pile doesn't inherit the sliders of one that was removed" {
+  tab = open_race(small_race())
+  tab.click("Vale · Mail")
+  tab.type("Bell's share", "1000")
+  save_as(tab, "Sweep")
+  tab.click("The count")
+  tab.click("Edit Vale · Mail")
+  tab.click("Remove pile")
+  expect finishes(tab) == [2590, 2560, 450]
+
+  tab.click("Add a pile")
+  fill(tab, [("District", "Moor"), ("Lowest estimate", "200"), ("Highest estimate", "200")])
+  tab.click("Save pile")
+  expect finishes(tab) == [2690, 2645, 465]
+  tab.click("Scenarios")
+  expect tab.texts(css("#presenter dd")) == ["2,690", "2,645", "465"]
+}
+
+test "of two tabs that edit a pile at once, the second is refused" {
+  first = open_count(small_race())
+  second = open_tab("/")
+  second.click("The count")
+  for tab in [first, second] { tab.click("Edit Port · Mail") }
+  first.type("Ames", "310")
+  second.type("Bell", "620")
+  for tab in [first, second] { tab.click("Save pile") }
+
+  expect second.has_text(css("form .alert"), "changed in another tab")
+  expect counted(first) == [2010, 1700, 300]
+}
