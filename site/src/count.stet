@@ -2,11 +2,12 @@
 import fields
 import icons { Icon }
 import extra/data_table { Column, column }
+import ./batch_form { BatchForm }
 import ./pile_form { PileForm }
 import ./race { Pile }
 import ./state
 
-type Form = add | correct(Pile)
+type Form = add | correct(Pile) | batch(Pile)
 
 data Row { position: Size, id: Size, name: Text, area: Text, low: Int, high: Int }
 
@@ -41,6 +42,13 @@ pub view Count() {
           "high" => "{row.high.with_commas()}"
           "actions" => {
             <button
+              class="small"
+              aria-label="Add batch to {row.name}"
+              on.click={@form = :batch(pile)}
+            >
+              "Add batch"
+            </button>
+            <button
               class="small ghost"
               aria-label="Edit {row.name}"
               on.click={@form = :correct(pile)}
@@ -57,6 +65,7 @@ pub view Count() {
   match @form {
     some(:add) => <PileForm key="new" original={none} on.close={@form = none}/>
     some(:correct(pile)) => <PileForm key={pile.id} original={pile} on.close={@form = none}/>
+    some(:batch(pile)) => <BatchForm key={pile.id} pile={pile} on.close={@form = none}/>
     none => {}
   }
 }

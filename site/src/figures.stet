@@ -23,5 +23,13 @@ pub fn vote_count(count: Int) -> Text { count.with_noun("vote", "votes") }
 
 pub fn ballot_count(count: Int) -> Text { count.with_noun("ballot", "ballots") }
 
+pub fn ballot_range(low: Int, high: Int) -> Text {
+  if low == high {
+    ballot_count(high)
+  } else {
+    "{low.with_commas()} to {high.with_commas()} ballots"
+  }
+}
+
 expect percent(share_of(2, 3)) == "66.7%"
 expect vote_count(1) == "1 vote" and ballot_count(12_000) == "12,000 ballots"

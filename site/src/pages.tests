@@ -24,7 +24,7 @@ pub fn fill(tab: BrowserTab, entries: [(Str, Str)]) {
 
 // The rows of the count's table, without their buttons.
 pub fn pile_rows(tab: BrowserTab) -> List<Text> {
-  tab.texts(css("#count tbody tr")).map(row => row.replace(" Edit", ""))
+  tab.texts(css("#count tbody tr")).map(row => row.replace(" Add batchEdit", ""))
 }
 
 pub fn save_as(tab: BrowserTab, name: Str) {

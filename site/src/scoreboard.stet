@@ -1,5 +1,5 @@
 // The state of the count, and where the working scenario would take it.
-import ./figures { ballot_count, extent }
+import ./figures { ballot_range, extent }
 import ./race { Candidate, Race }
 import ./sentence { headline }
 import ./standing { contest, is_unreachable }
@@ -55,12 +55,6 @@ fn bar_width(race: Race, votes: Int) -> F64 {
 }
 
 fn what_remains(race: Race) -> Text {
-  (low, high) = (race.fewest_remaining(), race.most_remaining())
-  if race.piles.is_empty() {
-    "No estimates have been entered."
-  } else if low == high {
-    "An estimated {ballot_count(high)} left to count."
-  } else {
-    "An estimated {low.with_commas()} to {ballot_count(high)} left to count."
-  }
+  if race.piles.is_empty() { return "No estimates have been entered." }
+  "An estimated {ballot_range(race.fewest_remaining(), race.most_remaining())} left to count."
 }

@@ -1,0 +1,47 @@
+// Takes a batch of newly counted votes for one pile.
+import widgets/dialog
+import ./entry { with_batch }
+import ./figures { ballot_range, vote_count }
+import ./pile_form { VoteFields, blanks_as_zero }
+import ./race { Pile, Votes }
+import ./state
+
+pub view BatchForm(pile: Pile, on.close) {
+  var typed = List<Votes?>.filled(pile.counted.size, none)
+  var problem: Text? = none
+
+  live batch = blanks_as_zero(@typed)
+
+  fn submit() {
+    state.put_pile(pile, with_batch(pile, @batch)) catch refusal {
+      @problem = refusal.reason
+      return
+    }
+
+    on.close()
+  }
+
+  <dialog.AlertDialog aria-labelledby="batch-title" on.close={on.close()}>
+    <h2 id="batch-title">"A batch from {pile.name()}"</h2>
+    <form on.submit={submit()} on.input={@problem = none}>
+      <VoteFields legend="New votes in this batch" votes={edit @typed}/>
+      <p id="batch-effect" class="muted">{describe_effect(pile, @batch)}</p>
+      if @problem is some(reason) { <p class="alert danger" role="alert">{reason}</p> }
+      <footer>
+        <button type="button" class="end" on.click={on.close()}>"Cancel"</button>
+        <button class="primary" disabled={@batch.sum() == 0}>"Add to the count"</button>
+      </footer>
+    </form>
+  </dialog.AlertDialog>
+}
+
+fn describe_effect(pile: Pile, batch: [Int]) -> Text {
+  now = "This pile has an estimated {ballot_range(pile.remaining.low, pile.remaining.high)} left."
+  if batch.sum() == 0 { return now }
+
+  after = with_batch(pile, batch) catch _ {
+    return "{now} It can't take {vote_count(batch.sum())}."
+  }
+
+  "{now} Counting {vote_count(batch.sum())} leaves {ballot_range(after.remaining.low, after.remaining.high)}."
+}
