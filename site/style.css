@@ -12,6 +12,7 @@
 
 html, body { background: light-dark(#f5f2eb, #111216); overflow-wrap: break-word }
 h1, h2, h3, p { margin: 0 }
+dialog h2 { margin-bottom: 0.9rem; font-size: 1.3rem }
 h2, h3 { font-family: var(--font-heading) }
 
 /* The race is invented, so the first two colors aren't any party's red and blue. */
@@ -31,7 +32,6 @@ h2, h3 { font-family: var(--font-heading) }
 }
 
 .panel {
-  --background: var(--card);
   display: flex;
   flex-direction: column;
   gap: 0.8rem;
@@ -42,6 +42,8 @@ h2, h3 { font-family: var(--font-heading) }
   background: var(--card);
 }
 
+.panel tr { --row-background: var(--card) }
+.panel th { background: var(--card) }
 .panel > header { display: flex; flex-wrap: wrap; gap: 0.25rem 0.75rem; align-items: baseline }
 .panel > header h2 { font-size: 1.3rem }
 .panel > header p { color: var(--muted-foreground) }

@@ -12,6 +12,7 @@
 
 h1 { font-size: clamp(1rem, 4vw, 1.25rem) }
 h1 em { color: var(--on-air) }
+.screens { border: 0; background: none; box-shadow: none }
 .tools { display: flex; margin-inline-start: auto }
 main { padding-block: 1.25rem 4rem }
 main, .scenarios { display: grid; grid-template-columns: minmax(0, 1fr); gap: 1.25rem }

@@ -9,6 +9,7 @@ import ./break_even { BreakEven }
 import ./count { Count }
 import ./mixer { Mixer }
 import ./presenter { Presenter }
+import ./race_menu { RaceMenu }
 import ./scoreboard { Scoreboard }
 import ./state
 import ./where_table { WhereTable }
@@ -41,11 +42,11 @@ view Page() {
   }
 
   <div on.keydown={press(event)}>
-    <header class="masthead dark">
+    <header class="masthead">
       <h1>"What the " <em>"Uncounted"</em> " Must Do"</h1>
       <tabs.Tabs
         id="screens"
-        class="screens"
+        class="screens dark"
         aria-label="Screens"
         items={Screen.all}
         selected={@screen}
@@ -53,7 +54,7 @@ view Page() {
       >
         view label(choice) { {choice.label} }
       </tabs.Tabs>
-      <div class="tools"><UndoButtons/></div>
+      <div class="tools"><UndoButtons/> <RaceMenu on.started={@screen = :count}/></div>
     </header>
     <main>
       <Scoreboard/>
@@ -86,7 +87,7 @@ view Scenarios() {
 
 view UndoButtons() {
   <button
-    class="ghost icon"
+    class="ghost icon dark"
     aria-label="Undo"
     data-tip="Undo"
     disabled={not state.can_undo}
@@ -95,7 +96,7 @@ view UndoButtons() {
     <Icon name={icons.undo_2}/>
   </button>
   <button
-    class="ghost icon"
+    class="ghost icon dark"
     aria-label="Redo"
     data-tip="Redo"
     disabled={not state.can_redo}

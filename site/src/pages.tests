@@ -17,6 +17,11 @@ pub fn open_count(race: Race) -> BrowserTab {
   tab
 }
 
+pub fn choose(tab: BrowserTab, menu_item: Str) {
+  tab.click("Race")
+  tab.click(menu_item)
+}
+
 // Types each text into the field with that label.
 pub fn fill(tab: BrowserTab, entries: [(Str, Str)]) {
   for (label, text) in entries { tab.type(label, text) }

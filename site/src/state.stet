@@ -3,10 +3,11 @@ import storage
 import extra/undo
 import widgets/toasts
 import ./desk { Desk, Saved }
-import ./entry { with_pile }
+import ./entry { Refusal, with_pile }
+import ./lineup { Entrant, with_lineup }
 import ./moves { Echo, Move }
 import ./projection { project }
-import ./race { Candidate, Pile }
+import ./race { Candidate, Pile, Race }
 import ./sample
 import ./scenario { Scenario }
 import ./standing { contest }
@@ -81,6 +82,19 @@ pub fn put_pile(seen: Pile?, pile: Pile) {
 }
 
 pub fn remove_pile(id: Size) { change(desk => desk.remove_pile(id)) }
+
+// `seen` is the list of names that the entrants' old positions refer to.
+pub fn set_lineup(seen: [Text], title: Str, entrants: [Entrant]) {
+  change(desk => {
+    if desk.race.candidates != seen { fail Refusal.changed_elsewhere }
+    desk = with_lineup(desk, title, entrants)
+  })
+}
+
+pub fn start_race(title: Str, candidates: [Text]) {
+  change(desk => desk = Desk { race: Race { title, candidates } })
+  (@picked_id, @followed) = (none, none)
+}
 
 // Makes a change that's one step to undo.
 fn change<E>(make_change: pure fn(edit Desk) fails E) fails E {

@@ -1,0 +1,53 @@
+// Renames, adds and removes candidates, keeping each one's votes and shares with them.
+import ./desk { Desk, Saved }
+import ./entry { is_same_name }
+import ./race { Candidate, Pile, Race }
+import ./scenario { Scenario }
+import ./shares { Shares }
+
+// `was` is the candidate's position in the old lineup, or none for a newcomer.
+pub data Entrant { name: Text = "", was: Candidate? = none }
+
+pub fn problem_with(title: Str, lineup: [Entrant]) -> Text? {
+  if title.is_empty() { return "Give the race a title." }
+  for entrant in lineup {
+    if entrant.name.is_empty() { return "Give every candidate a name." }
+    if lineup.count(other => is_same_name(other.name, entrant.name)) > 1 {
+      return "Two candidates are named {entrant.name}."
+    }
+  }
+
+  none
+}
+
+pub fn with_lineup(desk: Desk, title: Str, lineup: [Entrant]) -> Desk {
+  Desk {
+    race: Race {
+      title,
+      candidates: lineup.map(entrant => entrant.name),
+      piles: desk.race.piles.map(pile => Pile {
+        ..pile,
+        counted: carried_over(pile.counted, lineup),
+      }),
+    },
+    scenario: recast(desk.scenario, lineup),
+    saved: desk.saved.map(saved => Saved { ..saved, scenario: recast(saved.scenario, lineup) }),
+  }
+}
+
+// A newcomer starts at zero.
+fn carried_over(numbers: [Int], lineup: [Entrant]) -> List<Int> {
+  lineup.map(entrant => if entrant.was is some(position) { numbers[position] } else { 0 })
+}
+
+// A removed candidate's share goes to the rest. If they had it all, the pile follows its count
+// again.
+fn recast(scenario: Scenario, lineup: [Entrant]) -> Scenario {
+  var shares = Map<Size, Shares>()
+  for id, chosen in scenario.shares {
+    kept = carried_over(chosen.parts, lineup)
+    if kept.sum() > 0 { shares[id] = Shares.of_votes(kept) }
+  }
+
+  Scenario { ..scenario, shares }
+}
