@@ -1,6 +1,7 @@
 // An election night desk, for working out what the uncounted ballots would have to do.
 import icons { Icon }
 import site
+import widgets/dialog
 import widgets/shortcuts
 import widgets/tabs
 import widgets/toasts
@@ -57,6 +58,11 @@ view Page() {
       <div class="tools"><UndoButtons/> <RaceMenu on.started={@screen = :count}/></div>
     </header>
     <main>
+      if state.is_unreadable {
+        <p class="alert warning" role="alert">
+          "The race saved in this browser couldn't be read, so this is the sample."
+        </p>
+      }
       <Scoreboard/>
       <tabs.Panel id="screens">
         match @screen {
@@ -65,6 +71,7 @@ view Page() {
         }
       </tabs.Panel>
     </main>
+    <dialog.ConfirmDialog/>
     <toasts.ToastList/>
     <tooltips.Tooltips/>
   </div>

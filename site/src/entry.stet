@@ -38,7 +38,7 @@ pub fn with_batch(pile: Pile, batch: [Int]) -> Pile {
 pub fn with_pile(race: Race, seen: Pile?, pile: Pile) -> Race {
   if pile.counted.size != race.candidates.size { fail Refusal.changed_elsewhere }
 
-  var piles = race.piles
+  var piles = copy race.piles
   if seen is some(original) {
     position = piles.find(original) else fail Refusal.changed_elsewhere
     piles[position] = Pile { ..pile, id: original.id }
@@ -54,7 +54,7 @@ pub fn with_pile(race: Race, seen: Pile?, pile: Pile) -> Race {
     if share_a_district(other, pile) { (other.district, other.area) = (pile.district, pile.area) }
   }
 
-  Race { ..race, piles }
+  Race { ..copy race, piles }
 }
 
 fn share_a_district(first: Pile, second: Pile) -> Bool {

@@ -49,5 +49,5 @@ fn recast(scenario: Scenario, lineup: [Entrant]) -> Scenario {
     if kept.sum() > 0 { shares[id] = Shares.of_votes(kept) }
   }
 
-  Scenario { ..scenario, shares }
+  Scenario { ..copy scenario, shares }
 }

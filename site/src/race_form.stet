@@ -2,9 +2,13 @@
 import icons { Icon }
 import unicode
 import widgets/dialog
+import ./desk { Desk }
 import ./lineup { Entrant, problem_with }
 import ./race { Race, max_candidates }
 import ./state
+
+pub const replacement_warning =
+  "This replaces the open race and its saved scenarios. Undo brings them back until you reload."
 
 pub view RaceForm(original: Race?, on.started, on.close) {
   var title: Text = original?.title else ""
@@ -23,7 +27,8 @@ pub view RaceForm(original: Race?, on.started, on.close) {
         return
       }
     } else {
-      state.start_race(name, trimmed.map(entrant => entrant.name))
+      candidates = trimmed.map(entrant => entrant.name)
+      state.open_desk(Desk { race: Race { title: name, candidates } })
       on.started()
     }
 
@@ -74,7 +79,7 @@ pub view RaceForm(original: Race?, on.started, on.close) {
       </fieldset>
       <p class="muted">
         if original is none {
-          "This replaces the open race and its saved scenarios. Undo brings them back until you reload."
+          {replacement_warning}
         } else {
           "Removing a candidate also removes their counted votes."
         }

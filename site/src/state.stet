@@ -3,6 +3,7 @@ import storage
 import extra/undo
 import widgets/toasts
 import ./desk { Desk, Saved }
+import ./desk_file { read_desk }
 import ./entry { Refusal, with_pile }
 import ./lineup { Entrant, with_lineup }
 import ./moves { Echo, Move }
@@ -16,7 +17,12 @@ import ./standing { contest }
 // dragging to an end and back leaves every share as it was.
 data Gesture { start: Scenario, first_move: Move, has_undo_step: Bool = false }
 
-live store = storage.slot("desk", sample.desk(), on.outside_change: on_change_in_another_tab())
+live store = storage.slot(
+  "desk",
+  sample.desk(),
+  from_text: read_desk,
+  on.outside_change: on_change_in_another_tab(),
+)
 
 var history = undo.History<Desk>.new(max_steps: 200)
 var gesture: Gesture? = none
@@ -24,6 +30,8 @@ var picked_id: Size? = none
 var followed: Candidate? = none
 pub var echo = Echo.alone
 
+pub live is_unreadable = @store.is_unreadable
+pub live whole_desk = @store.value
 pub live race = @store.value.race
 pub live scenario = @store.value.scenario
 pub live saved = @store.value.saved
@@ -91,8 +99,8 @@ pub fn set_lineup(seen: [Text], title: Str, entrants: [Entrant]) {
   })
 }
 
-pub fn start_race(title: Str, candidates: [Text]) {
-  change(desk => desk = Desk { race: Race { title, candidates } })
+pub fn open_desk(opened: Desk) {
+  change(desk => desk = opened)
   (@picked_id, @followed) = (none, none)
 }
 
