@@ -1,5 +1,7 @@
 // Adds a pile, or corrects or removes one.
+import text_search
 import unicode
+import widgets/combobox
 import widgets/dialog
 import ./entry { is_same_name }
 import ./race { Area, Estimate, Kind, Pile, Votes }
@@ -15,6 +17,12 @@ pub view PileForm(original: Pile?, on.close) {
   var problem: Text? = none
 
   live neighbor = state.race.piles.first_where(pile => is_same_name(pile.district, @district))
+  live suggestions = state.race.districts().filter(name => text_search.contains(name, @district))
+
+  fn set_district(name: Str) {
+    @district = name
+    if @neighbor is some(known) { @area = known.area }
+  }
 
   fn submit() {
     (some(fewest), some(most)) = (@low, @high)
@@ -60,17 +68,17 @@ pub view PileForm(original: Pile?, on.close) {
     <form on.submit={submit()}>
       <label>
         "District"
-        <input
-          list="districts"
+        <combobox.Combobox
           maxlength="60"
-          autocomplete="off"
-          value={edit @district}
-          on.input={@area = @neighbor?.area else @area}
-        />
+          text={@district}
+          options={@suggestions}
+          no_options=""
+          on.input={set_district(value)}
+          on.pick={set_district(value)}
+        >
+          view row(name) { {name} }
+        </combobox.Combobox>
       </label>
-      <datalist id="districts">
-        for name in state.race.districts() { <option value={name}></option> }
-      </datalist>
       <div class="fields">
         <label>
           "Ballot type"

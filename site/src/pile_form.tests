@@ -1,4 +1,4 @@
-import test_tabs { css, open_tab }
+import test_tabs { css, open_tab, role }
 import ./fixtures { small_race }
 import ./pages { counted, fill, finishes, open_count, open_race, pile_rows, save_as }
 
@@ -23,6 +23,14 @@ test "a new pile joins its district, and a blank count is 0" {
   tab.click("Save pile")
   expect pile_rows(tab)[4] == "Vale · Early Rural 0 1,000 0 5 9"
   expect tab.is_visible("Bell leads Ames by 700 votes")
+}
+
+test "a district that's already in the race is suggested, and brings its area" {
+  tab = open_count(small_race())
+  tab.click("Add a pile")
+  tab.type("District", "va")
+  tab.click(role(:option, "Vale"))
+  expect tab.value("District") == "Vale" and tab.value("Area") == "rural"
 }
 
 test "each mistake in a pile is explained, and changes nothing" {
