@@ -10,7 +10,7 @@
   --on-air: #f3bd5b;
 }
 
-html, body { background: light-dark(#f5f2eb, #111216); overflow-wrap: break-word }
+html, body { background: light-dark(#f5f2eb, #100f0e); overflow-wrap: break-word }
 h1, h2, h3, p { margin: 0 }
 dialog h2 { margin-bottom: 0.9rem; font-size: 1.3rem }
 h2, h3 { font-family: var(--font-heading) }

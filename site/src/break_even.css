@@ -1,4 +1,4 @@
-.segmented { flex-wrap: wrap }
+.segmented { flex-wrap: wrap; max-width: 100%; height: auto }
 .figures { display: grid; grid-template-columns: 1.15fr 1fr 1fr; gap: 0.75rem; margin: 0 }
 .figures div { min-width: 0 }
 dt, dd { margin: 0; color: var(--muted-foreground); font-size: 0.78rem; font-weight: 400 }

@@ -14,19 +14,21 @@ pub fn margin(gain: Int, ballots: Int) -> F64 {
 
 // A frame that shows the estimate from `low` to `high`, the line across it, and each of `margins`.
 pub fn Frame.around(lead: Int, low: Int, high: Int, margins: [F64]) -> Frame {
+  // The line soars as the ballots near zero, and following it there would flatten all the rest.
   var lowest = min(100.0, margin(lead, max(high, 1)))
-  var highest = min(100.0, margin(lead, max(low, 1)))
+  var highest = min(100.0, margin(lead, max(low, high / 3 + 1)))
   for shown in margins {
     lowest = min(lowest, shown)
     highest = max(highest, shown)
   }
 
   padding = max((high - low) / 8, high / 50 + 1)
+  headroom = max(5.0, (highest - lowest) / 5.0)
   Frame {
     left: max(0, low - padding),
     right: high + padding,
-    bottom: 5 * (lowest / 5.0 - 1.0).floor().to_int_clamped(-20, 20),
-    top: 5 * (highest / 5.0 + 1.0).ceil().to_int_clamped(-20, 20),
+    bottom: 5 * ((lowest - headroom) / 5.0).floor().to_int_clamped(-20, 20),
+    top: 5 * ((highest + headroom) / 5.0).ceil().to_int_clamped(-20, 20),
   }
 }
 

@@ -3,7 +3,11 @@ test "the frame takes in the line and every scenario, with room to spare" {
   expect Frame.around(300, 1200, 2800, [6.5])
     == Frame { left: 1000, right: 3000, bottom: 0, top: 30 }
   expect Frame.around(300, 1200, 2800, [-100.0, 41.0])
-    == Frame { left: 1000, right: 3000, bottom: -100, top: 50 }
+    == Frame { left: 1000, right: 3000, bottom: -100, top: 70 }
+}
+
+test "an estimate that starts at zero doesn't flatten the chart" {
+  expect Frame.around(300, 0, 3000, [6.5]).top == 35
 }
 
 test "every corner of the line wins back exactly the lead" (lead: u16, low: u16, spread: u16) {

@@ -1,15 +1,17 @@
-.sliders { display: grid; gap: 0.45rem; outline: none; font-variant-numeric: tabular-nums }
+.sliders {
+  display: grid;
+  grid-template-columns: fit-content(9rem) minmax(0, 1fr) 4.9rem 4.4rem;
+  gap: 0.45rem 0.7rem;
+  outline: none;
+  font-variant-numeric: tabular-nums;
+}
+
+.sliders > * { grid-column: 1 / -1 }
 .heading { display: flex; flex-wrap: wrap; gap: 0 1rem; align-items: baseline; justify-content: space-between }
 .heading p { font-size: 0.8rem }
 h3 { font-size: 1.1rem }
 
-.slider, .echo {
-  display: grid;
-  grid-template-columns: 5rem minmax(0, 1fr) 4.9rem minmax(3.4rem, auto);
-  gap: 0 0.6rem;
-  align-items: center;
-}
-
+.slider, .echo { display: grid; grid-template-columns: subgrid; align-items: center }
 .slider { --color: var(--candidate, var(--foreground)) }
 strong, label, #echo-label { color: var(--color); font-weight: 700 }
 .votes, .ballots { text-align: end }
@@ -59,7 +61,8 @@ strong, label, #echo-label { color: var(--color); font-weight: 700 }
 .need { margin-top: 0.35rem; padding-inline-start: 0.6rem; border-inline-start: 3px solid var(--foreground) }
 
 @media (width < 36rem) {
-  .slider { grid-template-columns: minmax(0, 1fr) 4.9rem minmax(3.4rem, auto) }
+  .sliders { grid-template-columns: minmax(0, 1fr) 4.9rem 4.4rem }
+  .echo div { grid-column: 1 / -1; margin-top: 0.3rem }
   .track { grid-area: 2 / 1 / auto / -1 }
   [type="range"] { height: 2.25rem }
 }

@@ -26,6 +26,7 @@ view Stack(pile: Pile, projection: Projection, picked: Pile) {
   live tallest = state.race.piles.map(other => Int(other.remaining.high)).max() else 0
 
   <button
+    id="stack-{pile.id}"
     class="plain pile"
     class.echoed={pile.id != picked.id and state.echo.reaches(picked, pile)}
     aria-label={pile.name()}

@@ -46,6 +46,7 @@ pub view WhereTable() {
 
 fn adjust(row: PileNeed) {
   state.pick_pile(row.id)
+  Window.scroll_into_view("stack-{row.id}")
   Window.focus("sliders")
 }
 
