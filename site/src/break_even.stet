@@ -1,7 +1,7 @@
 // The panel that says what the chaser needs from all the uncounted ballots together.
 import ./chart { Chart }
 import ./figures { ballot_count, percent, share_of, vote_count }
-import ./needs { break_even_swing, votes_needed }
+import ./needs { votes_needed }
 import ./shares { whole }
 import ./state
 
@@ -14,10 +14,7 @@ pub view BreakEven() {
     <Figures/>
     <Chart/>
     <div class="row">
-      <button
-        disabled={break_even_swing(state.outlook, state.chase) is none}
-        on.click={state.slide(:break_even(state.chase))}
-      >
+      <button disabled={state.even_swing is none} on.click={state.slide(:break_even(state.chase))}>
         "Swing to break-even"
       </button>
       <button class="ghost" disabled={state.scenario.is_untouched()} on.click={state.slide(:reset)}>

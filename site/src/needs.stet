@@ -65,8 +65,13 @@ pub data PileNeed {
 
 PileNeed is fields.Fields
 
-pub fn pile_needs(race: Race, outlook: Outlook, contest: Contest) -> List<PileNeed> {
-  even_swing = break_even_swing(outlook, contest)
+// `even_swing` is what `break_even_swing` gives, which is slow enough to be worth passing in.
+pub fn pile_needs(
+  race: Race,
+  outlook: Outlook,
+  contest: Contest,
+  even_swing: Int?,
+) -> List<PileNeed> {
   List.filled_by(race.piles.size, position => {
     (pile, projection) = (race.piles[position], outlook.piles[position])
     counted = pile.counted.sum()

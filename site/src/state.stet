@@ -7,8 +7,9 @@ import ./desk_file { read_desk }
 import ./entry { Refusal, with_pile }
 import ./lineup { Entrant, with_lineup }
 import ./moves { Echo, Move }
+import ./needs { break_even_swing }
 import ./projection { project }
-import ./race { Candidate, Pile, Race }
+import ./race { Candidate, Pile }
 import ./sample
 import ./scenario { Scenario }
 import ./standing { contest }
@@ -37,6 +38,7 @@ pub live scenario = @store.value.scenario
 pub live saved = @store.value.saved
 pub live outlook = project(@race, @scenario)
 pub live chase = contest(@race, @followed)
+pub live even_swing = break_even_swing(@outlook, @chase)
 pub live leader_name = @race.candidates[@chase.leader]
 pub live chaser_name = @race.candidates[@chase.chaser]
 pub live can_undo = @history.can_undo()

@@ -1,7 +1,7 @@
 // Where the chaser's votes would have to come from, pile by pile.
 import extra/data_table { column }
 import ./figures { extent, percent, signed, tenths }
-import ./needs { PileNeed, break_even_swing, pile_needs }
+import ./needs { PileNeed, pile_needs }
 import ./state
 
 pub view WhereTable() {
@@ -15,7 +15,7 @@ pub view WhereTable() {
     column("alone", "Needs, here alone"),
   ]
 
-  live rows = pile_needs(state.race, state.outlook, state.chase)
+  live rows = pile_needs(state.race, state.outlook, state.chase, state.even_swing)
   live table = data_table.table(@rows, row => "{row.id}", @columns, default_sort: "-gain")
   live largest_gain = @rows.map(row => row.gain.abs()).max() else 0
 
@@ -63,7 +63,7 @@ view Gain(gain: Int, largest: Int) {
 
 fn describe_swing() -> Text {
   (chaser, leader) = (state.chaser_name, state.leader_name)
-  match break_even_swing(state.outlook, state.chase) {
+  match state.even_swing {
     none => "At this turnout, no swing puts {chaser} ahead of {leader}."
     some(0) => "{chaser} passes {leader} with no share to spare."
     some(swing) if swing > 0 =>
