@@ -79,7 +79,7 @@ view Page() {
 
 view Scenarios() {
   if state.race.piles.is_empty() {
-    <div class="panel empty">
+    <div class="empty">
       <p>"There's nothing to project until the race has a pile of ballots."</p>
       <button class="primary" on.click={@screen = :count}>"Enter the count"</button>
     </div>

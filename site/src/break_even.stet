@@ -62,7 +62,7 @@ view Figures() {
       }
     </div>
     <div id="given">
-      <dt>"Gets, in this scenario"</dt>
+      <dt>"Would get"</dt>
       <dd>{percent(share_of(@given, @ballots))}</dd>
       <dd>"{@given.with_commas()} of {ballot_count(@ballots)}"</dd>
     </div>

@@ -52,7 +52,7 @@ strong, label, #echo-label { color: var(--color); font-weight: 700 }
 
 /* The middle of the thumb stops half a thumb from each end, so the mark's scale does too. */
 .marks { position: absolute; inset: 0 9px; pointer-events: none }
-.mark { position: absolute; inset-block: -1px; width: 3px; translate: -50%; background: var(--foreground) }
+.mark { position: absolute; inset-block: calc(50% - 0.8rem); width: 3px; translate: -50%; background: var(--foreground) }
 
 .echo { margin-top: 0.25rem }
 .echo div { display: flex; flex-wrap: wrap; grid-column: 2 / -1; gap: 0.3rem }

@@ -159,7 +159,7 @@ fn explain_need(projection: Projection, needed: Int?) -> Text {
   match needed {
     _ if projection.ballots == 0 => "This scenario leaves no ballots to count here."
     none => "This pile alone can't put {chaser} ahead of {leader}, even at 100%."
-    some(0) => "{chaser} passes {leader} on the other piles, whatever happens here."
+    some(0) => "{chaser} passes {leader} on the other piles, even at 0% of this one."
     some(share) =>
       "With the other piles as they are, {chaser} passes {leader} at {percent(share)} of this one."
   }

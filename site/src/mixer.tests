@@ -64,6 +64,16 @@ test "the marked share is the first that puts the chaser ahead" {
   expect finishes(tab) == [2777, 2778, 445]
 }
 
+test "a pile may be too small to help, or not be needed" {
+  tab = open_race(small_race())
+  tab.type("Bell's share", "1000")
+  tab.click("Vale · Election day")
+  expect tab.is_visible("Bell passes Ames on the other piles, even at 0% of this one.")
+  tab.click("Follow Cruz")
+  expect tab.is_visible("This pile alone can't put Cruz ahead of Ames, even at 100%.")
+  expect tab.count(css(".mark")) == 0
+}
+
 test "a pile that's fully counted has nothing to trade" {
   tab = open_race(one_pile([6, 4], 0, 0))
   expect tab.is_disabled("Turnout") and tab.is_disabled("Bell's share")

@@ -65,9 +65,9 @@ view Card(number: Int, saved: Saved) {
         </div>
       }
     </dl>
-    <blockquote>{@sentence}</blockquote>
+    <blockquote><Script sentence={@sentence}/></blockquote>
     <div class="row">
-      <button class="small" aria-label="Open {saved.name}" on.click={state.open_scenario(saved)}>
+      <button class="small" aria-label="Open {saved.name}" on.click={open_on_chart(saved)}>
         <Icon name={icons.sliders_horizontal}/>"Open"
       </button>
       <button
@@ -87,6 +87,22 @@ view Card(number: Int, saved: Saved) {
       </button>
     </div>
   </li>
+}
+
+// Every scenario's sentence opens with the same facts, so those are dimmed to bring out the rest.
+view Script(sentence: Str) {
+  match sentence.cut_text("; ") {
+    (facts, some(supposition)) => {
+      <span class="muted">"{facts}; "</span>
+      {supposition}
+    }
+    else => "{sentence}"
+  }
+}
+
+fn open_on_chart(saved: Saved) {
+  state.open_scenario(saved)
+  Window.focus("dot")
 }
 
 action copy_sentence(sentence: Text) {

@@ -28,7 +28,7 @@ test "a scenario that's opened can be changed, and saved again under its name" {
   save_as(tab, "Surge")
   tab.click("Reset sliders")
   tab.click("Open Surge")
-  expect finishes(tab) == [2700, 2880, 420]
+  expect finishes(tab) == [2700, 2880, 420] and tab.is_focused(css("#dot"))
 
   tab.type("Bell's share", "697")
   expect tab.texts(css("#presenter dd")) == ["2,700", "2,880", "420"]
