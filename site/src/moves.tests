@@ -57,3 +57,26 @@ test "aiming stays within the estimates" {
   expect outlook_after(:aim(contest(small_race()), 9000, 0.0)).ballots() == 2800
   expect outlook_after(:aim(contest(small_race()), 0, 0.0)).ballots() == 1200
 }
+
+test "no run of moves on any race loses a vote, or takes a pile out of its estimate" (
+  counted: [u16; 3],
+  low: u16,
+  spread: u16,
+  steps: List<(u8, Share, Turnout)>,
+) {
+  race = one_pile(counted.map(votes => Int(votes)), low, Int(low) + spread)
+  var scenario = Scenario {}
+  for (choice, share, turnout) in steps {
+    move: Move = match choice % 6 {
+      0 => :turnout(1, turnout, :everywhere)
+      1 => :aim(contest(race), share * 100, F64(turnout * 2 - 100))
+      2 => :break_even(contest(race))
+      else => :share(1, choice % 3, share, :same_kind)
+    }
+
+    scenario = after(race, scenario, move)
+    outlook = project(race, scenario)
+    expect outlook.finals().sum() == race.total_counted() + outlook.ballots()
+    expect low <= outlook.ballots() <= Int(low) + spread
+  }
+}

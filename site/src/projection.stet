@@ -20,6 +20,8 @@ pub type Projection {
   }
 
 pub fn Projection.new(ballots: Votes, shares: Shares) -> Projection {
+  claim result.ballots == ballots and result.shares == shares
+
   Projection { ballots, shares, votes: apportion(ballots, shares.parts) }
 }
 
@@ -52,6 +54,7 @@ pub fn project(race: Race, scenario: Scenario) -> Outlook {
 
 fn project_pile(race: Race, scenario: Scenario, pile: Pile) -> Projection {
   claim pile.remaining.low <= result.ballots <= pile.remaining.high
+  claim result.votes.sum() == ballots_at(pile.remaining, scenario.turnout_of(pile))
 
   Projection(ballots_at(pile.remaining, scenario.turnout_of(pile)), scenario.shares_of(race, pile))
 }

@@ -26,6 +26,14 @@ test "the lead is unreachable only once it exceeds the highest estimate" {
   expect open_race(one_pile([600, 400], 0, 199)).texts(css("#standing .badge")) == ["Unreachable"]
 }
 
+test "following a hopeless third candidate doesn't make the lead unreachable" {
+  tab = open_race(one_pile([600, 500, 10], 0, 200))
+  tab.click("Follow Cruz")
+  tab.type("Turnout", "0")
+  expect tab.texts(css("#standing .badge")) == ["Not settled"]
+  expect tab.has_text(css("#sentence"), "too early to call")
+}
+
 test "nobody leads a tie, or a count that hasn't begun" {
   expect open_race(one_pile([5, 9, 9], 0, 0)).is_visible("Bell and Cruz are level")
   expect open_race(one_pile([0, 0], 5, 9)).is_visible("No votes are counted yet")
