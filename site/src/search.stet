@@ -12,6 +12,8 @@ pub fn tipping_point(low: Int, high: Int, is_enough: pure fn(Int) -> Bool) -> In
   var too_little = low - 1, enough = high
   while enough - too_little > 1 {
     invariant low - 1 <= too_little < enough <= high and is_enough(enough)
+
+    // The answer stays between a number that falls short and one that is enough.
     invariant too_little < low or not is_enough(too_little)
 
     middle = too_little + (enough - too_little) / 2

@@ -63,6 +63,4 @@ pub proof fn an_unreachable_lead_holds(race: Race, rival: Candidate, gained: Int
   claim if is_unreachable(race, closest) and rival != closest.leader {
     race.counted_for(rival) + gained < race.counted_for(closest.leader)
   }
-
-  prove rival == closest.leader or race.counted_for(rival) <= race.counted_for(closest.chaser)
 }
