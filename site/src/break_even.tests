@@ -50,3 +50,8 @@ test "there's no break-even when the lead is unreachable" {
   expect tab.is_disabled("Swing to break-even")
   expect tab.count(css("#break-even-line")) == 0 and tab.is_visible("Even +100 isn't enough")
 }
+
+test "a lead that equals the highest estimate can still be tied" {
+  tab = open_race(one_pile([600, 400], 0, 200))
+  expect tab.is_visible("Even +100 only ties") and tab.is_visible("Not settled")
+}

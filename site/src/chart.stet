@@ -110,6 +110,8 @@ view Zones(frame: Frame) {
   <span class="zone-name passes candidate-{state.chase.chaser}">
     if @can_pass {
       "{state.chaser_name} passes {state.leader_name}"
+    } else if state.chase.lead == state.race.most_remaining() {
+      "Even +100 only ties"
     } else {
       "Even +100 isn't enough"
     }

@@ -9,6 +9,8 @@ test "the line, the estimates and the dot are drawn where the axes say" {
   tab = open_race(small_race())
   expect tab.texts(css(".tick")) == ["1,000", "1,500", "2,000", "2,500", "3,000"]
   expect tab.texts(css(".level")) == ["0", "+10", "+20", "+30"]
+  expect tab.attribute(css(".tick", text: "1,500"), "style") == "left: 25%;"
+  expect tab.attribute(css(".level", text: "0"), "style") == "top: 100%;"
 
   // A lead of 300 is 30 points of 1,000 ballots, and 10 points of 3,000.
   line = tab.attribute(css("#break-even-line"), "points") else ""

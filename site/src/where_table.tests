@@ -1,4 +1,4 @@
-import test_tabs { css }
+import test_tabs { css, in_row }
 import ./fixtures { one_pile, small_race }
 import ./pages { open_race }
 
@@ -17,6 +17,13 @@ test "the piles are listed by what they gain, with the shares that they'd need" 
     "Vale · Election day 200 −70 30.0% 30.0% 34.7% 74.3%",
     "Vale · Mail 400 −140 No count 30.0% 34.7% 52.2%",
   ]
+}
+
+test "a gain's bar is to scale, in the color of whoever gains" {
+  tab = open_race(small_race())
+  expect tab.texts(css(".gain.candidate-1")) == ["+300", "+40"]
+  expect tab.texts(css(".gain.candidate-0")) == ["−70", "−140"]
+  expect tab.attribute(in_row("Vale · Mail", css(".scale i")), "style") == "width: 46.7%;"
 }
 
 test "a chaser who is ahead is told what they can spare" {
