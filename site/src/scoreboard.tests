@@ -1,4 +1,5 @@
 import test_tabs { css, open_tab }
+import ./drawn { with_lead_near_the_estimate }
 import ./fixtures { one_pile, small_race }
 import ./pages { open_race }
 
@@ -37,4 +38,12 @@ test "following a hopeless third candidate doesn't make the lead unreachable" {
 test "nobody leads a tie, or a count that hasn't begun" {
   expect open_race(one_pile([5, 9, 9], 0, 0)).is_visible("Bell and Cruz are level")
   expect open_race(one_pile([0, 0], 5, 9)).is_visible("No votes are counted yet")
+}
+
+test "with several piles, the badge and the sentence turn at the same vote, whoever leads" {
+  (leader, excess) = (each(0..3), each(0, 1))
+  tab = open_race(with_lead_near_the_estimate(small_race(), leader, excess))
+  expect tab.texts(css("#standing .badge"))
+    == [if excess == 1 { "Unreachable" } else { "Not settled" }]
+  expect tab.has_text(css("#sentence"), "unreachable") == (excess == 1)
 }

@@ -1,3 +1,4 @@
+import ./drawn { DrawnRace, is_beyond_every_rival, with_lead_near_the_estimate }
 import ./fixtures { one_pile, small_race }
 import ./moves { after }
 import ./scenario { Turnout }
@@ -66,4 +67,21 @@ test "the word unreachable depends on the count alone" (
   turned_out = after(race, Scenario {}, :turnout(1, turnout, :alone))
   said = for_presenter(race, after(race, turned_out, :share(1, 0, share, :alone)))
   expect said.contains("unreachable") == ((Int(first) - second).abs() > high)
+}
+
+test "in any race, the word unreachable needs a lead that no rival can reach" (
+  drawn: DrawnRace,
+  choice: u8,
+) {
+  expect for_presenter(drawn.race(), drawn.scenario()).contains("unreachable")
+    == is_beyond_every_rival(drawn.race())
+
+  leader = choice % drawn.race().candidates.size
+  for excess in -1..=1 {
+    race = with_lead_near_the_estimate(drawn.race(), leader, excess)
+    said = for_presenter(race, drawn.scenario())
+    expect said.contains("unreachable") == is_beyond_every_rival(race)
+    if excess >= 0 { expect said.contains("unreachable") == (excess == 1) }
+    if excess == 1 { expect said.starts_with("{race.candidates[leader]} leads ") }
+  }
 }
