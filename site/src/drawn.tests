@@ -80,7 +80,8 @@ pub fn is_beyond_every_rival(race: Race) -> Bool {
 // Adds votes until `leader` is ahead of the best rival by the highest estimate, plus `excess`.
 pub fn with_lead_near_the_estimate(take race: Race, leader: Size, excess: Int) -> Race {
   totals = counted_totals(race)
-  best_rival = (totals[..leader] + totals[leader + 1..]).max() else panic("a race has two candidates")
+  best_rival =
+    (totals[..leader] + totals[leader + 1..]).max() else panic("a race has two candidates")
   missing = best_rival + race.piles.sum(pile => pile.remaining.high) + excess - totals[leader]
   for candidate in 0..totals.size {
     added = if candidate == leader { missing } else { -missing }

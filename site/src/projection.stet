@@ -32,18 +32,26 @@ pub fn Projection.gain(self, contest: Contest) -> Int {
 
 // The whole race under one scenario. `piles` is in the race's order.
 pub type Outlook { pub readonly counted: List<Int>, pub readonly piles: List<Projection> }
+  claim every pile in @piles { pile.votes.size == @counted.size }
 
 pub fn project(race: Race, scenario: Scenario) -> Outlook {
   // Whatever the scenario is, the counted votes are the race's own.
   claim result.counted.size == race.candidates.size
   claim every candidate in 0..race.candidates.size {
     result.counted[candidate] == race.counted_for(candidate)
+      and result.counted[candidate] == race.piles.sum(pile => pile.counted[candidate])
   }
 
   // Every pile is projected, with a number of votes that's within its estimate.
   claim result.piles.size == race.piles.size
   claim every i in 0..race.piles.size {
     race.piles[i].remaining.low <= result.piles[i].votes.sum() <= race.piles[i].remaining.high
+  }
+
+  // Each pile has the turnout and the shares that the scenario gives it.
+  claim every i, pile in race.piles {
+    result.piles[i].ballots == ballots_at(pile.remaining, scenario.turnout_of(pile))
+      and result.piles[i].shares == scenario.shares_of(race, pile)
   }
 
   Outlook {
@@ -55,22 +63,75 @@ pub fn project(race: Race, scenario: Scenario) -> Outlook {
 fn project_pile(race: Race, scenario: Scenario, pile: Pile) -> Projection {
   claim pile.remaining.low <= result.ballots <= pile.remaining.high
   claim result.votes.sum() == ballots_at(pile.remaining, scenario.turnout_of(pile))
+  claim result.shares == scenario.shares_of(race, pile)
 
   Projection(ballots_at(pile.remaining, scenario.turnout_of(pile)), scenario.shares_of(race, pile))
 }
 
-pub fn Outlook.ballots(self) -> Int { @piles.sum(pile => pile.ballots) }
+pub fn Outlook.ballots(self) -> Int {
+  claim result == @piles.sum(pile => pile.votes.sum())
+
+  @piles.sum(pile => pile.ballots)
+}
 
 pub fn Outlook.projected_for(self, candidate: Candidate) -> Int {
+  require candidate < @counted.size
+  claim 0 <= result <= @piles.sum(pile => pile.ballots)
+
   @piles.sum(pile => pile.votes[candidate])
 }
 
 pub fn Outlook.final_for(self, candidate: Candidate) -> Int {
+  require candidate < @counted.size
+  claim result == @counted[candidate] + @piles.sum(pile => pile.votes[candidate])
+
+  // No scenario takes a counted vote away.
+  claim result >= @counted[candidate]
+
   @counted[candidate] + @projected_for(candidate)
 }
 
 pub fn Outlook.finals(self) -> List<Int> {
-  List.filled_by(@counted.size, candidate => @final_for(candidate))
+  claim result.size == @counted.size
+  claim every candidate, votes in result {
+    votes == @counted[candidate] + @piles.sum(pile => pile.votes[candidate])
+  }
+
+  // Across all the piles, no vote is lost or counted twice.
+  claim result.sum() == @counted.sum() + @piles.sum(pile => pile.ballots)
+
+  finals = List.filled_by(@counted.size, candidate => @final_for(candidate))
+  proof totals_add_up(self, finals, finals.size)
+  finals
 }
 
-pub fn Outlook.gain(self, contest: Contest) -> Int { @piles.sum(pile => pile.gain(contest)) }
+pub fn Outlook.gain(self, contest: Contest) -> Int {
+  require contest.chaser < @counted.size and contest.leader < @counted.size
+  claim result == @projected_for(contest.chaser) - @projected_for(contest.leader)
+
+  @piles.sum(pile => pile.gain(contest))
+}
+
+// The first `count` candidates have the same votes, whether they're added by candidate or by pile.
+proof fn totals_add_up(outlook: Outlook, finals: [Int], count: Size) {
+  require count <= finals.size and finals.size == outlook.counted.size
+  require every candidate, votes in finals {
+    votes == outlook.counted[candidate] + outlook.piles.sum(pile => pile.votes[candidate])
+  }
+
+  claim finals[..count].sum()
+    == outlook.counted[..count].sum() + outlook.piles.sum(pile => pile.votes[..count].sum())
+
+  if count > 0 {
+    totals_add_up(outlook, finals, count - 1)
+    one_more_candidate(outlook.piles, count)
+  }
+}
+
+proof fn one_more_candidate(piles: [Projection], count: Size) {
+  require count > 0 and every pile in piles { count <= pile.votes.size }
+  claim piles.sum(pile => pile.votes[..count].sum())
+    == piles.sum(pile => pile.votes[..count - 1].sum()) + piles.sum(pile => pile.votes[count - 1])
+
+  if piles.size > 0 { one_more_candidate(piles[..piles.size - 1], count) }
+}

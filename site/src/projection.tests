@@ -1,3 +1,4 @@
+import ./drawn { DrawnRace, counted_totals }
 import ./fixtures { one_pile, small_race }
 import ./standing { contest }
 
@@ -29,4 +30,15 @@ test "a district with no count follows the whole race" {
 
 test "a race with no count is split evenly" {
   expect project(one_pile([0, 0, 0], 100, 100), Scenario {}).piles[0].votes == [34, 33, 33]
+}
+
+test "in any race, a pile that hasn't been moved follows the nearest count" (drawn: DrawnRace) {
+  race = drawn.race()
+  outlook = project(race, Scenario {})
+  for position, pile in race.piles {
+    district = Race { ..race, piles: race.piles.filter(other => other.district == pile.district) }
+    counts = [pile.counted, counted_totals(district), counted_totals(race)]
+    followed = counts.first_where(votes => votes.sum() > 0) else pile.counted.map(_ => 1)
+    expect outlook.piles[position].shares == Shares.of_votes(followed)
+  }
 }

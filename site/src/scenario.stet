@@ -23,18 +23,28 @@ pub fn ballots_at(estimate: Estimate, turnout: Turnout) -> Votes {
   claim if turnout == 0 { result == estimate.low }
   claim if turnout == full_turnout { result == estimate.high }
 
+  // In between, it's that many hundredths of the way up, rounded down.
+  claim 0 <= (estimate.high - estimate.low) * turnout - (result - estimate.low) * 100 < 100
+
   estimate.low + (estimate.high - estimate.low) * turnout / full_turnout
 }
 
 pub fn Scenario.is_untouched(self) -> Bool { @turnouts.is_empty() and @shares.is_empty() }
 
 pub fn Scenario.turnout_of(self, pile: Pile) -> Turnout {
+  claim if @turnouts.get(pile.id) is some(chosen) { result == chosen } else { result == 50 }
+
   @turnouts.get(pile.id) else (full_turnout / 2)
 }
 
 pub fn Scenario.shares_of(self, race: Race, pile: Pile) -> Shares {
   require pile.counted.size == race.candidates.size
   claim result.parts.size == race.candidates.size
+  claim if @shares.get(pile.id) is some(chosen) and chosen.parts.size == race.candidates.size {
+    result == chosen
+  } else {
+    result == Shares.of_votes(nearest_count(race, pile).1)
+  }
 
   match @shares.get(pile.id) {
     some(chosen) if chosen.parts.size == race.candidates.size => chosen

@@ -17,6 +17,11 @@ pub fn Shares.of_votes(votes: [Int]) -> Shares {
   require votes.size >= 2 and votes.sum() > 0 and votes.all(count => count >= 0)
   claim result.parts.size == votes.size
 
+  // Each share is less than a tenth of a point from its exact proportion.
+  claim every i in 0..votes.size {
+    -votes.sum() < whole * votes[i] - result.parts[i] * votes.sum() < votes.sum()
+  }
+
   Shares { parts: apportion(whole, votes) }
 }
 
