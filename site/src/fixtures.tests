@@ -49,10 +49,10 @@ pub fn small_race() -> Race {
   }
 }
 
-// A race whose only pile is Port's mail, with as many of Ames, Bell and Cruz as `counted` has votes
-// for.
+// A race whose only pile is Port's mail, with as many of Ames, Bell, Cruz and Dunn as `counted` has
+// votes for.
 pub fn one_pile(counted: List<Int>, low: Votes, high: Votes) -> Race {
-  names: List<Text> = ["Ames", "Bell", "Cruz"]
+  names: List<Text> = ["Ames", "Bell", "Cruz", "Dunn"]
   remaining = Estimate { low, high }
   pile = Pile { id: 1, district: "Port", area: :city, kind: :mail, counted, remaining }
   Race { title: "Mayor", candidates: names[..counted.size], piles: [pile] }

@@ -6,6 +6,8 @@ import ./search { tipping_point }
 import ./shares { Shares, whole }
 import ./standing { Contest }
 
+part proofs/needs
+
 // The fewest of `contested` ballots that overturn `lead`, if the leader gets the rest of them.
 pub fn votes_needed(lead: Int, contested: Int) -> Int? {
   require lead >= 0 and contested >= 0
@@ -18,28 +20,91 @@ pub fn votes_needed(lead: Int, contested: Int) -> Int? {
   if contested > lead { (contested + lead) / 2 + 1 } else { none }
 }
 
+fn is_among(contest: Contest, piles: [Projection]) -> Bool {
+  contest.leader != contest.chaser
+    and piles.all(pile => contest.leader < pile.votes.size and contest.chaser < pile.votes.size)
+}
+
 // The chaser's gain in a pile if `swing` is added to their share of it.
 fn gain_after(pile: Projection, contest: Contest, swing: Int) -> Int {
   Projection(pile.ballots, pile.shares.swung(contest.chaser, swing)).gain(contest)
-}
-
-// The swing, the same in every pile, at which the chaser's gain reaches `wanted`.
-pub fn swing_to_gain(piles: [Projection], contest: Contest, wanted: Int) -> Int? {
-  claim (result is none) == (total_gain_after(piles, contest, whole) < wanted)
-  claim if result is some(swing) {
-    total_gain_after(piles, contest, swing) >= wanted
-      and (swing == -whole or total_gain_after(piles, contest, swing - 1) < wanted)
-  }
-
-  tipping_point(-whole, whole, swing => total_gain_after(piles, contest, swing) >= wanted)
 }
 
 fn total_gain_after(piles: [Projection], contest: Contest, swing: Int) -> Int {
   piles.sum(pile => gain_after(pile, contest, swing))
 }
 
-// The even swing that just puts the chaser ahead. It's negative if they have votes to spare.
+// The same gain, if the chaser's votes were rounded down and the leader's up.
+fn sure_gain_after(pile: Projection, contest: Contest, swing: Int) -> Int {
+  parts = pile.shares.swung(contest.chaser, swing).parts
+  pile.ballots * parts[contest.chaser] / whole
+    - (pile.ballots * parts[contest.leader]).ceil_div(whole)
+}
+
+fn total_sure_gain_after(piles: [Projection], contest: Contest, swing: Int) -> Int {
+  piles.sum(pile => sure_gain_after(pile, contest, swing))
+}
+
+spec fn gains_at_least(piles: [Projection], contest: Contest, swing: Int, wanted: Int) -> Bool {
+  if total_gain_after(piles, contest, swing) returns gain { gain >= wanted }
+}
+
+// The lowest swing, the same in every pile, from which the chaser's gain stays at `wanted` or more.
+pub fn swing_to_gain(piles: [Projection], contest: Contest, wanted: Int) -> Int? {
+  require is_among(contest, piles)
+  claim (result is none) == (piles.sum(pile => pile.ballots) < wanted)
+  claim if total_gain_after(piles, contest, whole) returns most {
+    (result is none) == (most < wanted)
+  }
+
+  claim if result is some(swing) {
+    -whole <= swing <= whole
+      and (swing == -whole or total_gain_after(piles, contest, swing - 1) < wanted)
+  }
+
+  claim if result is some(swing) {
+    every higher in swing..=whole { gains_at_least(piles, contest, higher, wanted) }
+  }
+
+  proof a_sweep_gains_every_ballot(piles, contest)
+
+  // Rounding to whole votes can make the gain dip as the swing rises, so halving alone might stop
+  // just below a dip. The sure gain never dips, so this halves on that, and then steps down.
+  var swing = try tipping_point(
+    -whole,
+    whole,
+    tried => total_sure_gain_after(piles, contest, tried) >= wanted,
+  )
+  prove every higher in swing..=whole { gains_at_least(piles, contest, higher, wanted) } by {
+    sure_gains_are_kept(piles, contest, swing, higher)
+  }
+
+  while swing > -whole and total_gain_after(piles, contest, swing - 1) >= wanted {
+    invariant -whole <= swing <= whole
+    invariant every higher in swing..=whole { gains_at_least(piles, contest, higher, wanted) }
+
+    swing -= 1
+  }
+
+  swing
+}
+
+// The lowest even swing from which the chaser stays ahead. It's negative if they have votes to
+// spare.
 pub fn break_even_swing(outlook: Outlook, contest: Contest) -> Int? {
+  require is_among(contest, outlook.piles)
+  claim (result is none) == (outlook.ballots() <= contest.lead)
+  claim if result is some(swing) {
+    -whole <= swing <= whole
+      and (swing == -whole or total_gain_after(outlook.piles, contest, swing - 1) <= contest.lead)
+  }
+
+  claim if result is some(swing) {
+    every higher in swing..=whole {
+      gains_at_least(outlook.piles, contest, higher, contest.lead + 1)
+    }
+  }
+
   swing_to_gain(outlook.piles, contest, contest.lead + 1)
 }
 

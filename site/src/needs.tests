@@ -1,4 +1,6 @@
+import ./drawn { DrawnRace }
 import ./fixtures { one_pile, small_race }
+import ./moves { Move, after }
 import ./projection { project }
 import ./scenario { Scenario }
 import ./standing { contest }
@@ -43,4 +45,52 @@ test "in a race of two, the search agrees with trying every share" (
   expect share_needed_alone(outlook, contest(race), 0) == first_winning
   expect break_even_swing(outlook, contest(race))
     == first_winning.map(share => share - outlook.piles[0].shares.parts[1])
+}
+
+// Makes the move as a slider would, and compares the two finishes.
+fn passes_after(race: Race, start: Scenario, chase: Contest, move: Move) -> Bool {
+  finals = project(race, after(race, start, move)).finals()
+  finals[chase.chaser] > finals[chase.leader]
+}
+
+test "a share isn't named if a higher one falls short" {
+  race = one_pile([335, 157, 265], 84, 84)
+  (outlook, chase) = (project(race, Scenario {}), contest(race))
+  expect [900, 901, 902, 903].map(
+    share => passes_after(race, Scenario {}, chase, :share(1, 2, share, :alone))
+  ) == [false, true, false, true]
+
+  expect share_needed_alone(outlook, chase, 0) == 903
+  expect break_even_swing(outlook, chase) == 903 - 350
+}
+
+// Tries every number from 100% down, and gives the last before one fails.
+fn lowest_safe(lowest: Int, passes: fn(Int) -> Bool) -> Int? {
+  var found: Int? = none
+  for tried in reverse lowest..=whole {
+    if not passes(tried) { break }
+    found = tried
+  }
+
+  found
+}
+
+test "in any race, what's needed agrees with trying every share and every swing" (
+  drawn: DrawnRace,
+  followed: u8,
+  picked: u8,
+) {
+  (race, start) = (drawn.race(), drawn.scenario())
+  (outlook, chase) = (project(race, start), contest(race, followed % race.candidates.size))
+  position = picked % race.piles.size
+  id = race.piles[position].id
+
+  expect share_needed_alone(outlook, chase, position) == lowest_safe(
+    0,
+    share => passes_after(race, start, chase, :share(id, chase.chaser, share, :alone)),
+  )
+  expect break_even_swing(outlook, chase) == lowest_safe(
+    -whole,
+    swing => passes_after(race, start, chase, :nudge(chase.chaser, swing, 0)),
+  )
 }

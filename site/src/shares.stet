@@ -49,6 +49,9 @@ pub fn Shares.giving(self, candidate: Size, share: Share) -> Shares {
 // Adds `swing` to one candidate's share, which stops at 0% and at 100%.
 pub fn Shares.swung(self, candidate: Size, swing: Int) -> Shares {
   require candidate < @parts.size
+  claim result.parts.size == @parts.size
+  claim result.parts[candidate] == max(0, min(whole, @parts[candidate] + swing))
+  claim result == @giving(candidate, result.parts[candidate])
 
   @giving(candidate, (@parts[candidate] + swing).clamp(0, whole))
 }

@@ -66,6 +66,7 @@ fn describe_swing() -> Text {
   match state.even_swing {
     none => "At this turnout, no swing puts {chaser} ahead of {leader}."
     some(0) => "{chaser} passes {leader} with no share to spare."
+    some(swing) if swing > 0 and state.outlook.gain(state.chase) > state.chase.lead => "{chaser} passes {leader} only by rounding. Another {tenths(swing)} points in every pile would make it firm."
     some(swing) if swing > 0 =>
       "Another {tenths(swing)} points in every pile would put {chaser} ahead of {leader}."
     some(swing) =>

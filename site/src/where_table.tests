@@ -44,3 +44,11 @@ test "a pile's name leads to its sliders" {
   tab.click("Adjust Vale · Mail")
   expect tab.texts(css("#pile-name")) == ["Vale · Mail"] and tab.is_focused(css("#sliders"))
 }
+
+test "a chaser who is ahead just below a share that falls short is told so" {
+  tab = open_race(one_pile([0, 0, 0, 0], 6, 6))
+  tab.type("Bell's share", "252")
+  expect tab.texts(css("#outcome dd")) == ["1 ahead", "of Ames"]
+  expect tab.texts(css("#swing"))
+    == ["Bell passes Ames only by rounding. Another 12.2 points in every pile would make it firm."]
+}
