@@ -86,3 +86,15 @@ test "the scenario is still there after a reload" {
   tab.reload()
   expect percentages(tab) == ["15.0", "80.0", "5.0"]
 }
+
+test "the named share stays true while the slider that it's about is moving" {
+  tab = open_race(one_pile([335, 157, 265], 84, 84))
+  for (share, outcome) in [
+    ("901", "1 ahead"), ("902", "Level"), ("903", "1 ahead"), ("1000", "14 ahead"),
+  ] {
+    tab.type("Cruz's share", share)
+    expect tab.texts(css("#outcome dt + dd")) == [outcome]
+    expect tab.has_text(css("#pile-need"), "Cruz passes Ames at 90.3%")
+    expect tab.texts(css("#where tbody tr:has(button)"))[0].ends_with(" 90.3%")
+  }
+}

@@ -108,12 +108,51 @@ pub fn break_even_swing(outlook: Outlook, contest: Contest) -> Int? {
   swing_to_gain(outlook.piles, contest, contest.lead + 1)
 }
 
-// The share of one pile that puts the chaser ahead, if every other pile stays as it is.
-pub fn share_needed_alone(outlook: Outlook, contest: Contest, position: Size) -> Int? {
+// The lowest share of `pile` from which the chaser's gain there stays at `wanted` or more.
+fn share_to_gain(pile: Projection, contest: Contest, wanted: Int) -> Int? {
+  require is_among(contest, [pile])
+  spec from = pile.shares.parts[contest.chaser]
+  claim (result is none) == (pile.ballots < wanted)
+  claim if result is some(share) {
+    0 <= share <= whole
+      and (share == 0 or total_gain_after([pile], contest, share - 1 - from) < wanted)
+  }
+
+  claim if result is some(share) {
+    every higher in share..=whole { gains_at_least([pile], contest, higher - from, wanted) }
+  }
+
+  swing = try swing_to_gain([pile], contest, wanted)
+  max(0, pile.shares.parts[contest.chaser] + swing)
+}
+
+// The lowest share of one pile from which the chaser stays ahead, if every other pile stays as it
+// is. A slider that's been moved still works from the shares that it began with, which are `held`.
+pub fn share_needed_alone(
+  outlook: Outlook,
+  contest: Contest,
+  position: Size,
+  held: Shares? = none,
+) -> Int? {
+  require position < outlook.piles.size and is_among(contest, outlook.piles)
+  require (held else outlook.piles[position].shares).parts.size == outlook.counted.size
+  spec here = outlook.piles[position]
+  spec elsewhere = outlook.piles.without(position)
+    .sum(other => other.votes[contest.chaser] - other.votes[contest.leader])
+  claim (result is none) == (elsewhere + here.ballots <= contest.lead)
+  claim result == share_to_gain(
+    Projection(here.ballots, held else here.shares),
+    contest,
+    contest.lead + 1 - elsewhere,
+  )
+
   pile = outlook.piles[position]
   gain_elsewhere = outlook.gain(contest) - pile.gain(contest)
-  swing = try swing_to_gain([pile], contest, contest.lead + 1 - gain_elsewhere)
-  max(0, pile.shares.parts[contest.chaser] + swing)
+  share_to_gain(
+    Projection(pile.ballots, held else pile.shares),
+    contest,
+    contest.lead + 1 - gain_elsewhere,
+  )
 }
 
 // One pile as the chaser sees it. The last four fields are their shares of it.
@@ -136,6 +175,7 @@ pub fn pile_needs(
   outlook: Outlook,
   contest: Contest,
   even_swing: Int?,
+  held: [Shares?],
 ) -> List<PileNeed> {
   List.filled_by(race.piles.size, position => {
     (pile, projection) = (race.piles[position], outlook.piles[position])
@@ -150,7 +190,7 @@ pub fn pile_needs(
       with_even_swing: even_swing.map(
         swing => projection.shares.swung(contest.chaser, swing).parts[contest.chaser]
       ),
-      alone: share_needed_alone(outlook, contest, position),
+      alone: share_needed_alone(outlook, contest, position, held[position]),
     }
   })
 }

@@ -15,7 +15,8 @@ pub view WhereTable() {
     column("alone", "Needs, here alone"),
   ]
 
-  live rows = pile_needs(state.race, state.outlook, state.chase, state.even_swing)
+  live rows =
+    pile_needs(state.race, state.outlook, state.chase, state.even_swing, state.held_shares)
   live table = data_table.table(@rows, row => "{row.id}", @columns, default_sort: "-gain")
   live largest_gain = @rows.map(row => row.gain.abs()).max() else 0
 
