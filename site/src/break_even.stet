@@ -1,8 +1,6 @@
 // The panel that says what the chaser needs from all the uncounted ballots together.
 import ./chart { Chart }
 import ./figures { ballot_count, percent, share_of, vote_count }
-import ./needs { votes_needed }
-import ./shares { whole }
 import ./state
 
 pub view BreakEven() {
@@ -43,22 +41,20 @@ view ChaserChoice() {
 view Figures() {
   live ballots = state.outlook.ballots()
   live given = state.outlook.projected_for(state.chase.chaser)
-  live contested = @given + state.outlook.projected_for(state.chase.leader)
   live ahead_by = state.outlook.gain(state.chase) - state.chase.lead
 
   <dl class="figures">
     <div id="needed">
       <dt>"Needs"</dt>
-      if votes_needed(state.chase.lead, @contested) is some(needed) {
-        // A need is rounded up, so that the share that's shown is always enough.
-        <dd>{percent((needed * whole).ceil_div(@ballots))}</dd>
+      if state.need is some(need) {
+        <dd>{percent(need.share)}</dd>
         <dd>
-          {vote_count(needed)}
-          if @contested < @ballots { ", if others take {(@ballots - @contested).with_commas()}" }
+          {vote_count(need.votes)}
+          if need.others > 0 { ", if others take {need.others.with_commas()}" }
         </dd>
       } else {
         <dd>"Too many"</dd>
-        <dd>"This scenario leaves the two of them {ballot_count(@contested)}"</dd>
+        <dd>"This scenario leaves only {ballot_count(@ballots)}"</dd>
       }
     </div>
     <div id="given">

@@ -7,8 +7,8 @@ with test_tabs
 test "the figures say what the chaser needs, gets and ends with" {
   tab = open_race(small_race())
 
-  // Cruz takes 170 of the 2,000, and 1,066 to 764 overturns a lead of 300.
-  expect tab.texts(css("#needed dd")) == ["53.3%", "1,066 votes, if others take 170"]
+  // At break-even Cruz is down to 152 of the 2,000, and 1,075 to 773 overturns a lead of 300.
+  expect tab.texts(css("#needed dd")) == ["53.8%", "1,075 votes, if others take 152"]
   expect tab.texts(css("#given dd")) == ["49.0%", "980 of 2,000 ballots"]
   expect tab.texts(css("#outcome dd")) == ["170 short", "of Ames"]
 
@@ -28,8 +28,9 @@ test "another trailing candidate can be followed" {
   tab = open_race(small_race())
   tab.click("Follow Cruz")
   expect tab.is_visible("What Cruz needs")
-  expect tab.texts(css("#needed dd"))
-    == ["Too many", "This scenario leaves the two of them 1,020 ballots"]
+
+  // 1,800 to 98 overturns a lead of 1,700.
+  expect tab.texts(css("#needed dd")) == ["90.0%", "1,800 votes, if others take 102"]
   expect tab.texts(css("#outcome dd")) == ["2,380 short", "of Ames"]
   expect tab.is_visible("Ames leads Bell by 300 votes")
 }
@@ -54,4 +55,27 @@ test "there's no break-even when the lead is unreachable" {
 test "a lead that equals the highest estimate can still be tied" {
   tab = open_race(one_pile([600, 400], 0, 200))
   expect tab.is_visible("Even +100 only ties") and tab.is_visible("Not settled")
+}
+
+test "a chaser who can only pass by taking a third candidate's votes is told the same share everywhere" {
+  tab = open_race(one_pile([4000, 3200, 2800], 1000, 1000))
+
+  // The other 12.5% splits 40 to 28, which leaves Ames 74 votes and Cruz 51.
+  expect tab.texts(css("#needed dd")) == ["87.5%", "875 votes, if others take 51"]
+  expect tab.has_text(css("#pile-need"), "Bell passes Ames at 87.5%")
+  expect tab.texts(css("#where tbody tr:has(button)"))[0].ends_with(" 87.5% 87.5%")
+
+  tab.click("Swing to break-even")
+  expect finishes(tab) == [4074, 4075, 2851]
+}
+
+test "it's too many only when every ballot wouldn't be enough" {
+  tab = open_race(one_pile([4000, 3200, 2800], 800, 801))
+  expect tab.texts(css("#needed dd")) == ["Too many", "This scenario leaves only 800 ballots"]
+  expect tab.is_disabled("Swing to break-even")
+  expect tab.is_visible("This pile alone can't put Bell ahead of Ames, even at 100%.")
+
+  tab.type("Turnout", "100")
+  expect tab.texts(css("#needed dd")) == ["100.0%", "801 votes"]
+  expect tab.has_text(css("#pile-need"), "Bell passes Ames at 100.0%")
 }

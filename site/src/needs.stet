@@ -25,9 +25,17 @@ fn is_among(contest: Contest, piles: [Projection]) -> Bool {
     and piles.all(pile => contest.leader < pile.votes.size and contest.chaser < pile.votes.size)
 }
 
-// The chaser's gain in a pile if `swing` is added to their share of it.
+// A pile with `swing` added to the chaser's share of it.
+fn pile_after(pile: Projection, contest: Contest, swing: Int) -> Projection {
+  require contest.chaser < pile.votes.size
+  claim result.ballots == pile.ballots and result.votes.size == pile.votes.size
+  claim result.shares == pile.shares.swung(contest.chaser, swing)
+
+  Projection(pile.ballots, pile.shares.swung(contest.chaser, swing))
+}
+
 fn gain_after(pile: Projection, contest: Contest, swing: Int) -> Int {
-  Projection(pile.ballots, pile.shares.swung(contest.chaser, swing)).gain(contest)
+  pile_after(pile, contest, swing).gain(contest)
 }
 
 fn total_gain_after(piles: [Projection], contest: Contest, swing: Int) -> Int {
@@ -106,6 +114,42 @@ pub fn break_even_swing(outlook: Outlook, contest: Contest) -> Int? {
   }
 
   swing_to_gain(outlook.piles, contest, contest.lead + 1)
+}
+
+// What the chaser needs from all the piles together. At the break-even `swing`, the candidates who
+// aren't in the contest take `others`. The chaser then needs `votes`, or `share` of all the
+// ballots.
+pub data Need { swing: Int, others: Int, votes: Int, share: Int }
+
+// The other candidates give way as they do under a slider. If their votes were held fixed, this
+// could find no way to pass the leader where a slider does.
+pub fn overall_need(outlook: Outlook, contest: Contest) -> Need? {
+  require is_among(contest, outlook.piles) and contest.lead >= 0
+  claim (result is none) == (outlook.ballots() <= contest.lead)
+  claim result?.swing == break_even_swing(outlook, contest)
+
+  // It's the fewest votes that pass the leader, and the share is enough to give that many.
+  claim if result is some(need) {
+    0 <= need.others <= outlook.ballots() - need.votes
+      and every votes in 0..=outlook.ballots() - need.others {
+        (votes > contest.lead + outlook.ballots() - need.others - votes) == (votes >= need.votes)
+      }
+  }
+
+  claim if result is some(need) { need.share * outlook.ballots() >= need.votes * whole }
+
+  swing = try break_even_swing(outlook, contest)
+  piles = outlook.piles.map(pile => pile_after(pile, contest, swing))
+  ballots = outlook.ballots()
+  contested = piles.sum(pile => pile.votes[contest.chaser] + pile.votes[contest.leader])
+  proof two_candidates_votes(piles, contest)
+  prove piles.sum(pile => pile.ballots) == ballots
+  votes = votes_needed(contest.lead, contested) else panic("the break-even swing fell short")
+
+  // In a small pile, rounding can make the sliders need more than the votes' own share.
+  on_the_sliders = piles.sum(pile => pile.ballots * pile.shares.parts[contest.chaser]) / ballots
+  share = max((votes * whole).ceil_div(ballots), on_the_sliders)
+  Need { swing, others: ballots - contested, votes, share }
 }
 
 // The lowest share of `pile` from which the chaser's gain there stays at `wanted` or more.

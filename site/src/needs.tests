@@ -94,3 +94,43 @@ test "in any race, what's needed agrees with trying every share and every swing"
     swing => passes_after(race, start, chase, :nudge(chase.chaser, swing, 0)),
   )
 }
+
+test "in any race, the overall need agrees with the table and with swinging to break-even" (
+  drawn: DrawnRace,
+  followed: u8,
+) {
+  (race, start) = (drawn.race(), drawn.scenario())
+  (outlook, chase) = (project(race, start), contest(race, followed % race.candidates.size))
+  overall = overall_need(outlook, chase)
+  rows =
+    pile_needs(race, outlook, chase, overall?.swing, List<Shares?>.filled(race.piles.size, none))
+  need = overall else {
+    expect rows.all(row => row.alone is none and row.with_even_swing is none)
+    return
+  }
+
+  swung = project(race, after(race, start, :break_even(chase)))
+  (won, lost) = (swung.projected_for(chase.chaser), swung.projected_for(chase.leader))
+  expect won >= need.votes and need.others == outlook.ballots() - won - lost
+  for position, row in rows {
+    expect row.with_even_swing == swung.piles[position].shares.parts[chase.chaser]
+  }
+
+  // The share is never more than the swing gives, but for rounding by a vote in each pile.
+  expect need.share <= whole and (need.share - 1) * outlook.ballots() < (won + rows.size) * whole
+}
+
+test "with one pile, the overall share is enough on its slider" (counted: [u8; 4], left: u8) {
+  race = one_pile(counted.map(votes => Int(votes)), left, left)
+  (outlook, chase) = (project(race, Scenario {}), contest(race))
+  match (overall_need(outlook, chase), share_needed_alone(outlook, chase, 0)) {
+    (some(need), some(alone)) => {
+      expect need.share >= alone
+      expect passes_after(race, Scenario {}, chase, :share(1, chase.chaser, need.share, :alone))
+
+      // The two differ by less than one vote, once the share is rounded up.
+      expect (need.share - 1 - alone) * left < whole
+    }
+    (overall, alone) => expect overall is none and alone is none
+  }
+}

@@ -7,7 +7,7 @@ import ./desk_file { read_desk }
 import ./entry { Refusal, with_pile }
 import ./lineup { Entrant, with_lineup }
 import ./moves { Echo, Move }
-import ./needs { break_even_swing }
+import ./needs { overall_need }
 import ./projection { project }
 import ./race { Candidate, Pile }
 import ./sample
@@ -39,7 +39,8 @@ pub live scenario = @store.value.scenario
 pub live saved = @store.value.saved
 pub live outlook = project(@race, @scenario)
 pub live chase = contest(@race, @followed)
-pub live even_swing = break_even_swing(@outlook, @chase)
+pub live need = overall_need(@outlook, @chase)
+pub live even_swing = @need?.swing
 pub live leader_name = @race.candidates[@chase.leader]
 pub live chaser_name = @race.candidates[@chase.chaser]
 pub live can_undo = @history.can_undo()

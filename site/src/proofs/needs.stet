@@ -81,3 +81,10 @@ proof fn a_sweep_gains_every_ballot(piles: [Projection], contest: Contest) {
     a_sweep_of_a_pile(pile, contest)
   }
 }
+
+proof fn two_candidates_votes(piles: [Projection], contest: Contest) {
+  require is_among(contest, piles)
+  claim piles.sum(pile => pile.votes[contest.chaser] - pile.votes[contest.leader])
+    <= piles.sum(pile => pile.votes[contest.chaser] + pile.votes[contest.leader])
+    <= piles.sum(pile => pile.ballots)
+}
