@@ -19,7 +19,18 @@ pub type Move =
   | break_even(contest: Contest)
   | reset
 
+// The piles that each choice of echo stands for, which always include the one that's moved.
+spec fn is_similar(echo: Echo, moved: Pile, other: Pile) -> Bool {
+  echo == :everywhere
+    or (echo == :alone and other.id == moved.id)
+    or (echo == :same_kind and other.kind == moved.kind)
+    or (echo == :same_area and other.area == moved.area)
+    or (echo == :same_district and other.district == moved.district)
+}
+
 pub fn Echo.reaches(self, moved: Pile, other: Pile) -> Bool {
+  claim result == is_similar(self, moved, other)
+
   match self {
     :alone => other.id == moved.id
     :same_kind => other.kind == moved.kind
@@ -42,6 +53,14 @@ pub fn Move.continues(self, earlier: Move) -> Bool {
 
 // An echo repeats the change and not the new value, so piles that differed still do.
 pub fn after(race: Race, start: Scenario, move: Move) -> Scenario {
+  // A share's move leaves every turnout alone, and a turnout's leaves every share alone.
+  claim if move is :share(_, _, _, _) | :break_even(_) {
+    identical(result.turnouts, start.turnouts)
+  }
+
+  claim if move is :turnout(_, _, _) { identical(result.shares, start.shares) }
+  claim if move is :reset { result.turnouts.is_empty() and result.shares.is_empty() }
+
   match move {
     :share(id, candidate, share, echo) => {
       moved = race.piles[race.position_of(id) else return start]
@@ -64,6 +83,24 @@ pub fn after(race: Race, start: Scenario, move: Move) -> Scenario {
   }
 }
 
+// Whether `now` gives `pile` the shares that it had in `start`, with `swing` added to one.
+spec fn has_swung(
+  race: Race,
+  pile: Pile,
+  start: Scenario,
+  now: Scenario,
+  candidate: Candidate,
+  swing: Int,
+) -> Bool {
+  if pile.counted.size == race.candidates.size
+      and candidate < race.candidates.size
+      and -whole <= swing <= whole
+      and start.shares_of(race, pile) returns before
+      and before.swung(candidate, swing) returns moved {
+    now.shares.get(pile.id) == moved
+  }
+}
+
 fn swung(
   race: Race,
   take scenario: Scenario,
@@ -71,20 +108,69 @@ fn swung(
   candidate: Candidate,
   swing: Int,
 ) -> Scenario {
+  claim identical(result.turnouts, old scenario.turnouts)
+  claim every id: Size {
+    piles.any(pile => pile.id == id) or result.shares.get(id) == (old scenario).shares.get(id)
+  }
+
+  claim if swing == 0 { identical(result, old scenario) }
+  claim if swing != 0 and piles.all_distinct(pile => pile.id) {
+    every pile in piles {
+      has_swung(race, pile, old scenario, result, candidate, swing)
+    }
+  }
+
   // Shares that haven't moved are left to follow the count.
   if swing == 0 { return scenario }
 
-  for pile in piles {
+  for at, pile in piles {
+    invariant identical(scenario.turnouts, old scenario.turnouts)
+    invariant every id: Size {
+      piles[..at].any(done => done.id == id)
+        or scenario.shares.get(id) == (old scenario).shares.get(id)
+    }
+
+    invariant if piles.all_distinct(other => other.id) {
+      every done in piles[..at] {
+        has_swung(race, done, old scenario, scenario, candidate, swing)
+      }
+    }
+
     scenario.shares[pile.id] = scenario.shares_of(race, pile).swung(candidate, swing)
   }
 
   scenario
 }
 
+spec fn stepped(turnout: Turnout, steps: Int) -> Int { max(0, min(100, turnout + steps)) }
+
 fn turned_out(take scenario: Scenario, piles: [Pile], steps: Int) -> Scenario {
+  claim identical(result.shares, old scenario.shares)
+  claim every id: Size {
+    piles.any(pile => pile.id == id) or result.turnouts.get(id) == (old scenario).turnouts.get(id)
+  }
+
+  claim if piles.all_distinct(pile => pile.id) {
+    every pile in piles {
+      result.turnout_of(pile) == stepped((old scenario).turnout_of(pile), steps)
+    }
+  }
+
   if steps == 0 { return scenario }
 
-  for pile in piles {
+  for at, pile in piles {
+    invariant identical(scenario.shares, old scenario.shares)
+    invariant every id: Size {
+      piles[..at].any(done => done.id == id)
+        or scenario.turnouts.get(id) == (old scenario).turnouts.get(id)
+    }
+
+    invariant if piles.all_distinct(other => other.id) {
+      every done in piles[..at] {
+        scenario.turnout_of(done) == stepped((old scenario).turnout_of(done), steps)
+      }
+    }
+
     scenario.turnouts[pile.id] = (scenario.turnout_of(pile) + steps).clamp(0, full_turnout)
   }
 
@@ -110,4 +196,84 @@ fn aimed(race: Race, start: Scenario, contest: Contest, ballots: Int, margin: F6
     contest.chaser,
     swing_to_gain(outlook.piles, contest, gain) else whole,
   )
+}
+
+// The moved pile gets the share that was asked for, and its rivals give way as `giving` says.
+pub proof fn a_slider_gets_its_share(
+  race: Race,
+  start: Scenario,
+  moved: Pile,
+  candidate: Candidate,
+  share: Share,
+  echo: Echo,
+) {
+  require race.has_distinct_ids() and race.piles.has(moved) and candidate < race.candidates.size
+  claim if after(race, start, :share(moved.id, candidate, share, echo)) returns now
+      and start.shares_of(race, moved) returns before
+      and before.giving(candidate, share) returns asked {
+    now.shares_of(race, moved) == asked and asked.parts[candidate] == share
+  }
+}
+
+// An echo swings each similar pile by as many points as the moved one, and touches no other.
+pub proof fn a_share_is_echoed(
+  race: Race,
+  start: Scenario,
+  moved: Pile,
+  other: Pile,
+  candidate: Candidate,
+  share: Share,
+  echo: Echo,
+) {
+  require race.has_distinct_ids()
+    and race.piles.has(moved)
+    and race.piles.has(other)
+    and candidate < race.candidates.size
+  claim if after(race, start, :share(moved.id, candidate, share, echo)) returns now
+      and start.shares_of(race, moved) returns before {
+    swing = share - before.parts[candidate]
+    if swing != 0 and is_similar(echo, moved, other) {
+      has_swung(race, other, start, now, candidate, swing)
+    } else {
+      now.shares.get(other.id) == start.shares.get(other.id)
+    }
+  }
+}
+
+// The moved pile gets the turnout that was asked for, each similar pile goes as many steps, and no
+// other moves.
+pub proof fn a_turnout_is_echoed(
+  race: Race,
+  start: Scenario,
+  moved: Pile,
+  other: Pile,
+  turnout: Turnout,
+  echo: Echo,
+) {
+  require race.has_distinct_ids() and race.piles.has(moved) and race.piles.has(other)
+  claim if after(race, start, :turnout(moved.id, turnout, echo)) returns now {
+    steps = if is_similar(echo, moved, other) { turnout - start.turnout_of(moved) } else { 0 }
+    now.turnout_of(moved) == turnout
+      and now.turnout_of(other) == stepped(start.turnout_of(other), steps)
+  }
+}
+
+// An arrow key moves every pile alike.
+pub proof fn a_nudge_moves_every_pile(
+  race: Race,
+  start: Scenario,
+  pile: Pile,
+  candidate: Candidate,
+  swing: i16,
+  steps: i16,
+) {
+  require race.has_distinct_ids() and race.piles.has(pile)
+  claim if after(race, start, :nudge(candidate, swing, steps)) returns now {
+    now.turnout_of(pile) == stepped(start.turnout_of(pile), steps)
+      and if swing == 0 {
+        identical(now.shares, start.shares)
+      } else {
+        has_swung(race, pile, start, now, candidate, swing)
+      }
+  }
 }

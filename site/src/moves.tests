@@ -1,3 +1,4 @@
+import ./drawn { DrawnRace }
 import ./fixtures { one_pile, small_race }
 import ./projection { Outlook }
 import ./standing { contest }
@@ -79,4 +80,46 @@ test "no run of moves on any race loses a vote, or takes a pile out of its estim
     expect outlook.finals().sum() == race.total_counted() + outlook.ballots()
     expect low <= outlook.ballots() <= Int(low) + spread
   }
+}
+
+test "in any race, aiming reaches the ballots and the margin, as far as the estimates allow" (
+  drawn: DrawnRace,
+  ballots: Share,
+  height: Turnout,
+) {
+  (race, points) = (drawn.race(), 2 * height - 100)
+  chase = contest(race)
+  outlook = project(race, after(race, drawn.scenario(), :aim(chase, ballots, F64(points))))
+
+  // One step of turnout is up to three ballots in each pile.
+  wanted = ballots.clamp(race.fewest_remaining(), race.most_remaining())
+  expect 0 <= outlook.ballots() - wanted < 3 * race.piles.size
+
+  // The margin is rounded to a vote, and one step of swing gains up to four in each pile.
+  overshoot = 100 * outlook.gain(chase) - points * outlook.ballots()
+  expect overshoot >= -50
+
+  // With a third candidate, even 0% for the chaser may leave the margin above the one asked for.
+  can_go_lower = outlook.piles.any(pile => pile.shares.parts[chase.chaser] > 0)
+  if can_go_lower { expect overshoot < 400 * race.piles.size }
+}
+
+test "a move only continues one on the same control, with the same echo" {
+  chase = contest(small_race())
+  controls: List<(Move, Move)> = [
+    (:share(1, 0, 100, :alone), :share(1, 0, 200, :alone)),
+    (:share(2, 0, 100, :alone), :share(2, 0, 200, :alone)),
+    (:share(1, 1, 100, :alone), :share(1, 1, 200, :alone)),
+    (:share(1, 0, 100, :everywhere), :share(1, 0, 200, :everywhere)),
+    (:turnout(1, 10, :alone), :turnout(1, 20, :alone)),
+    (:turnout(2, 10, :alone), :turnout(2, 20, :alone)),
+    (:turnout(1, 10, :everywhere), :turnout(1, 20, :everywhere)),
+    (:aim(chase, 10, 1.0), :aim(chase, 20, 2.0)),
+  ]
+
+  for first, (earlier, _) in controls {
+    for second, (_, later) in controls { expect later.continues(earlier) == (first == second) }
+  }
+
+  expect not Move.nudge(1, 10, 0).continues(:nudge(1, 10, 0))
 }

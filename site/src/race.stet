@@ -48,6 +48,9 @@ Estimate is Json
 Pile is Json
 Race is Json
 
+// A scenario knows a pile by its id, so two piles with one id would move together.
+pub spec fn Race.has_distinct_ids(self) -> Bool { @piles.all_distinct(pile => pile.id) }
+
 pub fn Pile.name(self) -> Text { "{@district} · {@kind.label}" }
 
 pub fn Race.counted_for(self, candidate: Candidate) -> Int {

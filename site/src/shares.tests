@@ -25,3 +25,17 @@ test "saved shares that don't add up to 100% aren't loaded" {
   expect json.try_decode<Shares>(`{"parts":[1100,-100]}`) is none
   expect json.try_decode<Shares>(`{"parts":[9223372036854775807,9223372036854775807]}`) is none
 }
+
+test "among six candidates, each rival ends within two tenths of a point of their proportion" (
+  votes: [u16; 6],
+  choice: u8,
+  share: Share,
+) {
+  before = Shares.of_votes(votes.map(count => Int(count) + 1))
+  moved = choice % 6
+  rivals_had = whole - before.parts[moved]
+  for rival, part in before.giving(moved, share).parts {
+    if rival == moved { continue }
+    expect (part * rivals_had - before.parts[rival] * (whole - share)).abs() <= 2 * rivals_had
+  }
+}
