@@ -13,7 +13,7 @@ pub view BatchForm(pile: Pile, on.close) {
   live batch = blanks_as_zero(@typed)
 
   fn submit() {
-    state.put_pile(pile, with_batch(pile, @batch)) catch refusal {
+    state.add_batch(pile, @batch) catch refusal {
       @problem = refusal.reason
       return
     }

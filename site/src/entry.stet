@@ -18,6 +18,14 @@ pub fn with_batch(pile: Pile, batch: [Int]) -> Pile {
   claim succeeds == (batch.sum() <= pile.remaining.high and fits)
   claim if succeeds { result.remaining.high == pile.remaining.high - batch.sum() }
   claim if succeeds {
+    result.remaining.low == max(0, pile.remaining.low - batch.sum())
+  }
+
+  claim if succeeds {
+    result == Pile { ..pile, counted: result.counted, remaining: result.remaining }
+  }
+
+  claim if succeeds {
     result.counted.size == batch.size
       and every i in 0..batch.size { result.counted[i] == pile.counted[i] + batch[i] }
   }
@@ -32,10 +40,70 @@ pub fn with_batch(pile: Pile, batch: [Int]) -> Pile {
   Pile { ..pile, counted, remaining }
 }
 
+// Two piles may differ in their district's spelling and area, and still be the same count.
+spec fn is_same_count(first: Pile, second: Pile) -> Bool {
+  first.kind == second.kind
+    and first.counted == second.counted
+    and first.remaining == second.remaining
+    and share_a_district(first, second)
+}
+
+// Adds a batch to the race's pile `seen`, which is how it stood when the analyst began to type.
+pub fn with_batch_counted(race: Race, seen: Pile, batch: [Int]) -> Race {
+  require batch.size == seen.counted.size and batch.all(votes => 0 <= votes <= max_votes)
+  claim if succeeds {
+    result.candidates == race.candidates and result.piles.size == race.piles.size
+  }
+
+  // The race gains just the batch's votes, and its highest estimate falls by just as many.
+  claim if succeeds {
+    batch.size == race.candidates.size and every candidate, votes in batch {
+      result.piles.sum(pile => pile.counted[candidate])
+        == race.piles.sum(pile => pile.counted[candidate]) + votes
+    }
+  }
+
+  claim if succeeds {
+    result.piles.sum(pile => pile.remaining.high)
+      == race.piles.sum(pile => pile.remaining.high) - batch.sum()
+  }
+
+  claim if succeeds {
+    every i, other in race.piles { other == seen or is_same_count(result.piles[i], other) }
+  }
+
+  with_pile(race, copy seen, with_batch(seen, batch))
+}
+
 // Puts `pile` in place of `seen`, which is how it stood when the analyst began to edit it. Without
 // a `seen`, it's added under a new id. Its area and its spelling become those of its whole
 // district.
 pub fn with_pile(race: Race, seen: Pile?, pile: Pile) -> Race {
+  claim if succeeds {
+    result.title == race.title and result.candidates == race.candidates
+  }
+
+  claim if succeeds {
+    result.piles.size == race.piles.size + if seen is none { 1 } else { 0 }
+  }
+
+  claim if succeeds and race.has_distinct_ids() { result.has_distinct_ids() }
+
+  // Every pile keeps its id, and the others keep their votes and their estimates.
+  claim if succeeds {
+    every i, other in race.piles {
+      result.piles[i].id == other.id and (seen == other or is_same_count(result.piles[i], other))
+    }
+  }
+
+  // The pile is entered as it was given, unless that would overwrite a change that wasn't seen.
+  claim if succeeds and seen is none { is_same_count(result.piles[race.piles.size], pile) }
+  claim if succeeds and seen is some(original) {
+    race.piles.find(original) is some(position) and every i, other in race.piles {
+      is_same_count(result.piles[i], if i == position { pile } else { other })
+    }
+  }
+
   if pile.counted.size != race.candidates.size { fail Refusal.changed_elsewhere }
 
   var piles = copy race.piles

@@ -1,3 +1,4 @@
+import ./drawn { DrawnRace }
 import ./fixtures { one_pile, small_race }
 
 fn port_mail() -> Pile { small_race().piles[1] }
@@ -34,4 +35,23 @@ test "a new pile gets a new id, and its district has one area" {
 test "an edit is refused if the pile has changed since it was seen" {
   race = with_pile(small_race(), port_mail(), with_batch(port_mail(), [1, 2, 3]))
   expect with_pile(race, port_mail(), port_mail()) fails :changed_elsewhere
+}
+
+test "in any race, a batch that fits is taken once, and changes only its own pile" (
+  drawn: DrawnRace,
+  picked: u8,
+  votes: [u8; 6],
+) {
+  race = drawn.race()
+  position = picked % race.piles.size
+  seen = race.piles[position]
+  batch = votes[..race.candidates.size].map(count => Int(count) % (seen.remaining.high / 6 + 1))
+
+  var expected = copy race.piles
+  expected[position] = with_batch(seen, batch)
+  counted = with_batch_counted(race, seen, batch)
+  expect counted.piles == expected
+  if batch.sum() > 0 {
+    expect with_batch_counted(counted, seen, batch) fails :changed_elsewhere
+  }
 }

@@ -4,7 +4,7 @@ import extra/undo
 import widgets/toasts
 import ./desk { Desk, Saved }
 import ./desk_file { read_desk }
-import ./entry { Refusal, with_pile }
+import ./entry { Refusal, with_batch_counted, with_pile }
 import ./lineup { Entrant, with_lineup }
 import ./moves { Echo, Move }
 import ./needs { overall_need }
@@ -99,6 +99,10 @@ pub fn delete_scenario(name: Str) {
 
 pub fn put_pile(seen: Pile?, pile: Pile) {
   change(desk => desk.race = with_pile(desk.race, seen, pile))
+}
+
+pub fn add_batch(seen: Pile, batch: [Int]) {
+  change(desk => desk.race = with_batch_counted(desk.race, seen, batch))
 }
 
 pub fn remove_pile(id: Size) { change(desk => desk.remove_pile(id)) }
