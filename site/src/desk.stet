@@ -22,6 +22,10 @@ pub fn Desk.slide(edit self, start: Scenario, move: Move) {
 
 // Saves the working scenario, in place of any that has the same name.
 pub fn Desk.save_scenario(edit self, name: Str) {
+  claim identical(self, Desk { ..old self, saved: @saved })
+  claim any saved in @saved { saved.name == name and identical(saved.scenario, @scenario) }
+  claim every i, other in old @saved { other.name == name or identical(@saved.get(i), some(other)) }
+
   saved = Saved { name, scenario: @scenario }
   match @saved.find_where(other => other.name == name) {
     some(position) => @saved[position] = saved
@@ -31,6 +35,10 @@ pub fn Desk.save_scenario(edit self, name: Str) {
 
 // The scenarios forget the pile too, since a later one may be given its id.
 pub fn Desk.remove_pile(edit self, id: Size) {
+  claim @race.candidates == old @race.candidates
+  claim @race.piles == (old @race.piles).filter(pile => pile.id != id)
+  claim if (old @race).has_distinct_ids() { @race.has_distinct_ids() }
+
   @race = Race { ..@race, piles: @race.piles.filter(pile => pile.id != id) }
   @scenario.forget(id)
   for edit saved in @saved { saved.scenario.forget(id) }

@@ -6,6 +6,8 @@ import ./scenario { Scenario }
 
 // Each type checks its own limits as it's decoded. What's left is how the parts fit together.
 pub fn read_desk(text: Str) -> Desk? {
+  claim if result is some(desk) { desk.race.has_distinct_ids() }
+
   desk = try json.try_decode<Desk>(text)
   piles = desk.race.piles
   if Set.of(piles.map(pile => pile.id)).size < piles.size { return none }

@@ -21,6 +21,31 @@ pub fn problem_with(title: Str, lineup: [Entrant]) -> Text? {
 }
 
 pub fn with_lineup(desk: Desk, title: Str, lineup: [Entrant]) -> Desk {
+  claim result.race.title == title and result.race.candidates.size == lineup.size
+  claim every candidate, entrant in lineup { result.race.candidates[candidate] == entrant.name }
+  claim result.race.piles.size == desk.race.piles.size
+  claim if desk.race.has_distinct_ids() { result.race.has_distinct_ids() }
+
+  // In every pile, a candidate keeps their votes and a newcomer has none. The rest of it is
+  // unchanged.
+  claim every i, pile in desk.race.piles {
+    now = result.race.piles[i]
+    now == Pile { ..pile, counted: now.counted } and every candidate, entrant in lineup {
+      if entrant.was is some(was) {
+        was < pile.counted.size and now.counted[candidate] == pile.counted[was]
+      } else {
+        now.counted[candidate] == 0
+      }
+    }
+  }
+
+  // No scenario is lost, and each keeps its turnouts.
+  claim result.scenario.turnouts == desk.scenario.turnouts and result.saved.size == desk.saved.size
+  claim every i, saved in desk.saved {
+    result.saved[i].name == saved.name
+      and result.saved[i].scenario.turnouts == saved.scenario.turnouts
+  }
+
   Desk {
     race: Race {
       title,
