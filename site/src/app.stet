@@ -15,6 +15,16 @@ import ./scoreboard { Scoreboard }
 import ./state
 import ./where_table { WhereTable }
 
+// Only the count's screen, the Race menu, and Undo and Redo can change the count. Every other
+// handler has to save through `store_scenarios`, which is proved to leave the race alone.
+claim never uses Storage.set except [
+  state.store_scenarios,
+  Count,
+  RaceMenu,
+  UndoButtons,
+  run_shortcut,
+]
+
 const config = site.Config { base: "./" }
 
 table Screen | label: Str {
@@ -35,11 +45,7 @@ view Page() {
   var listener = shortcuts.Listener()
 
   fn press(key: KeyEvent) {
-    match @listener.press(key, commands) {
-      some(:undo) => state.undo_change()
-      some(:redo) => state.redo_change()
-      none => {}
-    }
+    if @listener.press(key, commands) is some(command) { run_shortcut(command) }
   }
 
   <div on.keydown={press(event)}>
@@ -75,6 +81,13 @@ view Page() {
     <toasts.ToastList/>
     <tooltips.Tooltips/>
   </div>
+}
+
+fn run_shortcut(command: Command) {
+  match command {
+    :undo => state.undo_change()
+    :redo => state.redo_change()
+  }
 }
 
 view Scenarios() {

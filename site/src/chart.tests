@@ -1,6 +1,6 @@
 import test_tabs { BrowserTab, css }
-import ./fixtures { small_race }
-import ./pages { counted, finishes, open_race }
+import ./fixtures { one_pile, small_race }
+import ./pages { counted, finishes, open_race, save_unheard }
 
 with test_tabs
 
@@ -78,4 +78,14 @@ test "the arrow keys move every pile" {
   expect tab.texts(css("#given dd")) == ["50.0%", "1,000 of 2,000 ballots"]
   tab.press("right")
   expect finishes(tab).sum() == 4000 + 2080
+}
+
+test "Escape doesn't take back votes that another tab has just counted" {
+  tab = open_race(one_pile([600, 400], 1000, 2000))
+  drag_dot(tab, 0.3, 0.2)
+  save_unheard(tab, one_pile([600, 450], 950, 1950))
+  tab.press("escape")
+  tab.pointer_up()
+  tab.reload()
+  expect counted(tab) == [600, 450]
 }

@@ -12,6 +12,14 @@ pub data Desk { race: Race, scenario: Scenario = Scenario {}, saved: List<Saved>
 Saved is Json
 Desk is Json
 
+// Makes a change that isn't meant to touch the count. The claim is proved of each change that the
+// page passes here, including any that's added later.
+pub fn Desk.change_scenarios(edit self, make_change: pure fn(edit Desk)) {
+  claim identical(@race, old @race)
+
+  make_change(edit self)
+}
+
 // Every slider and every drag comes through here. `start` is the scenario as the gesture began.
 pub fn Desk.slide(edit self, start: Scenario, move: Move) {
   // Only the working scenario changes, so the counted votes and the estimates never do.

@@ -11,6 +11,11 @@ pub fn open_race(race: Race) -> BrowserTab {
   tab
 }
 
+// Saves a race as another tab would, before this one has been told.
+pub fn save_unheard(tab: BrowserTab, race: Race) {
+  tab.store(:local, "desk", json.encode(Desk { race }), is_heard: false)
+}
+
 pub fn open_count(race: Race) -> BrowserTab {
   tab = open_race(race)
   tab.click("The count")

@@ -73,7 +73,7 @@ pub fn slide(move: Move) {
   }
 
   (before, start) = (@store.value, current.start)
-  @store.change(desk => desk.slide(start, move))
+  store_scenarios(desk => desk.slide(start, move))
   if not current.has_undo_step and @store.value != before {
     @history.record(before)
     current.has_undo_step = true
@@ -85,16 +85,21 @@ pub fn slide(move: Move) {
 pub fn end_gesture() { @gesture = none }
 
 pub fn cancel_gesture() {
-  if @gesture is some(held) and held.has_undo_step { undo_change() }
+  if @gesture is some(held) and held.has_undo_step {
+    var undone = copy @store.value
+    @history.undo(edit undone)
+    store_scenarios(desk => desk.scenario = undone.scenario)
+  }
+
   end_gesture()
 }
 
-pub fn save_scenario(name: Str) { change(desk => desk.save_scenario(name)) }
+pub fn save_scenario(name: Str) { change_scenarios(desk => desk.save_scenario(name)) }
 
-pub fn open_scenario(chosen: Saved) { change(desk => desk.scenario = chosen.scenario) }
+pub fn open_scenario(chosen: Saved) { change_scenarios(desk => desk.scenario = chosen.scenario) }
 
 pub fn delete_scenario(name: Str) {
-  change(desk => desk.saved.retain(other => other.name != name))
+  change_scenarios(desk => desk.saved.retain(other => other.name != name))
 }
 
 pub fn put_pile(seen: Pile?, pile: Pile) {
@@ -124,6 +129,21 @@ pub fn open_desk(opened: Desk) {
 fn change<E>(make_change: pure fn(edit Desk) fails E) fails E {
   before = @store.value
   @store.change(make_change)
+  finish_step(before)
+}
+
+fn change_scenarios(make_change: pure fn(edit Desk)) {
+  before = @store.value
+  store_scenarios(make_change)
+  finish_step(before)
+}
+
+// This is the only way for the Scenarios screen to save, as the claim in app.stet says.
+fn store_scenarios(make_change: pure fn(edit Desk)) {
+  @store.change(desk => desk.change_scenarios(make_change))
+}
+
+fn finish_step(before: Desk) {
   if @store.value != before { @history.record(before) }
   end_gesture()
 }
@@ -139,12 +159,15 @@ pub fn redo_change() {
 }
 
 fn restore(desk: Desk) {
+  // Another tab may have saved a change that this one hasn't heard of yet, and that has to stay.
+  seen = copy @store.value
+  @store.change(newest => if newest == seen { newest = desk })
+
   // Someone who is undoing their sliders mustn't take back real votes without noticing.
-  if desk.race.piles != @race.piles {
+  if @store.value == desk and desk.race.piles != seen.race.piles {
     toasts.show("That changed the count or its estimates.", kind: :warning)
   }
 
-  @store.set(desk)
   end_gesture()
 }
 

@@ -1,6 +1,6 @@
 import test_tabs { open_tab }
 import ./fixtures { one_pile }
-import ./pages { finishes, open_race }
+import ./pages { counted, finishes, open_race, save_unheard }
 
 with test_tabs
 
@@ -37,4 +37,20 @@ test "the sliders go on working when the browser's storage is full" {
   tab.type("Bell's share", "700")
   tab.type("Turnout", "100")
   expect finishes(tab) == [1200, 1800]
+}
+
+test "neither a slider nor its undo takes back votes that another tab has just counted" {
+  tab = open_race(one_pile([600, 400], 1000, 2000))
+  arrival = each(0..3)
+  for step in 0..3 {
+    if step == arrival { save_unheard(tab, one_pile([600, 450], 950, 1950)) }
+    match step {
+      0 => tab.type("Bell's share", "700")
+      1 => tab.press("ctrl+z")
+      else => tab.press("ctrl+shift+z")
+    }
+  }
+
+  tab.reload()
+  expect counted(tab) == [600, 450]
 }
