@@ -1,6 +1,6 @@
 import test_tabs { BrowserTab, css }
 import ./fixtures { one_pile, small_race }
-import ./pages { counted, finishes, open_race }
+import ./pages { counted, finishes, open_race, saved_desk }
 
 with test_tabs
 
@@ -96,5 +96,32 @@ test "the named share stays true while the slider that it's about is moving" {
     expect tab.texts(css("#outcome dt + dd")) == [outcome]
     expect tab.has_text(css("#pile-need"), "Cruz passes Ames at 90.3%")
     expect tab.texts(css("#where tbody tr:has(button)"))[0].ends_with(" 90.3%")
+  }
+}
+
+test "each echo's button carries both kinds of slider to the piles that it names" {
+  var race = small_race()
+  race.piles[3].area = :city
+  race.piles[3].district = "Mill"
+  choices: List<(Text, List<Size>)> = [
+    ("No others", [2]),
+    ("All mail", [2, 4]),
+    ("All city", [1, 2, 4]),
+    ("All of Port", [1, 2]),
+    ("Every pile", [1, 2, 3, 4]),
+  ]
+
+  tab = open_race(race)
+  for (button, reached) in choices {
+    tab.click(button)
+    tab.type("Turnout", "80")
+    expect saved_desk(tab).scenario.shares.is_empty()
+    tab.type("Cruz's share", "200")
+
+    desk = saved_desk(tab)
+    expect desk.scenario.turnouts.keys().sorted() == reached
+    expect desk.scenario.shares.keys().sorted() == reached
+    expect desk.race == race
+    tab.click("Reset sliders")
   }
 }

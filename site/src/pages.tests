@@ -16,6 +16,10 @@ pub fn save_unheard(tab: BrowserTab, race: Race) {
   tab.store(:local, "desk", json.encode(Desk { race }), is_heard: false)
 }
 
+pub fn saved_desk(tab: BrowserTab) -> Desk {
+  json.try_decode<Desk>(tab.stored(:local, "desk") else "") else panic("no desk is saved")
+}
+
 pub fn open_count(race: Race) -> BrowserTab {
   tab = open_race(race)
   tab.click("The count")

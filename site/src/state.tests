@@ -37,6 +37,8 @@ test "the sliders go on working when the browser's storage is full" {
   tab.type("Bell's share", "700")
   tab.type("Turnout", "100")
   expect finishes(tab) == [1200, 1800]
+  tab.click("Undo")
+  expect finishes(tab) == [900, 1100]
 }
 
 test "neither a slider nor its undo takes back votes that another tab has just counted" {
