@@ -76,6 +76,8 @@ pub fn swing_to_gain(piles: [Projection], contest: Contest, wanted: Int) -> Int?
 
   proof a_sweep_gains_every_ballot(piles, contest)
 
+  if piles.sum(pile => pile.ballots) < wanted { return none }
+
   // Rounding to whole votes can make the gain dip as the swing rises, so halving alone might stop
   // just below a dip. The sure gain never dips, so this halves on that, and then steps down.
   var swing = try tipping_point(
@@ -178,8 +180,8 @@ pub fn share_needed_alone(
   position: Size,
   held: Shares? = none,
 ) -> Int? {
-  require position < outlook.piles.size and is_among(contest, outlook.piles)
-  require (held else outlook.piles[position].shares).parts.size == outlook.counted.size
+  require position < outlook.piles.size and contest.leader != contest.chaser
+  require contest.leader < outlook.counted.size and contest.chaser < outlook.counted.size
   spec here = outlook.piles[position]
   spec elsewhere = outlook.piles.without(position)
     .sum(other => other.votes[contest.chaser] - other.votes[contest.leader])
