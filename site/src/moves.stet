@@ -159,7 +159,6 @@ fn turned_out(take scenario: Scenario, piles: [Pile], steps: Int) -> Scenario {
   if steps == 0 { return scenario }
 
   for at, pile in piles {
-    invariant identical(scenario.shares, old scenario.shares)
     invariant every id: Size {
       piles[..at].any(done => done.id == id)
         or scenario.turnouts.get(id) == (old scenario).turnouts.get(id)

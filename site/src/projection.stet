@@ -122,16 +122,5 @@ proof fn totals_add_up(outlook: Outlook, finals: [Int], count: Size) {
   claim finals[..count].sum()
     == outlook.counted[..count].sum() + outlook.piles.sum(pile => pile.votes[..count].sum())
 
-  if count > 0 {
-    totals_add_up(outlook, finals, count - 1)
-    one_more_candidate(outlook.piles, count)
-  }
-}
-
-proof fn one_more_candidate(piles: [Projection], count: Size) {
-  require count > 0 and every pile in piles { count <= pile.votes.size }
-  claim piles.sum(pile => pile.votes[..count].sum())
-    == piles.sum(pile => pile.votes[..count - 1].sum()) + piles.sum(pile => pile.votes[count - 1])
-
-  if piles.size > 0 { one_more_candidate(piles[..piles.size - 1], count) }
+  if count > 0 { totals_add_up(outlook, finals, count - 1) }
 }

@@ -22,7 +22,11 @@ proof fn a_sure_gain_is_kept(pile: Projection, contest: Contest, lower: Int, hig
     )
     prove pile.ballots * less.parts[contest.chaser] <= pile.ballots * more.parts[contest.chaser]
     prove pile.ballots * less.parts[contest.leader] >= pile.ballots * more.parts[contest.leader]
+
+    // The chaser's exact votes haven't fallen, and rounding takes less than one of them.
     prove pile.ballots * less.parts[contest.chaser] / whole <= projected.votes[contest.chaser]
+
+    // The leader's haven't risen, and rounding adds less than one.
     prove (pile.ballots * less.parts[contest.leader]).ceil_div(whole)
       >= projected.votes[contest.leader]
   }
@@ -55,7 +59,6 @@ proof fn a_sweep_of_a_pile(pile: Projection, contest: Contest) {
 
   if pile.shares.swung(contest.chaser, whole) returns swept {
     prove swept.parts[contest.chaser] == whole
-    prove swept.parts[contest.leader] == 0
   }
 }
 
@@ -71,8 +74,6 @@ proof fn a_sweep_gains_every_ballot(piles: [Projection], contest: Contest) {
 
   prove every pile in piles {
     if sure_gain_after(pile, contest, whole) returns sure { sure == pile.ballots }
-  } by {
-    a_sweep_of_a_pile(pile, contest)
   }
 
   prove every pile in piles {
