@@ -16,8 +16,13 @@ Desk is Json
 // page passes here, including any that's added later.
 pub fn Desk.change_scenarios(edit self, make_change: pure fn(edit Desk)) {
   claim identical(@race, old @race)
+  claim every _, shares in @scenario.shares { shares.parts.size == @race.candidates.size }
 
   make_change(edit self)
+
+  // Another tab may just have changed the lineup, and a desk whose shares don't fit it can't be read.
+  count = @race.candidates.size
+  @scenario.shares.retain((_, shares) => shares.parts.size == count)
 }
 
 // Every slider and every drag comes through here. `start` is the scenario as the gesture began.

@@ -56,3 +56,12 @@ test "neither a slider nor its undo takes back votes that another tab has just c
   tab.reload()
   expect counted(tab) == [600, 450]
 }
+
+test "a slider that's moved just as another tab removes a candidate leaves a desk that can be read" {
+  tab = open_race(one_pile([600, 400, 100], 1000, 2000))
+  tab.type("Bell's share", "700")
+  save_unheard(tab, one_pile([600, 400], 1000, 2000))
+  tab.type("Turnout", "100")
+  tab.reload()
+  expect counted(tab) == [600, 400]
+}
