@@ -52,7 +52,7 @@ Saving, files, undo and working in several tabs are otherwise only tested. Brows
 - An echo adds the same number of points to each similar pile, and stops at 0% and 100%.
 - Every figure for what's needed supposes that all the rivals give way in proportion, as they do under a slider. So *Needs* says "Too many" only when the scenario's ballots are no more than the lead.
 - With three or more candidates, rounding to whole votes can let one share pass the leader while a higher one doesn't. The page names the share from which every higher one passes, and tells a chaser who is ahead below that swing that it's only by rounding.
-- *Needs* gives a share of whole votes, rounded up, so in a small pile it can be a little above the slider's.
+- *Needs* gives a share of whole votes, rounded up, so in a small pile it can be above the slider's, by up to one vote's worth.
 - A slider that's being moved works from the shares that it began with, and so does the share needed in its pile alone. The even swing and *Needs* work from the shares as they now stand. So the two can then differ, most of all near 100%, where the rivals have too little left to show their proportions.
 - The chart plots the margin over the leader, and not a share, so that the line is the same whatever other candidates get. Passing the leader isn't always winning, so the sentence names whoever would finish first.
 - The sentence calls a finish within half a percent "neck and neck".

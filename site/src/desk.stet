@@ -20,7 +20,8 @@ pub fn Desk.change_scenarios(edit self, make_change: pure fn(edit Desk)) {
 
   make_change(edit self)
 
-  // Another tab may just have changed the lineup, and a desk whose shares don't fit it can't be read.
+  // Another tab may just have changed the lineup, and a desk whose shares don't fit it can't be
+  // read.
   count = @race.candidates.size
   @scenario.shares.retain((_, shares) => shares.parts.size == count)
 }
@@ -29,6 +30,9 @@ pub fn Desk.change_scenarios(edit self, make_change: pure fn(edit Desk)) {
 pub fn Desk.slide(edit self, start: Scenario, move: Move) {
   // Only the working scenario changes, so the counted votes and the estimates never do.
   claim identical(self, Desk { ..old self, scenario: @scenario })
+
+  // What's proved of `after` holds of the desk.
+  claim identical(@scenario, moves.after(@race, start, move))
 
   @scenario = moves.after(@race, start, move)
 }

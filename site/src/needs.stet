@@ -39,6 +39,13 @@ fn gain_after(pile: Projection, contest: Contest, swing: Int) -> Int {
 }
 
 fn total_gain_after(piles: [Projection], contest: Contest, swing: Int) -> Int {
+  require is_among(contest, piles)
+
+  // The claims below are stated with this function, so here is what it means in votes.
+  claim result
+    == piles.sum(pile => pile_after(pile, contest, swing).votes[contest.chaser])
+      - piles.sum(pile => pile_after(pile, contest, swing).votes[contest.leader])
+
   piles.sum(pile => gain_after(pile, contest, swing))
 }
 
