@@ -65,3 +65,18 @@ test "a slider that's moved just as another tab removes a candidate leaves a des
   tab.reload()
   expect counted(tab) == [600, 400]
 }
+
+test "undoing a slider keeps the votes that another tab counted just before it moved" {
+  tab = open_race(one_pile([600, 400], 1000, 2000))
+  save_unheard(tab, one_pile([600, 450], 950, 1950))
+  tab.type("Bell's share", "700")
+  tab.press("ctrl+z")
+  expect counted(tab) == [600, 450]
+}
+
+test "the slider of a candidate whom another tab has just removed moves nobody" {
+  tab = open_race(one_pile([600, 400, 100], 1000, 1000))
+  save_unheard(tab, one_pile([600, 400], 1000, 1000))
+  tab.type("Cruz's share", "700")
+  expect finishes(tab) == [1200, 800]
+}
