@@ -1,6 +1,7 @@
-import test_tabs { open_tab }
-import ./fixtures { one_pile }
-import ./pages { counted, finishes, open_race, save_unheard }
+import json
+import test_tabs { BrowserTab, css, open_tab }
+import ./fixtures { one_pile, small_race }
+import ./pages { counted, finishes, open_race, save_as, save_unheard, saved_desk }
 
 with test_tabs
 
@@ -79,4 +80,45 @@ test "the slider of a candidate whom another tab has just removed moves nobody" 
   save_unheard(tab, one_pile([600, 400], 1000, 1000))
   tab.type("Cruz's share", "700")
   expect finishes(tab) == [1200, 800]
+}
+
+type Step = share | turnout | arrow | save | batch | undo | redo
+type Steps = List<Step> where it.size <= 4
+
+// No step changes Vale's count or its turnouts. `number` makes each one differ from the last.
+fn take_step(tab: BrowserTab, step: Step, number: Int) {
+  match step {
+    :share => tab.type("Bell's share", "{700 + number}")
+    :turnout => tab.type("Turnout", "{60 + number}")
+    :arrow => tab.press_in(css("#dot"), "up")
+    :save => save_as(tab, "Scenario {number}")
+    :batch => {
+      tab.click("The count")
+      tab.click("Add batch to Port · Mail")
+      tab.type("Ames", "1")
+      tab.click("Add to the count")
+      tab.click("Scenarios")
+    }
+    :undo => tab.press_in(css("#dot"), "ctrl+z")
+    :redo => tab.press_in(css("#dot"), "ctrl+shift+z")
+  }
+}
+
+test "no run of steps takes back what another tab has saved" (earlier: Steps, later: Steps) {
+  set_time_limit(120s)
+  tab = open_race(small_race())
+  for number, step in earlier { take_step(tab, step, number) }
+
+  var theirs = saved_desk(tab)
+  theirs.race.piles[3].counted = [5, 6, 7]
+  theirs.scenario.turnouts[4] = 9
+  theirs.save_scenario("Theirs")
+  tab.store(:local, "desk", json.encode(theirs), is_heard: false)
+
+  for number, step in later + List.filled(later.size, Step.undo) {
+    take_step(tab, step, earlier.size + number)
+    now = saved_desk(tab)
+    expect now.race.piles[3] == theirs.race.piles[3] and now.scenario.turnouts.get(4) == 9
+    expect theirs.saved.all(kept => now.saved.has(kept))
+  }
 }
