@@ -146,7 +146,7 @@ view Pins(frame: Frame, outlooks: [Outlook]) {
       data-tip={saved.name}
       style.left="{frame.x(outlooks[position].ballots())}%"
       style.top="{frame.y(margin_in(outlooks[position]))}%"
-      on.click={state.open_scenario(saved)}
+      on.click={state.open_scenario(saved.name)}
     >
       {position + 1}
     </button>

@@ -101,7 +101,7 @@ view Script(sentence: Str) {
 }
 
 fn open_on_chart(saved: Saved) {
-  state.open_scenario(saved)
+  state.open_scenario(saved.name)
   Window.focus("dot")
 }
 

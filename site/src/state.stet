@@ -2,7 +2,7 @@
 import storage
 import extra/undo
 import widgets/toasts
-import ./desk { Desk, Saved }
+import ./desk { Desk }
 import ./desk_file { read_desk }
 import ./entry { Refusal, with_batch_counted, with_pile }
 import ./lineup { Entrant, with_lineup }
@@ -67,6 +67,11 @@ pub fn follow(candidate: Candidate) { @followed = candidate }
 pub fn choose_echo(chosen: Echo) { @echo = chosen }
 
 pub fn slide(move: Move) {
+  // A move knows a candidate by position, so it means nothing in another lineup.
+  shown = copy @race.candidates
+  catch_up()
+  if @race.candidates != shown { return }
+
   var current = match @gesture {
     some(held) if move.continues(held.first_move) => held
     else => Gesture { start: @scenario, first_move: move }
@@ -85,6 +90,7 @@ pub fn slide(move: Move) {
 pub fn end_gesture() { @gesture = none }
 
 pub fn cancel_gesture() {
+  catch_up()
   if @gesture is some(held) and held.has_undo_step {
     var undone = copy @store.value
     @history.undo(edit undone)
@@ -96,7 +102,13 @@ pub fn cancel_gesture() {
 
 pub fn save_scenario(name: Str) { change_scenarios(desk => desk.save_scenario(name)) }
 
-pub fn open_scenario(chosen: Saved) { change_scenarios(desk => desk.scenario = chosen.scenario) }
+pub fn open_scenario(name: Str) {
+  change_scenarios(desk => {
+    if desk.saved.first_where(other => other.name == name) is some(chosen) {
+      desk.scenario = chosen.scenario
+    }
+  })
+}
 
 pub fn delete_scenario(name: Str) {
   change_scenarios(desk => desk.saved.retain(other => other.name != name))
@@ -127,12 +139,14 @@ pub fn open_desk(opened: Desk) {
 
 // Makes a change that's one step to undo.
 fn change<E>(make_change: pure fn(edit Desk) fails E) fails E {
+  catch_up()
   before = @store.value
   @store.change(make_change)
   finish_step(before)
 }
 
 fn change_scenarios(make_change: pure fn(edit Desk)) {
+  catch_up()
   before = @store.value
   store_scenarios(make_change)
   finish_step(before)
@@ -170,6 +184,10 @@ fn restore(desk: Desk) {
 
   end_gesture()
 }
+
+// A tab hears of another's save a moment late. A step that began from the desk before that save
+// would take it back, either at once or when it's undone.
+fn catch_up() { @store.read_again() }
 
 // An undo would erase what the other tab has done.
 fn on_change_in_another_tab() {
