@@ -1,6 +1,6 @@
 import test_tabs { BrowserTab, css }
 import ./fixtures { one_pile, small_race }
-import ./pages { counted, finishes, open_race, save_unheard }
+import ./pages { counted, finishes, open_count, open_race, save_unheard }
 
 with test_tabs
 
@@ -87,5 +87,20 @@ test "Escape doesn't take back votes that another tab has just counted" {
   tab.press("escape")
   tab.pointer_up()
   tab.reload()
+  expect counted(tab) == [600, 450]
+}
+
+test "a batch that was undone can still be redone after a drag is taken back" {
+  tab = open_count(one_pile([600, 400], 1000, 2000))
+  tab.click("Add batch to Port · Mail")
+  tab.type("Bell", "50")
+  tab.click("Add to the count")
+  tab.click("Undo")
+
+  tab.click("Scenarios")
+  drag_dot(tab, 0.3, 0.2)
+  tab.press("escape")
+  tab.pointer_up()
+  tab.click("Redo")
   expect counted(tab) == [600, 450]
 }
