@@ -104,3 +104,41 @@ test "a batch that was undone can still be redone after a drag is taken back" {
   tab.click("Redo")
   expect counted(tab) == [600, 450]
 }
+
+// Every finish that Undo and Redo can reach, from the oldest to the newest.
+fn reachable_finishes(tab: BrowserTab) -> List<List<Int>> {
+  while tab.is_enabled("Undo") { tab.click("Undo") }
+  var reached: List<List<Int>> = [finishes(tab)]
+  while tab.is_enabled("Redo") {
+    tab.click("Redo")
+    reached.push(finishes(tab))
+  }
+
+  reached
+}
+
+test "however a drag is taken back, and wherever in the history, it leaves no trace" {
+  set_time_limit(120s)
+  tab = open_race(small_race())
+  tab.type("Bell's share", "700")
+  tab.type("Turnout", "80")
+  history = reachable_finishes(tab)
+
+  for undone in 0..history.size {
+    for is_touch in [false, true] {
+      for _ in 0..undone { tab.click("Undo") }
+      if is_touch {
+        tab.finger_down(css("#dot"), 12.0, 12.0)
+        tab.finger_move(css("#plot"), 300.0, 20.0)
+        tab.cancel_touch()
+      } else {
+        drag_dot(tab, 0.3, 0.2)
+        tab.press("escape")
+        tab.pointer_up()
+      }
+
+      expect finishes(tab) == history[history.size - 1 - undone]
+      expect reachable_finishes(tab) == history
+    }
+  }
+}
