@@ -16,8 +16,9 @@ import ./shares { Shares }
 import ./standing { contest }
 
 // A run of moves on one control. Each is applied to `start`, so that rounding doesn't pile up, and
-// dragging to an end and back leaves every share as it was.
-data Gesture { start: Scenario, first_move: Move, has_undo_step: Bool = false }
+// dragging to an end and back leaves every share as it was. It joins the history only when it ends,
+// since it may yet be canceled.
+data Gesture { start: Scenario, first_move: Move }
 
 live store = storage.slot(
   "desk",
@@ -43,8 +44,9 @@ pub live need = overall_need(@outlook, @chase)
 pub live even_swing = @need?.swing
 pub live leader_name = @race.candidates[@chase.leader]
 pub live chaser_name = @race.candidates[@chase.chaser]
-pub live can_undo = @history.can_undo()
-pub live can_redo = @history.can_redo()
+live has_gesture_moved = @gesture is some(held) and held.start != @scenario
+pub live can_undo = @history.can_undo() or @has_gesture_moved
+pub live can_redo = @history.can_redo() and not @has_gesture_moved
 
 // Until a pile is picked, the sliders are for the one that may have the most left in it.
 pub live picked_position: Size = {
@@ -72,32 +74,26 @@ pub fn slide(move: Move) {
   catch_up()
   if @race.candidates != shown { return }
 
-  var current = match @gesture {
-    some(held) if move.continues(held.first_move) => held
-    else => Gesture { start: @scenario, first_move: move }
-  }
+  if @gesture is some(held) and not move.continues(held.first_move) { end_gesture() }
 
-  (before, start) = (@store.value, current.start)
-  store_scenarios(desk => desk.slide(start, move))
-  if not current.has_undo_step and @store.value != before {
-    @history.record(before)
-    current.has_undo_step = true
-  }
-
+  current = copy @gesture else Gesture { start: @scenario, first_move: move }
+  store_scenarios(desk => desk.slide(current.start, move))
   @gesture = current
 }
 
-pub fn end_gesture() { @gesture = none }
+pub fn end_gesture() {
+  if @has_gesture_moved and @gesture is some(held) {
+    @history.record(Desk { ..@store.value, scenario: held.start })
+  }
+
+  @gesture = none
+}
 
 pub fn cancel_gesture() {
   catch_up()
-  if @gesture is some(held) and held.has_undo_step {
-    var undone = copy @store.value
-    @history.undo(edit undone)
-    store_scenarios(desk => desk.scenario = undone.scenario)
-  }
-
-  end_gesture()
+  start = copy @gesture?.start else return
+  store_scenarios(desk => desk.scenario = start)
+  @gesture = none
 }
 
 pub fn save_scenario(name: Str) { change_scenarios(desk => desk.save_scenario(name)) }
@@ -139,15 +135,13 @@ pub fn open_desk(opened: Desk) {
 
 // Makes a change that's one step to undo.
 fn change<E>(make_change: pure fn(edit Desk) fails E) fails E {
-  catch_up()
-  before = @store.value
+  before = begin_step()
   @store.change(make_change)
   finish_step(before)
 }
 
 fn change_scenarios(make_change: pure fn(edit Desk)) {
-  catch_up()
-  before = @store.value
+  before = begin_step()
   store_scenarios(make_change)
   finish_step(before)
 }
@@ -157,18 +151,23 @@ fn store_scenarios(make_change: pure fn(edit Desk)) {
   @store.change(desk => desk.change_scenarios(make_change))
 }
 
+fn begin_step() -> Desk {
+  catch_up()
+  end_gesture()
+  @store.value
+}
+
 fn finish_step(before: Desk) {
   if @store.value != before { @history.record(before) }
-  end_gesture()
 }
 
 pub fn undo_change() {
-  var desk = copy @store.value
+  var desk = begin_step()
   if @history.undo(edit desk) { restore(desk) }
 }
 
 pub fn redo_change() {
-  var desk = copy @store.value
+  var desk = begin_step()
   if @history.redo(edit desk) { restore(desk) }
 }
 
@@ -181,8 +180,6 @@ fn restore(desk: Desk) {
   if @store.value == desk and desk.race.piles != seen.race.piles {
     toasts.show("That changed the count or its estimates.", kind: :warning)
   }
-
-  end_gesture()
 }
 
 // A tab hears of another's save a moment late. A step that began from the desk before that save
@@ -192,5 +189,5 @@ fn catch_up() { @store.read_again() }
 // An undo would erase what the other tab has done.
 fn on_change_in_another_tab() {
   @history.clear()
-  end_gesture()
+  @gesture = none
 }
