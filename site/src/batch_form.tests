@@ -1,6 +1,6 @@
-import test_tabs { css }
+import test_tabs { css, open_tab }
 import ./fixtures { one_pile, small_race }
-import ./pages { counted, fill, open_count, pile_rows }
+import ./pages { choose, counted, fill, open_count, pile_rows }
 
 with test_tabs
 
@@ -35,4 +35,20 @@ test "when a batch changes the leader, the old leader becomes the chaser" {
   tab.click("Scenarios")
   expect tab.is_visible("What Ames needs")
   expect tab.texts(css("#needed dd")) == ["67.0%", "201 votes"]
+}
+
+test "votes that were typed for one candidate never go to another who has taken their place" {
+  (tab, other) = (open_count(small_race()), open_tab("/"))
+  tab.click("Add batch to Vale · Mail")
+  tab.type("Ames", "100")
+
+  choose(other, "Title and candidates…")
+  other.click("Remove candidate 1")
+  other.click("Add a candidate")
+  other.type("Candidate 3", "Dunn")
+  other.click("Save race")
+
+  tab.click("Add to the count")
+  expect counted(tab) == [1700, 300, 0]
+  expect tab.value("Ames") == "100"
 }

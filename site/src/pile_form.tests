@@ -1,6 +1,6 @@
 import test_tabs { css, open_tab, role }
 import ./fixtures { small_race }
-import ./pages { counted, fill, finishes, open_count, open_race, pile_rows, save_as }
+import ./pages { choose, counted, fill, finishes, open_count, open_race, pile_rows, save_as }
 
 with test_tabs
 
@@ -110,4 +110,14 @@ test "of two tabs that edit a pile at once, the second is refused" {
 
   expect second.has_text(css("form .alert"), "changed in another tab")
   expect counted(first) == [2010, 1700, 300]
+}
+
+test "removing a pile never removes one from a race that another tab has opened since" {
+  (tab, other) = (open_count(small_race()), open_tab("/"))
+  tab.click("Edit Port · Election day")
+  choose(other, "Load the sample…")
+  other.click("Load the sample")
+
+  tab.click("Remove pile")
+  expect other.is_visible("An estimated 49,000 to 92,000 ballots left to count.")
 }
