@@ -25,6 +25,15 @@ claim never uses Storage.set except [
   run_shortcut,
 ]
 
+// A form has no way to save but `change_race`, which refuses one that's out of date, unless it
+// replaces the whole desk.
+claim never uses Storage.set except [
+  state.store_scenarios,
+  state.change_race,
+  state.open_desk,
+  state.restore,
+]
+
 const config = site.Config { base: "./" }
 
 table Screen | label: Str {

@@ -7,13 +7,14 @@ import ./race { Pile, Votes }
 import ./state
 
 pub view BatchForm(pile: Pile, on.close) {
+  var shown = state.race
   var typed = List<Votes?>.filled(pile.counted.size, none)
   var problem: Text? = none
 
   live batch = blanks_as_zero(@typed)
 
   fn submit() {
-    state.add_batch(pile, @batch) catch refusal {
+    state.add_batch(@shown, pile, @batch) catch refusal {
       @problem = refusal.reason
       return
     }
@@ -24,7 +25,7 @@ pub view BatchForm(pile: Pile, on.close) {
   <dialog.AlertDialog aria-labelledby="batch-title" on.close={on.close()}>
     <h2 id="batch-title">"A batch from {pile.name()}"</h2>
     <form on.submit={submit()} on.input={@problem = none}>
-      <VoteFields legend="New votes in this batch" votes={edit @typed}/>
+      <VoteFields legend="New votes in this batch" names={@shown.candidates} votes={edit @typed}/>
       <p id="batch-effect" class="muted">{describe_effect(pile, @batch)}</p>
       if @problem is some(reason) { <p class="alert danger" role="alert">{reason}</p> }
       <footer>

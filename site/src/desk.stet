@@ -1,7 +1,8 @@
 // Everything that the page keeps.
 import json { Json }
+import ./entry { Refusal }
 import ./moves { Move }
-import ./race { Race }
+import ./race { Pile, Race }
 import ./scenario { Scenario }
 
 pub data Saved { key name: Text, scenario: Scenario }
@@ -50,13 +51,18 @@ pub fn Desk.save_scenario(edit self, name: Str) {
   }
 }
 
-// The scenarios forget the pile too, since a later one may be given its id.
-pub fn Desk.remove_pile(edit self, id: Size) {
+// Removes a pile, unless it has changed since it was `seen`. The scenarios forget it too, since a
+// later one may be given its id.
+pub fn Desk.remove_pile(edit self, seen: Pile) {
+  claim succeeds == (old @race.piles).has(seen)
+  claim if fails { identical(self, old self) }
   claim @race.candidates == old @race.candidates
-  claim @race.piles == (old @race.piles).filter(pile => pile.id != id)
+  claim if succeeds { @race.piles == (old @race.piles).filter(pile => pile.id != seen.id) }
   claim if (old @race).has_distinct_ids() { @race.has_distinct_ids() }
 
-  @race = Race { ..@race, piles: @race.piles.filter(pile => pile.id != id) }
-  @scenario.forget(id)
-  for edit saved in @saved { saved.scenario.forget(id) }
+  if not @race.piles.has(seen) { fail Refusal.changed_elsewhere }
+
+  @race = Race { ..@race, piles: @race.piles.filter(pile => pile.id != seen.id) }
+  @scenario.forget(seen.id)
+  for edit saved in @saved { saved.scenario.forget(seen.id) }
 }

@@ -8,6 +8,7 @@ import ./race { Area, Estimate, Kind, Pile, Votes }
 import ./state
 
 pub view PileForm(original: Pile?, on.close) {
+  var shown = state.race
   var district: Text = original?.district else ""
   var area = original?.area else Area.city
   var kind = original?.kind else Kind.election_day
@@ -50,14 +51,14 @@ pub view PileForm(original: Pile?, on.close) {
       remaining,
     }
 
-    state.put_pile(original, pile) catch refusal { return refuse(refusal.reason) }
+    state.put_pile(@shown, original, pile) catch refusal { return refuse(refusal.reason) }
     on.close()
   }
 
   fn refuse(reason: Str) { @problem = reason }
 
   fn remove(pile: Pile) {
-    state.remove_pile(pile.id)
+    state.remove_pile(@shown, pile) catch refusal { return refuse(refusal.reason) }
     on.close()
   }
 
@@ -93,7 +94,7 @@ pub view PileForm(original: Pile?, on.close) {
           </select>
         </label>
       </div>
-      <VoteFields legend="Votes counted so far" votes={edit @counted}/>
+      <VoteFields legend="Votes counted so far" names={@shown.candidates} votes={edit @counted}/>
       <fieldset class="fields">
         <legend>"Ballots left to count"</legend>
         <label>"Lowest estimate" <input inputmode="numeric" value={edit @low}/></label>
@@ -112,12 +113,10 @@ pub view PileForm(original: Pile?, on.close) {
 }
 
 // A field for each candidate's votes.
-pub view VoteFields(legend: Str, edit votes: List<Votes?>) {
+pub view VoteFields(legend: Str, names: [Text], edit votes: List<Votes?>) {
   <fieldset class="fields">
     <legend>{legend}</legend>
-    for candidate, name in state.race.candidates key candidate {
-      // Another tab may have added a candidate since the form opened.
-      if candidate >= @votes.size { continue }
+    for candidate, name in names key candidate {
       <label>
         {name} <input inputmode="numeric" placeholder="0" value={edit @votes[candidate]}/>
       </label>

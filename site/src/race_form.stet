@@ -22,7 +22,7 @@ pub view RaceForm(original: Race?, on.started, on.close) {
     if @problem is not none { return }
 
     if original is some(seen) {
-      state.set_lineup(seen.candidates, name, trimmed) catch refusal {
+      state.set_lineup(seen, name, trimmed) catch refusal {
         @problem = refusal.reason
         return
       }

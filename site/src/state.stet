@@ -9,7 +9,7 @@ import ./lineup { Entrant, with_lineup }
 import ./moves { Echo, Move }
 import ./needs { overall_need }
 import ./projection { project }
-import ./race { Candidate, Pile }
+import ./race { Candidate, Pile, Race }
 import ./sample
 import ./scenario { Scenario }
 import ./shares { Shares }
@@ -110,21 +110,29 @@ pub fn delete_scenario(name: Str) {
   change_scenarios(desk => desk.saved.retain(other => other.name != name))
 }
 
-pub fn put_pile(seen: Pile?, pile: Pile) {
-  change(desk => desk.race = with_pile(desk.race, seen, pile))
+pub fn put_pile(shown: Race, seen: Pile?, pile: Pile) {
+  change_race(shown, desk => desk.race = with_pile(desk.race, seen, pile))
 }
 
-pub fn add_batch(seen: Pile, batch: [Int]) {
-  change(desk => desk.race = with_batch_counted(desk.race, seen, batch))
+pub fn add_batch(shown: Race, seen: Pile, batch: [Int]) {
+  change_race(shown, desk => desk.race = with_batch_counted(desk.race, seen, batch))
 }
 
-pub fn remove_pile(id: Size) { change(desk => desk.remove_pile(id)) }
+pub fn remove_pile(shown: Race, seen: Pile) { change_race(shown, desk => desk.remove_pile(seen)) }
 
-// `seen` is the list of names that the entrants' old positions refer to.
-pub fn set_lineup(seen: [Text], title: Str, entrants: [Entrant]) {
+pub fn set_lineup(shown: Race, title: Str, entrants: [Entrant]) {
+  change_race(shown, desk => desk = with_lineup(desk, title, entrants))
+}
+
+// Every form saves through here. `shown` is the race as it stood when the form opened. A form knows
+// a candidate by position, so it's refused if another tab has changed the lineup or the race.
+fn change_race(shown: Race, make_change: pure fn(edit Desk) fails Refusal) {
   change(desk => {
-    if desk.race.candidates != seen { fail Refusal.changed_elsewhere }
-    desk = with_lineup(desk, title, entrants)
+    if desk.race.title != shown.title or desk.race.candidates != shown.candidates {
+      fail Refusal.changed_elsewhere
+    }
+
+    make_change(edit desk)
   })
 }
 
