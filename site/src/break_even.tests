@@ -79,3 +79,14 @@ test "it's too many only when every ballot wouldn't be enough" {
   expect tab.texts(css("#needed dd")) == ["100.0%", "801 votes"]
   expect tab.has_text(css("#pile-need"), "Bell passes Ames at 100.0%")
 }
+
+test "what's needed is still enough after the chaser's slider has been to 100%" {
+  tab = open_race(one_pile([4000, 3200, 2800], 1000, 1000))
+  tab.type("Bell's share", "1000")
+  expect tab.texts(css("#needed dd")) == ["87.5%", "875 votes, if others take 51"]
+
+  tab.reload()
+  expect tab.has_text(css("#pile-need"), "Bell passes Ames at 87.5%")
+  tab.click("Swing to break-even")
+  expect finishes(tab) == [4074, 4075, 2851]
+}

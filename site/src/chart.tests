@@ -142,3 +142,9 @@ test "however a drag is taken back, and wherever in the history, it leaves no tr
     }
   }
 }
+
+test "a small candidate gives way to the arrow keys, as to a slider" {
+  tab = open_race(one_pile([580, 400, 20], 5000, 5000))
+  for _ in 0..30 { tab.press_in(css("#dot"), "up") }
+  expect tab.value("Ames's percentage") == "29.0" and tab.value("Cruz's percentage") == "1.0"
+}
