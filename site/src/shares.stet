@@ -129,3 +129,11 @@ pub proof fn rivals_fall_throughout_a_drag(
 
   more_to_divide(whole - higher, whole - lower, start.parts.without(candidate))
 }
+
+// Where a share has been on the way doesn't matter, even if it left the rivals nothing. So a figure
+// for what's needed is true whichever control is then used to get there, and in however many steps.
+pub proof fn a_detour_changes_nothing(start: Shares, candidate: Size, detour: Share, share: Share) {
+  require candidate < start.parts.size
+  claim start.giving(candidate, detour).giving(candidate, share).parts
+    == start.giving(candidate, share).parts
+}
