@@ -57,7 +57,10 @@ pub fn Desk.remove_pile(edit self, seen: Pile) {
   claim succeeds == (old @race.piles).has(seen)
   claim if fails { identical(self, old self) }
   claim @race.candidates == old @race.candidates
-  claim if succeeds { @race.piles == (old @race.piles).filter(pile => pile.id != seen.id) }
+  claim if succeeds {
+    @race.piles == (old @race.piles).filter(pile => pile.id != seen.id)
+  }
+
   claim if (old @race).has_distinct_ids() { @race.has_distinct_ids() }
 
   if not @race.piles.has(seen) { fail Refusal.changed_elsewhere }

@@ -71,8 +71,16 @@ fn recast(scenario: Scenario, lineup: [Entrant]) -> Scenario {
   var shares = Map<Size, Shares>()
   for id, chosen in scenario.shares {
     kept = carried_over(chosen.parts, lineup)
-    if kept.sum() > 0 { shares[id] = Shares.of_votes(kept) }
+    if keeps_every_place(lineup, chosen.parts.size) {
+      shares[id] = chosen
+    } else if kept.sum() > 0 {
+      shares[id] = Shares.of_votes(kept)
+    }
   }
 
   Scenario { ..copy scenario, shares }
+}
+
+fn keeps_every_place(lineup: [Entrant], count: Size) -> Bool {
+  lineup.map(entrant => entrant.was) == List<Candidate?>.filled_by(count, at => at)
 }

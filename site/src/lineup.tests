@@ -1,4 +1,5 @@
 import ./drawn { DrawnRace }
+import ./moves { after }
 
 test "in any race, shares stay with their candidates when the lineup is turned around" (
   drawn: DrawnRace,
@@ -14,4 +15,11 @@ test "in any race, shares stay with their candidates when the lineup is turned a
   }
 
   expect turned.saved[0].scenario == turned.scenario
+}
+
+test "in any race, a change of names leaves the scenarios just as they were" (drawn: DrawnRace) {
+  race = drawn.race()
+  scenario = after(race, drawn.scenario(), :nudge(0, 1000, 0))
+  lineup = List.filled_by(race.candidates.size, at => Entrant { name: "Number {at}", was: at })
+  expect with_lineup(Desk { race, scenario }, "Sheriff", lineup).scenario == scenario
 }

@@ -25,12 +25,7 @@ pub view Mixer() {
 }
 
 view Sliders(pile: Pile, projection: Projection) {
-  live needed = share_needed_alone(
-    state.outlook,
-    state.chase,
-    state.picked_position,
-    state.held_shares[state.picked_position],
-  )
+  live needed = share_needed_alone(state.outlook, state.chase, state.picked_position)
 
   <div id="sliders" class="sliders" role="group" aria-labelledby="pile-name" tabindex="-1">
     <div class="heading">

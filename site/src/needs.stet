@@ -180,32 +180,19 @@ fn share_to_gain(pile: Projection, contest: Contest, wanted: Int) -> Int? {
 }
 
 // The lowest share of one pile from which the chaser stays ahead, if every other pile stays as it
-// is. A slider that's been moved still works from the shares that it began with, which are `held`.
-pub fn share_needed_alone(
-  outlook: Outlook,
-  contest: Contest,
-  position: Size,
-  held: Shares? = none,
-) -> Int? {
+// is.
+pub fn share_needed_alone(outlook: Outlook, contest: Contest, position: Size) -> Int? {
   require position < outlook.piles.size and contest.leader != contest.chaser
   require contest.leader < outlook.counted.size and contest.chaser < outlook.counted.size
   spec here = outlook.piles[position]
   spec elsewhere = outlook.piles.without(position)
     .sum(other => other.votes[contest.chaser] - other.votes[contest.leader])
   claim (result is none) == (elsewhere + here.ballots <= contest.lead)
-  claim result == share_to_gain(
-    Projection(here.ballots, held else here.shares),
-    contest,
-    contest.lead + 1 - elsewhere,
-  )
+  claim result == share_to_gain(here, contest, contest.lead + 1 - elsewhere)
 
   pile = outlook.piles[position]
   gain_elsewhere = outlook.gain(contest) - pile.gain(contest)
-  share_to_gain(
-    Projection(pile.ballots, held else pile.shares),
-    contest,
-    contest.lead + 1 - gain_elsewhere,
-  )
+  share_to_gain(pile, contest, contest.lead + 1 - gain_elsewhere)
 }
 
 // One pile as the chaser sees it. The last four fields are their shares of it.
@@ -228,7 +215,6 @@ pub fn pile_needs(
   outlook: Outlook,
   contest: Contest,
   even_swing: Int?,
-  held: [Shares?],
 ) -> List<PileNeed> {
   List.filled_by(race.piles.size, position => {
     (pile, projection) = (race.piles[position], outlook.piles[position])
@@ -243,7 +229,7 @@ pub fn pile_needs(
       with_even_swing: even_swing.map(
         swing => projection.shares.swung(contest.chaser, swing).parts[contest.chaser]
       ),
-      alone: share_needed_alone(outlook, contest, position, held[position]),
+      alone: share_needed_alone(outlook, contest, position),
     }
   })
 }

@@ -102,8 +102,7 @@ test "in any race, the overall need agrees with the table and with swinging to b
   (race, start) = (drawn.race(), drawn.scenario())
   (outlook, chase) = (project(race, start), contest(race, followed % race.candidates.size))
   overall = overall_need(outlook, chase)
-  rows =
-    pile_needs(race, outlook, chase, overall?.swing, List<Shares?>.filled(race.piles.size, none))
+  rows = pile_needs(race, outlook, chase, overall?.swing)
   need = overall else {
     expect rows.all(row => row.alone is none and row.with_even_swing is none)
     return

@@ -7,10 +7,16 @@ pub const whole = 1000
 
 pub type Share = Int where 0 <= it <= whole
 
-// `parts` has a share for each candidate, in the race's order.
-pub type Shares { pub readonly parts: List<Int> }
+// The candidate whose share was last moved, and what the others had before it began to move.
+type Origin { candidate: Size, rivals: List<Int> }
+  where rivals.all(part => 0 <= part <= whole) and rivals.sum() <= whole
+
+// `parts` has a share for each candidate, in the race's order. Rounding blurs the rivals'
+// proportions and 100% erases them, so `origin` keeps them.
+pub type Shares { pub readonly parts: List<Int>, origin: Origin? = none }
   where parts.size >= 2 and parts.sum() == whole and parts.all(part => 0 <= part <= whole)
 
+pub Origin is Json
 pub Shares is Json
 
 pub fn Shares.of_votes(votes: [Int]) -> Shares {
@@ -25,10 +31,12 @@ pub fn Shares.of_votes(votes: [Int]) -> Shares {
   Shares { parts: apportion(whole, votes) }
 }
 
-// Gives one candidate `share`. The others divide the rest in the proportions that they had.
+// Gives one candidate `share`. The others divide the rest in the proportions that they had before
+// that candidate began to move.
 pub fn Shares.giving(self, candidate: Size, share: Share) -> Shares {
   require candidate < @parts.size
   claim result.parts.size == @parts.size and result.parts[candidate] == share
+  claim if share == @parts[candidate] { result == self }
 
   // Raising a share never raises another, and lowering it never lowers another.
   claim every other in 0..@parts.size {
@@ -39,11 +47,34 @@ pub fn Shares.giving(self, candidate: Size, share: Share) -> Shares {
     if other != candidate and share <= @parts[candidate] { result.parts[other] >= @parts[other] }
   }
 
-  var others = copy @parts
-  _ = others.remove(candidate)
-  var parts = divide(whole - share, others)
+  if share == @parts[candidate] { return self }
+
+  rivals = @rival_proportions(candidate)
+  spec had = @parts[candidate]
+  proof more_to_divide(whole - max(share, had), whole - min(share, had), rivals)
+  var parts = divide(whole - share, rivals)
   parts.insert(candidate, share)
-  Shares { parts }
+  Shares { parts, origin: Origin { candidate, rivals } }
+}
+
+// The weights by which the others divide what `candidate` leaves.
+fn Shares.rival_proportions(self, candidate: Size) -> List<Int> {
+  require candidate < @parts.size
+  claim result.size == @parts.size - 1 and result.all(part => part >= 0) and result.sum() <= whole
+  claim if divide(whole - @parts[candidate], result) returns now { now == @parts.without(candidate) }
+
+  var rivals = copy @parts
+  _ = rivals.remove(candidate)
+
+  // In a file that's been edited by hand, the origin may no longer lead to these shares.
+  if @origin is some(origin)
+      and origin.candidate == candidate
+      and origin.rivals.size == rivals.size
+      and divide(whole - @parts[candidate], origin.rivals) == rivals {
+    origin.rivals
+  } else {
+    rivals
+  }
 }
 
 // Adds `swing` to one candidate's share, which stops at 0% and at 100%.
@@ -127,7 +158,7 @@ pub proof fn rivals_fall_throughout_a_drag(
       or start.giving(candidate, higher).parts[other] <= start.giving(candidate, lower).parts[other]
   }
 
-  more_to_divide(whole - higher, whole - lower, start.parts.without(candidate))
+  more_to_divide(whole - higher, whole - lower, start.rival_proportions(candidate))
 }
 
 // Where a share has been on the way doesn't matter, even if it left the rivals nothing. So a figure

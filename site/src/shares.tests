@@ -39,3 +39,14 @@ test "among six candidates, each rival ends within two tenths of a point of thei
     expect (part * rivals_had - before.parts[rival] * (whole - share)).abs() <= 2 * rivals_had
   }
 }
+
+test "moving another candidate starts from the shares as they stand" {
+  expect Shares.of_votes([40, 45, 15]).giving(0, 600).giving(1, 650).parts == [300, 650, 50]
+}
+
+test "a saved origin that doesn't lead to its shares is ignored" {
+  for rivals in ["[]", "[1,9]", "[3,1,0]"] {
+    text = `{"parts":[600,300,100],"origin":{"candidate":0,"rivals":` + rivals + "}}"
+    expect json.decode<Shares>(text).giving(0, 200).parts == [200, 600, 200]
+  }
+}

@@ -12,12 +12,11 @@ import ./projection { project }
 import ./race { Candidate, Pile, Race }
 import ./sample
 import ./scenario { Scenario }
-import ./shares { Shares }
 import ./standing { contest }
 
-// A run of moves on one control. Each is applied to `start`, so that rounding doesn't pile up, and
-// dragging to an end and back leaves every share as it was. It joins the history only when it ends,
-// since it may yet be canceled.
+// A run of moves on one control. Each is applied to `start`, so that dragging to an end and back
+// restores even an echo that stopped at a limit. It joins the history only when it ends, since it
+// may yet be canceled.
 data Gesture { start: Scenario, first_move: Move }
 
 live store = storage.slot(
@@ -53,14 +52,6 @@ pub live picked_position: Size = {
   id = @picked_id else @race.piles.max_by(pile => pile.remaining.high)?.id
   @race.piles.find_where(pile => id == pile.id) else 0
 }
-
-// For each pile, the shares that the chaser's slider began with, if its next move would go on from
-// those. What's needed there has to be worked out from the same ones.
-pub live held_shares: List<Shares?> = @race.piles.map(pile => {
-  held = try @gesture
-  if not Move.share(pile.id, @chase.chaser, 0, @echo).continues(held.first_move) { return none }
-  held.start.shares_of(@race, pile)
-})
 
 pub fn pick_pile(id: Size) { @picked_id = id }
 

@@ -15,8 +15,7 @@ pub view WhereTable() {
     column("alone", "Needs, here alone"),
   ]
 
-  live rows =
-    pile_needs(state.race, state.outlook, state.chase, state.even_swing, state.held_shares)
+  live rows = pile_needs(state.race, state.outlook, state.chase, state.even_swing)
   live table = data_table.table(@rows, row => "{row.id}", @columns, default_sort: "-gain")
   live largest_gain = @rows.map(row => row.gain.abs()).max() else 0
 

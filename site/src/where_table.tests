@@ -50,5 +50,10 @@ test "a chaser who is ahead just below a share that falls short is told so" {
   tab.type("Bell's share", "252")
   expect tab.texts(css("#outcome dd")) == ["1 ahead", "of Ames"]
   expect tab.texts(css("#swing"))
-    == ["Bell passes Ames only by rounding. Another 12.2 points in every pile would make it firm."]
+    == ["Bell passes Ames only by rounding. Another 12.3 points in every pile would make it firm."]
+
+  tab.type("Bell's share", "374")
+  expect tab.texts(css("#outcome dd")) == ["Level", "with Ames"]
+  tab.type("Bell's share", "375")
+  expect tab.texts(css("#outcome dd")) == ["1 ahead", "of Ames"]
 }
