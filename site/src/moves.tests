@@ -123,3 +123,9 @@ test "a move only continues one on the same control, with the same echo" {
 
   expect not Move.nudge(1, 10, 0).continues(:nudge(1, 10, 0))
 }
+
+test "aiming at no ballots leaves the shares alone" {
+  race = one_pile([600, 400], 0, 2000)
+  outlook = project(race, after(race, Scenario {}, :aim(contest(race), 0, 50.0)))
+  expect outlook.ballots() == 0 and outlook.piles[0].shares.parts == [600, 400]
+}
