@@ -1,5 +1,6 @@
 import ./drawn { DrawnRace }
 import ./fixtures { one_pile, small_race }
+import ./frame
 import ./projection { Outlook }
 import ./standing { contest }
 
@@ -128,4 +129,16 @@ test "aiming at no ballots leaves the shares alone" {
   race = one_pile([600, 400], 0, 2000)
   outlook = project(race, after(race, Scenario {}, :aim(contest(race), 0, 50.0)))
   expect outlook.ballots() == 0 and outlook.piles[0].shares.parts == [600, 400]
+}
+
+test "in any race, aiming at where the dot already is changes nothing" (drawn: DrawnRace) {
+  (race, start) = (drawn.race(), drawn.scenario())
+  (outlook, chase) = (project(race, start), contest(race))
+  here = Move.aim(chase, outlook.ballots(), frame.margin(outlook.gain(chase), outlook.ballots()))
+  expect after(race, start, here) == start
+}
+
+test "aiming leaves the turnouts alone if the estimates are exact" (ballots: u16) {
+  race = one_pile([600, 400], 1000, 1000)
+  expect after(race, Scenario {}, :aim(contest(race), ballots, 50.0)).turnouts.is_empty()
 }
