@@ -176,25 +176,28 @@ fn turned_out(take scenario: Scenario, piles: [Pile], steps: Int) -> Scenario {
   scenario
 }
 
-// Comes as near as it can to `ballots` in all, which the chaser wins by `margin` points.
+// Comes as near as it can to `ballots` in all, which the chaser wins by `margin` points. Many
+// settings may give the same figure, so one that gives it already is left as it is.
 fn aimed(race: Race, start: Scenario, contest: Contest, ballots: Int, margin: F64) -> Scenario {
-  steps = tipping_point(
-    -full_turnout,
-    full_turnout,
-    tried => project(race, turned_out(start, race.piles, tried)).ballots() >= ballots,
-  )
-
-  scenario = turned_out(start, race.piles, steps else full_turnout)
+  scenario = turned_out(start, race.piles, steps_toward(race, start, ballots))
   outlook = project(race, scenario)
   gain = (margin / 100.0 * F64(outlook.ballots())).round()
     .to_int_clamped(-outlook.ballots(), outlook.ballots())
-  swung(
-    race,
-    scenario,
-    race.piles,
-    contest.chaser,
-    swing_to_gain(outlook.piles, contest, gain) else whole,
-  )
+  if gain == outlook.gain(contest) { return scenario }
+
+  swing = swing_to_gain(outlook.piles, contest, gain) else whole
+  swung(race, scenario, race.piles, contest.chaser, swing)
+}
+
+fn steps_toward(race: Race, start: Scenario, ballots: Int) -> Int {
+  nearest = ballots.clamp(race.fewest_remaining(), race.most_remaining())
+  if nearest == project(race, start).ballots() { return 0 }
+
+  tipping_point(
+    -full_turnout,
+    full_turnout,
+    tried => project(race, turned_out(start, race.piles, tried)).ballots() >= ballots,
+  ) else full_turnout
 }
 
 // The moved pile gets the share that was asked for, and its rivals give way as `giving` says.
