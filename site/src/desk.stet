@@ -51,8 +51,7 @@ pub fn Desk.save_scenario(edit self, name: Str) {
   }
 }
 
-// Removes a pile, unless it has changed since it was `seen`. The scenarios forget it too, since a
-// later one may be given its id.
+// Removes a pile, unless it has changed since it was `seen`.
 pub fn Desk.remove_pile(edit self, seen: Pile) {
   claim succeeds == (old @race.piles).has(seen)
   claim if fails { identical(self, old self) }
@@ -66,6 +65,6 @@ pub fn Desk.remove_pile(edit self, seen: Pile) {
   if not @race.piles.has(seen) { fail Refusal.changed_elsewhere }
 
   @race = Race { ..@race, piles: @race.piles.filter(pile => pile.id != seen.id) }
-  @scenario.forget(seen.id)
-  for edit saved in @saved { saved.scenario.forget(seen.id) }
+  @scenario.keep_only_piles_of(@race)
+  for edit saved in @saved { saved.scenario.keep_only_piles_of(@race) }
 }

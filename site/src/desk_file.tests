@@ -2,9 +2,8 @@ import ./desk { Saved }
 import ./drawn { DrawnRace }
 import ./entry { with_pile }
 import ./fixtures { small_race }
-import ./lineup { Entrant, problem_with }
 import ./projection { project }
-import ./race { Area, Kind, Pile }
+import ./race { Area, Kind }
 import ./sample
 
 test "a desk reads back as it was written" {
@@ -101,4 +100,9 @@ test "in any file, just the sliders of the piles that are there are read" (
   for id in desk.scenario.turnouts.keys() + desk.scenario.shares.keys() {
     expect kept.position_of(id) is not none
   }
+}
+
+test "a race that's already in the browser isn't lost because its names clash" {
+  written = json.encode(sample.desk()).replace(`"Eastgate"`, `"PORT ANSEL"`)
+  expect read_stored_desk(written)?.race.piles.size == 12
 }

@@ -111,7 +111,7 @@ pub fn with_pile(race: Race, seen: Pile?, pile: Pile) -> Race {
     position = piles.find(original) else fail Refusal.changed_elsewhere
     piles[position] = Pile { ..pile, id: original.id }
   } else {
-    piles.push(Pile { ..pile, id: piles.map(other => other.id + 1).max() else 0 })
+    piles.push(Pile { ..pile, id: unused_id(piles) })
   }
 
   if piles.count(other => share_a_district(other, pile) and other.kind == pile.kind) > 1 {
@@ -123,6 +123,14 @@ pub fn with_pile(race: Race, seen: Pile?, pile: Pile) -> Race {
   }
 
   Race { ..copy race, piles }
+}
+
+fn unused_id(piles: [Pile]) -> Size {
+  claim every pile in piles { pile.id != result }
+
+  var id: Size = piles.size
+  while piles.any(pile => pile.id == id) { id += 1 }
+  id
 }
 
 fn share_a_district(first: Pile, second: Pile) -> Bool {

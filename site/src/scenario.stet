@@ -52,9 +52,10 @@ pub fn Scenario.shares_of(self, race: Race, pile: Pile) -> Shares {
   }
 }
 
-pub fn Scenario.forget(edit self, id: Size) {
-  _ = @turnouts.swap_remove(id)
-  _ = @shares.swap_remove(id)
+// A pile that has gone has to be forgotten, since a later one may be given its id.
+pub fn Scenario.keep_only_piles_of(edit self, race: Race) {
+  @turnouts.retain((id, _) => race.position_of(id) is not none)
+  @shares.retain((id, _) => race.position_of(id) is not none)
 }
 
 // Finds the counted votes that say the most about a pile, which may have none of its own yet.

@@ -3,7 +3,7 @@ import storage
 import extra/undo
 import widgets/toasts
 import ./desk { Desk }
-import ./desk_file { read_desk }
+import ./desk_file { read_stored_desk }
 import ./entry { Refusal, with_batch_counted, with_pile }
 import ./lineup { Entrant, with_lineup }
 import ./moves { Echo, Move }
@@ -22,7 +22,7 @@ data Gesture { start: Scenario, first_move: Move }
 live store = storage.slot(
   "desk",
   sample.desk(),
-  from_text: read_desk,
+  from_text: read_stored_desk,
   on.outside_change: on_change_in_another_tab(),
 )
 
