@@ -121,3 +121,10 @@ test "removing a pile never removes one from a race that another tab has opened 
   tab.click("Remove pile")
   expect other.is_visible("An estimated 49,000 to 92,000 ballots left to count.")
 }
+
+test "typing Portland doesn't give a pile Port's area" {
+  tab = open_count(small_race())
+  tab.click("Edit Vale · Mail")
+  for typed in ["Por", "Port", "Portland"] { tab.type("District", typed) }
+  expect tab.value("Area") == "rural"
+}
