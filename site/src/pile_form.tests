@@ -128,3 +128,33 @@ test "typing Portland doesn't give a pile Port's area" {
   for typed in ["Por", "Port", "Portland"] { tab.type("District", typed) }
   expect tab.value("Area") == "rural"
 }
+
+type NameNumber = Int where 0 <= it < 4
+type Entry = name(NameNumber) | area(Area)
+type Entries = List<Entry> where it.size <= 6
+
+test "a district that's known brings its area, and any other has the one that was chosen" (
+  entries: Entries,
+) {
+  names: List<(Text, Area?)> = [
+    ("Port", Area.city),
+    ("vale", Area.rural),
+    ("Portland", none),
+    ("", none),
+  ]
+  tab = open_count(small_race())
+  tab.click("Edit Vale · Mail")
+  var chosen = Area.rural
+  for entry in entries {
+    match entry {
+      :name(at) => {
+        tab.type("District", names[at].0)
+        expect tab.value("Area") == (names[at].1 else chosen).name
+      }
+      :area(area) => if tab.value("Area") != area.name {
+        tab.type("Area", area.label)
+        chosen = area
+      }
+    }
+  }
+}
