@@ -11,6 +11,7 @@ pub view PileForm(original: Pile?, on.close) {
   var shown = state.race
   var district: Text = original?.district else ""
   var area = original?.area else Area.city
+  var chosen_area = @area
   var kind = original?.kind else Kind.election_day
   var counted = first_counts(original)
   var low = original?.remaining.low
@@ -20,9 +21,10 @@ pub view PileForm(original: Pile?, on.close) {
   live neighbor = state.race.piles.first_where(pile => is_same_name(pile.district, @district))
   live suggestions = state.race.districts().filter(name => text_search.contains(name, @district))
 
+  // A name may match a district's only on its way to a longer one, so the area can go back.
   fn set_district(name: Str) {
     @district = name
-    if @neighbor is some(known) { @area = known.area }
+    @area = @neighbor?.area else @chosen_area
   }
 
   fn submit() {
@@ -89,7 +91,7 @@ pub view PileForm(original: Pile?, on.close) {
         </label>
         <label>
           "Area"
-          <select value={edit @area}>
+          <select value={edit @area} on.change={@chosen_area = @area}>
             for choice in Area.all { <option value={choice.name}>{choice.label}</option> }
           </select>
         </label>
