@@ -122,3 +122,15 @@ test "no run of steps takes back what another tab has saved" (earlier: Steps, la
     expect theirs.saved.all(kept => now.saved.has(kept))
   }
 }
+
+// A test can't kill the browser, so this looks at where the desk is kept.
+test "a desk that an earlier version saved is carried on, in the area that outlasts a crash" {
+  tab = open_tab("/")
+  tab.store(:local, "desk", json.encode(Desk { race: small_race() }))
+  tab.reload()
+  save_as(tab, "Steady")
+  expect read_stored_desk(tab.stored(:unsent, "desk") else "")?.race == small_race()
+
+  tab.reload()
+  expect tab.is_visible("Open Steady")
+}
