@@ -52,7 +52,7 @@ test "every form is refused just when another tab has changed what it showed" {
   tab = open_count(small_race())
   fill_in(tab, chosen)
   theirs = race_after(change)
-  tab.store(:local, "desk", json.encode(Desk { race: theirs }))
+  tab.store(:unsent, "desk", json.encode(Desk { race: theirs }))
   tab.click(chosen.button)
 
   now = saved_desk(tab).race

@@ -6,18 +6,18 @@ import ./race { Race }
 
 pub fn open_race(race: Race) -> BrowserTab {
   tab = open_tab("/")
-  tab.store(:local, "desk", json.encode(Desk { race }))
+  tab.store(:unsent, "desk", json.encode(Desk { race }))
   tab.reload()
   tab
 }
 
 // Saves a race as another tab would, before this one has been told.
 pub fn save_unheard(tab: BrowserTab, race: Race) {
-  tab.store(:local, "desk", json.encode(Desk { race }), is_heard: false)
+  tab.store(:unsent, "desk", json.encode(Desk { race }), is_heard: false)
 }
 
 pub fn saved_desk(tab: BrowserTab) -> Desk {
-  json.try_decode<Desk>(tab.stored(:local, "desk") else "") else panic("no desk is saved")
+  json.try_decode<Desk>(tab.stored(:unsent, "desk") else "") else panic("no desk is saved")
 }
 
 pub fn open_count(race: Race) -> BrowserTab {

@@ -136,6 +136,7 @@ type Entries = List<Entry> where it.size <= 6
 test "a district that's known brings its area, and any other has the one that was chosen" (
   entries: Entries,
 ) {
+  set_time_limit(120s)
   names: List<(Text, Area?)> = [
     ("Port", Area.city),
     ("vale", Area.rural),

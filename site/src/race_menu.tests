@@ -1,4 +1,4 @@
-import test_tabs { css, open_tab }
+import test_tabs { TabStorageArea, css, open_tab }
 import ./fixtures { small_race }
 import ./pages { choose, counted, finishes, open_race, save_as }
 
@@ -42,7 +42,7 @@ test "the sample replaces a race only when that's confirmed, and can be undone" 
 
 test "the page says so when it shows the sample in place of a damaged race" {
   tab = open_tab("/")
-  tab.store(:local, "desk", "[]")
+  tab.store(each(TabStorageArea.local, TabStorageArea.unsent), "desk", "[]")
   tab.reload()
   expect tab.has_text(css("main > .alert"), "couldn't be read")
 }

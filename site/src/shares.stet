@@ -61,7 +61,9 @@ pub fn Shares.giving(self, candidate: Size, share: Share) -> Shares {
 fn Shares.rival_proportions(self, candidate: Size) -> List<Int> {
   require candidate < @parts.size
   claim result.size == @parts.size - 1 and result.all(part => part >= 0) and result.sum() <= whole
-  claim if divide(whole - @parts[candidate], result) returns now { now == @parts.without(candidate) }
+  claim if divide(whole - @parts[candidate], result) returns now {
+    now == @parts.without(candidate)
+  }
 
   var rivals = copy @parts
   _ = rivals.remove(candidate)

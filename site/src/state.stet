@@ -19,10 +19,15 @@ import ./standing { contest }
 // may yet be canceled.
 data Gesture { start: Scenario, first_move: Move }
 
+// Earlier versions of the page saved here. It stands in until the first save in `store`.
+live earlier_store = storage.slot("desk", sample.desk(), from_text: read_stored_desk)
+
+// Only the `:unsent` area keeps its latest saves when the browser crashes.
 live store = storage.slot(
   "desk",
-  sample.desk(),
+  @earlier_store.value,
   from_text: read_stored_desk,
+  area: :unsent,
   on.outside_change: on_change_in_another_tab(),
 )
 
@@ -32,7 +37,9 @@ var picked_id: Size? = none
 var followed: Candidate? = none
 pub var echo = Echo.alone
 
-pub live is_unreadable = @store.is_unreadable
+pub live is_unreadable =
+  @store.is_unreadable or (@store.found is none and @earlier_store.is_unreadable)
+
 pub live whole_desk = @store.value
 pub live race = @store.value.race
 pub live scenario = @store.value.scenario

@@ -113,7 +113,7 @@ test "no run of steps takes back what another tab has saved" (earlier: Steps, la
   theirs.race.piles[3].counted = [5, 6, 7]
   theirs.scenario.turnouts[4] = 9
   theirs.save_scenario("Theirs")
-  tab.store(:local, "desk", json.encode(theirs), is_heard: false)
+  tab.store(:unsent, "desk", json.encode(theirs), is_heard: false)
 
   for number, step in later + List.filled(later.size, Step.undo) {
     take_step(tab, step, earlier.size + number)
