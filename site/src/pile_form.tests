@@ -129,32 +129,37 @@ test "typing Portland doesn't give a pile Port's area" {
   expect tab.value("Area") == "rural"
 }
 
-type NameNumber = Int where 0 <= it < 4
-type Entry = name(NameNumber) | area(Area)
-type Entries = List<Entry> where it.size <= 6
+// A name has the area of the district that it matches, if there is one.
+type Entry = name(Text, Area?) | area(Area)
 
-test "a district that's known brings its area, and any other has the one that was chosen" (
-  entries: Entries,
-) {
+const entries: List<Entry> = [
+  :name("Port", Area.city),
+  :name("vale", Area.rural),
+  :name("Portland", none),
+  :name("", none),
+  :area(:city),
+  :area(:suburb),
+  :area(:rural),
+]
+
+test "a district that's known brings its area, and any other has the one that was chosen" {
   set_time_limit(120s)
-  names: List<(Text, Area?)> = [
-    ("Port", Area.city),
-    ("vale", Area.rural),
-    ("Portland", none),
-    ("", none),
-  ]
   tab = open_count(small_race())
   tab.click("Edit Vale · Mail")
   var chosen = Area.rural
-  for entry in entries {
-    match entry {
-      :name(at) => {
-        tab.type("District", names[at].0)
-        expect tab.value("Area") == (names[at].1 else chosen).name
-      }
-      :area(area) => if tab.value("Area") != area.name {
-        tab.type("Area", area.label)
-        chosen = area
+  for first in entries {
+    for second in entries {
+      for entry in [first, second] {
+        match entry {
+          :name(name, known) => if tab.value("District") != name {
+            tab.type("District", name)
+            expect tab.value("Area") == (known else chosen).name
+          }
+          :area(area) => if tab.value("Area") != area.name {
+            tab.type("Area", area.label)
+            chosen = area
+          }
+        }
       }
     }
   }

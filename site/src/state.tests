@@ -83,7 +83,6 @@ test "the slider of a candidate whom another tab has just removed moves nobody" 
 }
 
 type Step = share | turnout | arrow | save | batch | undo | redo
-type Steps = List<Step> where it.size <= 4
 
 // No step changes Vale's count or its turnouts. `number` makes each one differ from the last.
 fn take_step(tab: BrowserTab, step: Step, number: Int) {
@@ -104,8 +103,10 @@ fn take_step(tab: BrowserTab, step: Step, number: Int) {
   }
 }
 
-test "no run of steps takes back what another tab has saved" (earlier: Steps, later: Steps) {
+test "no run of steps takes back what another tab has saved" {
   set_time_limit(120s)
+  earlier: List<Step> = [:turnout, Step.all[each(0..Step.all.size)]]
+  later: List<Step> = [Step.all[each(0..Step.all.size)], :undo, :undo, :redo]
   tab = open_race(small_race())
   for number, step in earlier { take_step(tab, step, number) }
 
@@ -115,7 +116,7 @@ test "no run of steps takes back what another tab has saved" (earlier: Steps, la
   theirs.save_scenario("Theirs")
   tab.store(:unsent, "desk", json.encode(theirs), is_heard: false)
 
-  for number, step in later + List.filled(later.size, Step.undo) {
+  for number, step in later {
     take_step(tab, step, earlier.size + number)
     now = saved_desk(tab)
     expect now.race.piles[3] == theirs.race.piles[3] and now.scenario.turnouts.get(4) == 9
