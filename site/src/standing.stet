@@ -37,6 +37,12 @@ pub fn contest(race: Race, wanted: Candidate? = none) -> Contest {
     }
   }
 
+  claim if wanted is some(followed)
+      and followed != result.leader
+      and followed < race.candidates.size {
+    result.chaser == followed
+  }
+
   leader = strongest(race)
   chaser = match wanted {
     some(candidate) if candidate != leader and candidate < race.candidates.size => candidate
