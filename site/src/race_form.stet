@@ -7,8 +7,7 @@ import ./lineup { Entrant, problem_with }
 import ./race { Race, max_candidates }
 import ./state
 
-pub const replacement_warning =
-  "This replaces the open race and its saved scenarios. Undo brings them back until you reload."
+pub const replacement_warning = "This replaces the open race and its saved scenarios. Undo brings them back until you reload or another tab makes a change."
 
 pub view RaceForm(original: Race?, on.started, on.close) {
   var title: Text = original?.title else ""
