@@ -9,6 +9,16 @@ It runs in the browser with no server, and is written in Stet. Stet's pages are 
     stet test
     stet release        # writes the site to site/dist
 
+## Questions for the owner
+
+The first three each let the page say "unreachable" too soon, within the brief's rule. Please settle them before it's used on air.
+
+1. **Should the analyst have to confirm that every pile is entered?** The page can't know of one that's missing. A new race whose first pile is fully counted is called unreachable at once, and removing a pile can do the same. For now, enter them all first.
+2. **Should a batch that's larger than its pile's highest estimate withdraw a call?** It's refused until that estimate is revised, and meanwhile the call stands on an estimate that's known to be too low.
+3. **Should a highest estimate have to be confirmed once batches have lowered it?** Each batch comes off both estimates, so a call can rest on a figure that nobody entered, even zero.
+4. **Should the sentence name everyone in a tie?** It names two candidates as "level" or "neck and neck", even when a third is too.
+5. **Should a stored race that can't be read be offered as a download?** The page shows the sample with a warning, which goes at the first change. The damaged text stays in the browser's storage, where only a programmer would find it.
+
 ## Using it
 
 It opens on an invented race. A *pile* is one type of ballot in one district.
@@ -19,7 +29,7 @@ It opens on an invented race. A *pile* is one type of ballot in one district.
 - **The count** is where you enter counted votes and the range of what's left, and add batches as they're reported.
 - **Race** starts a race of your own, with two to six candidates, and downloads or opens one as a file.
 
-Your work is kept in the browser. Undo goes back 200 steps, until you reload or another tab makes a change.
+Your work is kept in the browser, even if that crashes. Undo goes back 200 steps, until you reload or another tab makes a change.
 
 ## The rules that it keeps
 
@@ -30,33 +40,32 @@ The proofs are about the functions that the page calls, for calls that return. T
 | Counted votes never change when a slider moves. | Outside the count's screen, the Race menu, Undo and Redo, a handler can save only through `store_scenarios` (app.stet), and each change that's passed to it leaves the race as it was (desk.stet). A projection repeats the race's counted totals (projection.stet). | That `store_scenarios`, which is one line in state.stet, does nothing but make that change. |
 | Projected votes are whole numbers that add up to their pile. | Each pile has the scenario's turnout and shares, and stays within its estimate. Its votes add up exactly, none is negative, and each is less than one vote from its exact share. A candidate finishes with their count plus their votes in every pile, and the finishes add up to the count plus all the projected ballots (projection.stet, scenario.stet). | Which count a pile's shares follow until they're moved. |
 | A lead is called unreachable only when it exceeds the highest estimate of all remaining ballots. | It's unreachable in just that case, and then no rival draws level even by winning every one of them (standing.stet). The sentence's tone follows the same rule (sentence.stet). | The words of the badge and the sentence. The sentence is tried on drawn races of up to five piles and six candidates, at the limit and one vote to each side. |
-| Raising one share lowers the others. | The moved pile gets the share that was asked for (moves.stet). Raising it raises no other share in that pile, between any two points of a drag (shares.stet). | That the others give way in proportion, and that a run of moves on one slider starts from the same shares. |
+| Raising one share lowers the others. | The moved pile gets the share that was asked for (moves.stet). Raising it raises no other share in that pile, between any two points of a drag. Moving one candidate's share there in two steps gives the same shares as in one, even by way of 100% (shares.stet). | That the others give way in proportion. |
 | A change can be echoed across similar piles. | Each similar pile moves by the same points or steps, as far as it can, and no other pile moves. A turnout gets the value that was asked for and leaves the shares alone, and a share leaves the turnouts alone. An arrow key moves every pile alike (moves.stet). | Where a drag of the dot, or *Swing to break-even*, ends up. |
 | What's needed is enough, and a tie isn't. | The even swing passes the leader, and so does every larger one, but a tenth of a point less doesn't. The same holds of the share that's needed in one pile alone. There's no such swing or share just when winning every ballot in question wouldn't do (needs.stet). | That moving the sliders there gives that finish, the table's rows, and the chart. |
 | The figures for what's needed agree. | *Needs* has no answer just when there's no even swing. Its votes are the fewest that pass the leader if the other candidates take the number that it names, and its share is enough to give those votes (needs.stet). | That this number is what the others take at the even swing, and that the share is no higher than rounding explains. |
 | A batch moves votes from the estimate to the count. | The race gains just the batch's votes, and as many come off its pile's highest estimate, and off the lowest until that's zero. Every other pile keeps its votes and estimates (entry.stet). | That the race takes a batch that fits its pile. |
-| An edit changes only what it's about. | A pile is entered with the votes and estimates that were given. Adding, correcting or removing one leaves the others' as they were (entry.stet, desk.stet). When the lineup changes, each candidate who stays keeps their votes in every pile, and a newcomer has none (lineup.stet). | That a valid pile is taken and a duplicate refused, and that shares stay with their candidate. |
+| An edit changes only what it's about. | A pile is entered with the votes and estimates that were given. Adding, correcting or removing one leaves the others' as they were, and a pile is removed just when it's still as it was seen (entry.stet, desk.stet). When the lineup changes, each candidate who stays keeps their votes in every pile, and a newcomer has none (lineup.stet). | That a valid pile is taken and a duplicate refused, that shares stay with their candidate, and that a form is refused once another tab has changed the race's title or lineup. |
 
 The proofs about which piles move suppose that no two have the same id. That's proved of a race that's read from a file or from storage, and each edit is proved to keep it so. For the sample it's only tested.
 
 Some rules are checked at run time, whenever a value is made or loaded: shares add up to 100%, a lowest estimate isn't above its highest, and a pile has a count for each candidate. *Needs* also checks on every call that the even swing leaves the two candidates more ballots than the lead.
 
-Saving, files, undo and working in several tabs are otherwise only tested. Browsers have no lock on their storage, so if two tabs save within a few milliseconds, one change may be lost.
+Saving, files, undo and working in several tabs are otherwise only tested. Browsers have no lock on their storage, so if two tabs save within a few milliseconds, one change may be lost. Surviving a crash was tried by hand, by killing Chromium.
 
 ## Where the brief was silent
 
-- "Unreachable" rests on the piles that have been entered. The page can't know of one that's missing, so enter them all first.
-- A batch lowers both of its pile's estimates. One that's larger than the highest is refused until that estimate is revised.
+- A file is refused if the forms couldn't have entered its race, as when two candidates share a name or a district has two spellings.
 - A saved scenario keeps its turnouts and shares, and not its result. Its sentence is rewritten whenever the count changes.
 - Turnout is a place in a pile's range, and starts in the middle. Until they're moved, a pile's shares follow its own count, or else its district's, or else the race's.
 - An echo adds the same number of points to each similar pile, and stops at 0% and 100%.
 - Every figure for what's needed supposes that all the rivals give way in proportion, as they do under a slider. So *Needs* says "Too many" only when the scenario's ballots are no more than the lead.
 - With three or more candidates, rounding to whole votes can let one share pass the leader while a higher one doesn't. The page names the share from which every higher one passes, and tells a chaser who is ahead below that swing that it's only by rounding.
 - *Needs* gives a share of whole votes, rounded up, so in a small pile it can be above the slider's, by up to one vote's worth.
-- A slider that's being moved works from the shares that it began with, and so does the share needed in its pile alone. The even swing and *Needs* work from the shares as they now stand. So the two can then differ, most of all near 100%, where the rivals have too little left to show their proportions.
+- In each pile, the rivals keep the proportions that they had before a candidate's share began to move, whichever control moves it. They start afresh when another candidate's share is moved, or a candidate is added or removed.
 - The chart plots the margin over the leader, and not a share, so that the line is the same whatever other candidates get. Passing the leader isn't always winning, so the sentence names whoever would finish first.
 - The sentence calls a finish within half a percent "neck and neck".
-- It's meant for dozens of piles. With a couple of hundred, the sliders lag. They also slow down when a race hangs on a handful of ballots in each pile, since more shares then have to be tried.
+- It's meant for dozens of piles. A move is slower with a couple of hundred, or when a race hangs on a handful of ballots in each. Either took about 25 ms in Chromium, with drawing.
 
 ## Stet's parts
 
