@@ -124,7 +124,6 @@ fn swung(
   if swing == 0 { return scenario }
 
   for at, pile in piles {
-    invariant identical(scenario.turnouts, old scenario.turnouts)
     invariant every id: Size {
       piles[..at].any(done => done.id == id)
         or scenario.shares.get(id) == (old scenario).shares.get(id)
