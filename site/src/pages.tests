@@ -59,3 +59,12 @@ pub fn finishes(tab: BrowserTab) -> List<Int> {
 fn leading_number(text: Text) -> Int {
   text.cut(' ').0.replace(",", "").to_int() else panic("the text doesn't begin with a number")
 }
+
+pub fn badge(tab: BrowserTab) -> Text { tab.texts(css("#standing .badge")).join(" ") }
+
+// Submits a batch for Port's mail, from the count's screen.
+pub fn submit_batch(tab: BrowserTab, ames: Int, bell: Int) {
+  tab.click("Add batch to Port · Mail")
+  fill(tab, [("Ames", "{ames}"), ("Bell", "{bell}")])
+  tab.click("Add to the count")
+}
