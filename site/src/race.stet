@@ -38,7 +38,13 @@ pub data Pile {
   remaining: Estimate,
 } where counted.all(votes => 0 <= votes <= max_votes)
 
-pub data Race { title: Text, candidates: List<Text>, piles: List<Pile> = [] }
+// `is_confirmed` is the analyst's word that every pile is entered and every highest estimate right.
+pub data Race {
+  title: Text,
+  candidates: List<Text>,
+  piles: List<Pile> = [],
+  is_confirmed: Bool = false,
+}
   where 2 <= candidates.size <= max_candidates
     and piles.all(pile => pile.counted.size == candidates.size)
 

@@ -15,7 +15,7 @@ type Tone = too_soon | unreachable | dead_heat | open
 // It isn't given the scenario, so no slider can make the presenter call the race.
 fn tone(race: Race) -> Tone {
   claim (result == :unreachable)
-    == (contest(race).lead > race.piles.sum(pile => pile.remaining.high))
+    == (race.is_confirmed and contest(race).lead > race.piles.sum(pile => pile.remaining.high))
 
   if is_unreachable(race, contest(race)) {
     :unreachable
