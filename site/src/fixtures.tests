@@ -57,3 +57,5 @@ pub fn one_pile(counted: List<Int>, low: Votes, high: Votes) -> Race {
   pile = Pile { id: 1, district: "Port", area: :city, kind: :mail, counted, remaining }
   Race { title: "Mayor", candidates: names[..counted.size], piles: [pile] }
 }
+
+pub fn confirmed(race: Race) -> Race { Race { ..race, is_confirmed: true } }

@@ -71,10 +71,7 @@ test "a saved scenario's sentence follows a corrected count" {
   tab.type("Ames", "3801")
   tab.click("Save pile")
   tab.click("Scenarios")
-  expect tab.has_text(
-    css("blockquote"),
-    "Ames leads Bell by 2,801 votes with at most 2,800 ballots",
-  )
+  expect tab.has_text(css("blockquote"), "Ames leads Bell by 2,801 votes, and we are checking")
 
   tab.click("Undo")
   expect tab.has_text(css("blockquote"), "too early to call")

@@ -1,8 +1,9 @@
 // The state of the count, and where the working scenario would take it.
+import ./call { Status }
 import ./figures { ballot_range, extent }
 import ./race { Candidate, Race }
 import ./sentence { headline }
-import ./standing { contest, is_unreachable }
+import ./standing { contest }
 import ./state
 
 pub view Scoreboard() {
@@ -11,11 +12,7 @@ pub view Scoreboard() {
       <p class="eyebrow">{state.race.title}</p>
       <h2 id="headline">{headline(state.race)}</h2>
       <p id="standing">
-        if is_unreachable(state.race, contest(state.race)) {
-          <span class="badge success">"Unreachable"</span>
-        } else {
-          <span class="badge warning">"Not settled"</span>
-        }
+        <span class="badge {tone_of(state.call_status)}">{state.call_status.label}</span>
         <span>{what_remains(state.race)}</span>
       </p>
     </div>
@@ -30,6 +27,12 @@ pub view Scoreboard() {
       </ul>
     </div>
   </section>
+}
+
+table tone_of(status: Status) -> Literal {
+  :open        => "warning"
+  :unconfirmed => "danger"
+  :called      => "success"
 }
 
 view Total(candidate: Candidate, name: Str) {

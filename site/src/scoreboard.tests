@@ -1,7 +1,7 @@
 import test_tabs { css, open_tab }
 import ./drawn { with_lead_near_the_estimate }
-import ./fixtures { one_pile, small_race }
-import ./pages { open_race }
+import ./fixtures { confirmed, one_pile, small_race }
+import ./pages { badge, open_race }
 
 with test_tabs
 
@@ -22,9 +22,11 @@ test "each candidate has counted, projected and final votes" {
   expect tab.attribute(css(".total.candidate-1 .projected"), "style") == "width: 20.4%;"
 }
 
-test "the lead is unreachable only once it exceeds the highest estimate" {
-  expect open_race(one_pile([600, 400], 0, 200)).texts(css("#standing .badge")) == ["Not settled"]
-  expect open_race(one_pile([600, 400], 0, 199)).texts(css("#standing .badge")) == ["Unreachable"]
+test "the lead is unreachable only once it exceeds the highest estimate, and is confirmed" {
+  expect badge(open_race(one_pile([600, 400], 0, 200))) == "Not settled"
+  expect badge(open_race(confirmed(one_pile([600, 400], 0, 200)))) == "Not settled"
+  expect badge(open_race(one_pile([600, 400], 0, 199))) == "Check before calling"
+  expect badge(open_race(confirmed(one_pile([600, 400], 0, 199)))) == "Unreachable"
 }
 
 test "following a hopeless third candidate doesn't make the lead unreachable" {
@@ -42,7 +44,7 @@ test "nobody leads a tie, or a count that hasn't begun" {
 
 test "with several piles, the badge and the sentence turn at the same vote, whoever leads" {
   (leader, excess) = (each(0..3), each(0, 1))
-  tab = open_race(with_lead_near_the_estimate(small_race(), leader, excess))
+  tab = open_race(confirmed(with_lead_near_the_estimate(small_race(), leader, excess)))
   expect tab.texts(css("#standing .badge"))
     == [if excess == 1 { "Unreachable" } else { "Not settled" }]
   expect tab.has_text(css("#sentence"), "unreachable") == (excess == 1)

@@ -1,30 +1,33 @@
 // The sentence that the presenter reads. What's counted is given exactly, and what's projected is
 // rounded, begins with "if", and only says what could happen.
 import ./apportion { position_of_largest }
+import ./call { status }
 import ./figures { ballot_count, vote_count }
 import ./projection { Outlook, project }
 import ./race { Candidate, Race }
 import ./scenario { Scenario }
-import ./standing { Contest, contest, is_unreachable }
+import ./standing { contest }
 
 // A finish within one vote in this many, which is half a percent, isn't given to either side.
 const close_finish = 200
 
-type Tone = too_soon | unreachable | dead_heat | open
+type Tone = too_soon | checking | unreachable | dead_heat | open
 
 // It isn't given the scenario, so no slider can make the presenter call the race.
 fn tone(race: Race) -> Tone {
   claim (result == :unreachable)
     == (race.is_confirmed and contest(race).lead > race.piles.sum(pile => pile.remaining.high))
 
-  if is_unreachable(race, contest(race)) {
-    :unreachable
-  } else if race.total_counted() == 0 {
-    :too_soon
-  } else if race.most_remaining() == 0 {
-    :dead_heat
-  } else {
-    :open
+  // The sentence agrees with the badge.
+  claim (result == :unreachable) == (status(race) == :called)
+  claim (result == :checking) == (status(race) == :unconfirmed)
+
+  match status(race) {
+    :called => :unreachable
+    :unconfirmed => :checking
+    :open if race.total_counted() == 0 => :too_soon
+    :open if race.most_remaining() == 0 => :dead_heat
+    :open => :open
   }
 }
 
@@ -32,6 +35,7 @@ pub fn for_presenter(race: Race, scenario: Scenario) -> Text {
   (standing, most) = (headline(race), ballot_count(race.most_remaining()))
   match tone(race) {
     :too_soon => "{standing}, so it is too early to say who is ahead."
+    :checking => "{standing}, and we are checking how many ballots remain before saying more."
     :unreachable => "{standing} with at most {most} thought to remain, so on our estimates that lead is unreachable, though the result is not yet official."
     :dead_heat =>
       "{standing} with no ballots thought to remain, though the result is not yet official."

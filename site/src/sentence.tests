@@ -1,5 +1,5 @@
 import ./drawn { DrawnRace, is_beyond_every_rival, with_lead_near_the_estimate }
-import ./fixtures { one_pile, small_race }
+import ./fixtures { confirmed, one_pile, small_race }
 import ./moves { after }
 import ./scenario { Turnout }
 import ./shares { Share }
@@ -40,7 +40,7 @@ test "nobody holds on from a tie" {
 }
 
 test "an unreachable lead is still not official" {
-  expect untouched(one_pile([600, 400], 0, 199))
+  expect untouched(confirmed(one_pile([600, 400], 0, 199)))
     == "Ames leads Bell by 200 votes with at most 199 ballots thought to remain, so on our estimates that lead is unreachable, though the result is not yet official."
 }
 
@@ -56,30 +56,37 @@ test "the ballots are never rounded past the highest estimate" {
   expect untouched(one_pile([5, 4], 0, 1)).contains("if no more come in")
 }
 
-test "the word unreachable depends on the count alone" (
+test "the word unreachable depends on the count and its confirmation alone" (
   first: u8,
   second: u8,
   high: u8,
   share: Share,
   turnout: Turnout,
+  is_confirmed: Bool,
 ) {
-  race = one_pile([first, second], 0, high)
+  race = Race { ..one_pile([first, second], 0, high), is_confirmed }
   turned_out = after(race, Scenario {}, :turnout(1, turnout, :alone))
   said = for_presenter(race, after(race, turned_out, :share(1, 0, share, :alone)))
-  expect said.contains("unreachable") == ((Int(first) - second).abs() > high)
+  exceeds = (Int(first) - second).abs() > high
+  expect said.contains("unreachable") == (exceeds and is_confirmed)
+  expect said.contains("we are checking") == (exceeds and not is_confirmed)
 }
 
 test "in any race, the word unreachable needs a lead that no rival can reach" (
   drawn: DrawnRace,
   choice: u8,
 ) {
-  expect for_presenter(drawn.race(), drawn.scenario()).contains("unreachable")
+  expect for_presenter(confirmed(drawn.race()), drawn.scenario()).contains("unreachable")
     == is_beyond_every_rival(drawn.race())
 
   leader = choice % drawn.race().candidates.size
   for excess in -1..=1 {
     race = with_lead_near_the_estimate(drawn.race(), leader, excess)
-    said = for_presenter(race, drawn.scenario())
+    unconfirmed = for_presenter(race, drawn.scenario())
+    expect not unconfirmed.contains("unreachable")
+    expect unconfirmed.contains("we are checking") == is_beyond_every_rival(race)
+
+    said = for_presenter(confirmed(race), drawn.scenario())
     expect said.contains("unreachable") == is_beyond_every_rival(race)
     if excess >= 0 { expect said.contains("unreachable") == (excess == 1) }
     if excess == 1 { expect said.starts_with("{race.candidates[leader]} leads ") }

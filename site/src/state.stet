@@ -2,6 +2,7 @@
 import storage
 import extra/undo
 import widgets/toasts
+import ./call
 import ./desk { Desk }
 import ./desk_file { read_stored_desk }
 import ./entry { Refusal, with_batch_counted, with_pile }
@@ -44,6 +45,7 @@ pub live whole_desk = @store.value
 pub live race = @store.value.race
 pub live scenario = @store.value.scenario
 pub live saved = @store.value.saved
+pub live call_status = call.status(@race)
 pub live outlook = project(@race, @scenario)
 pub live chase = contest(@race, @followed)
 pub live need = overall_need(@outlook, @chase)
