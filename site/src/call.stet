@@ -3,9 +3,9 @@ import ./race { Race }
 import ./standing { contest, is_unreachable }
 
 pub table Status | label: Str {
-  open        | "Not settled"
-  unconfirmed | "Check before calling"
-  called      | "Unreachable"
+  open           | "Not settled"
+  unconfirmed    | "Check before calling"
+  called         | "Unreachable"
 }
 
 pub fn status(race: Race) -> Status {

@@ -60,11 +60,17 @@ pub fn Desk.remove_pile(edit self, seen: Pile) {
     @race.piles == (old @race.piles).filter(pile => pile.id != seen.id)
   }
 
+  claim if succeeds { not @race.is_confirmed }
   claim if (old @race).has_distinct_ids() { @race.has_distinct_ids() }
 
   if not @race.piles.has(seen) { fail Refusal.changed_elsewhere }
 
-  @race = Race { ..@race, piles: @race.piles.filter(pile => pile.id != seen.id) }
+  @race = Race {
+    ..@race,
+    piles: @race.piles.filter(pile => pile.id != seen.id),
+    is_confirmed: false,
+  }
+
   @scenario.keep_only_piles_of(@race)
   for edit saved in @saved { saved.scenario.keep_only_piles_of(@race) }
 }

@@ -1,6 +1,8 @@
 // The rules for entering the count.
 import unicode
+import ./call { status }
 import ./race { Estimate, Pile, Race, max_votes }
+import ./standing { contest }
 
 pub table Refusal   | reason: Str {
   duplicate_pile    | "That district already has a pile of that type."
@@ -72,7 +74,13 @@ pub fn with_batch_counted(race: Race, seen: Pile, batch: [Int]) -> Race {
     every i, other in race.piles { other == seen or is_same_count(result.piles[i], other) }
   }
 
-  with_pile(race, copy seen, with_batch(seen, batch))
+  // A batch neither makes a call nor ends one, nor hands it to another candidate.
+  claim if succeeds { (status(result) == :called) == (status(race) == :called) }
+  claim if succeeds and status(race) == :called { contest(result).leader == contest(race).leader }
+
+  // A file may be confirmed and yet have too small a lead, and that mustn't turn into a call.
+  is_confirmed = status(race) == :called
+  Race { ..with_pile(race, copy seen, with_batch(seen, batch)), is_confirmed }
 }
 
 // Puts `pile` in place of `seen`, which is how it stood when the analyst began to edit it. Without
@@ -104,6 +112,16 @@ pub fn with_pile(race: Race, seen: Pile?, pile: Pile) -> Race {
     }
   }
 
+  // A confirmation stands just when every vote and estimate is as it was.
+  claim if succeeds {
+    result.is_confirmed
+      == (race.is_confirmed
+        and result.piles.size == race.piles.size
+        and every i, other in race.piles {
+          result.piles[i].counted == other.counted and result.piles[i].remaining == other.remaining
+        })
+  }
+
   if pile.counted.size != race.candidates.size { fail Refusal.changed_elsewhere }
 
   var piles = copy race.piles
@@ -122,7 +140,8 @@ pub fn with_pile(race: Race, seen: Pile?, pile: Pile) -> Race {
     if share_a_district(other, pile) { (other.district, other.area) = (pile.district, pile.area) }
   }
 
-  Race { ..copy race, piles }
+  has_same_figures = seen?.counted == pile.counted and seen?.remaining == pile.remaining
+  Race { ..copy race, piles, is_confirmed: race.is_confirmed and has_same_figures }
 }
 
 fn unused_id(piles: [Pile]) -> Size {

@@ -1,5 +1,5 @@
-import ./drawn { DrawnRace }
-import ./fixtures { one_pile, small_race }
+import ./drawn { DrawnRace, with_lead_near_the_estimate }
+import ./fixtures { confirmed, one_pile, small_race }
 
 fn port_mail() -> Pile { small_race().piles[1] }
 
@@ -53,5 +53,37 @@ test "in any race, a batch that fits is taken once, and changes only its own pil
   expect counted.piles == expected
   if batch.sum() > 0 {
     expect with_batch_counted(counted, seen, batch) fails :changed_elsewhere
+  }
+}
+
+test "a pile's names can be corrected without ending a call, but its figures can't" {
+  race = confirmed(one_pile([5000, 4000], 500, 900))
+  seen = race.piles[0]
+  renamed = Pile { ..seen, district: "Vale", area: :rural, kind: :early }
+  for pile in [seen, renamed] { expect status(with_pile(race, seen, pile)) == :called }
+
+  for pile in [
+    Pile { ..seen, counted: [5001, 4000] },
+    Pile { ..seen, remaining: Estimate { low: 499, high: 900 } },
+    Pile { ..seen, remaining: Estimate { low: 500, high: 899 } },
+  ] {
+    expect status(with_pile(race, seen, pile)) == :unconfirmed
+  }
+}
+
+test "in any race, the leader or the runner-up can win a whole pile without making or ending a call" (
+  drawn: DrawnRace,
+  picked: u8,
+  is_confirmed: Bool,
+) {
+  for excess in 0..=1 {
+    race = Race { ..with_lead_near_the_estimate(drawn.race(), 0, excess), is_confirmed }
+    seen = race.piles[picked % race.piles.size]
+    for winner in [0, contest(race).chaser] {
+      var batch = List.filled(race.candidates.size, 0)
+      batch[winner] = seen.remaining.high
+      expect (status(with_batch_counted(race, seen, batch)) == :called)
+        == (is_confirmed and excess == 1)
+    }
   }
 }

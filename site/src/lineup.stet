@@ -39,6 +39,12 @@ pub fn with_lineup(desk: Desk, title: Str, lineup: [Entrant]) -> Desk {
     }
   }
 
+  // A confirmation stands just when no candidate is added or removed.
+  claim result.race.is_confirmed
+    == (desk.race.is_confirmed
+      and lineup.size == desk.race.candidates.size
+      and every candidate, entrant in lineup { entrant.was == candidate })
+
   // No scenario is lost, and each keeps its turnouts.
   claim result.scenario.turnouts == desk.scenario.turnouts and result.saved.size == desk.saved.size
   claim every i, saved in desk.saved {
@@ -54,6 +60,7 @@ pub fn with_lineup(desk: Desk, title: Str, lineup: [Entrant]) -> Desk {
         ..pile,
         counted: carried_over(pile.counted, lineup),
       }),
+      is_confirmed: desk.race.is_confirmed and keeps_every_place(lineup, desk.race.candidates.size),
     },
     scenario: recast(desk.scenario, lineup),
     saved: desk.saved.map(saved => Saved { ..saved, scenario: recast(saved.scenario, lineup) }),
