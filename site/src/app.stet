@@ -7,6 +7,7 @@ import widgets/tabs
 import widgets/toasts
 import widgets/tooltips
 import ./break_even { BreakEven }
+import ./call_form { CallForm }
 import ./count { Count }
 import ./mixer { Mixer }
 import ./presenter { Presenter }
@@ -16,9 +17,11 @@ import ./state
 import ./where_table { WhereTable }
 
 // Only the count's screen, the Race menu, and Undo and Redo can change the count. Every other
-// handler has to save through `store_scenarios`, which is proved to leave the race alone.
+// handler has to save through one of the first three here, which are proved to leave it alone.
 claim never uses Storage.set except [
   state.store_scenarios,
+  state.confirm_call,
+  state.withdraw_call,
   Count,
   RaceMenu,
   UndoButtons,
@@ -26,13 +29,17 @@ claim never uses Storage.set except [
 ]
 
 // A form has no way to save but `change_race`, which refuses one that's out of date, unless it
-// replaces the whole desk.
+// replaces the whole desk or only withdraws a call.
 claim never uses Storage.set except [
   state.store_scenarios,
   state.change_race,
   state.open_desk,
   state.restore,
+  state.withdraw_call,
 ]
+
+// Only the form that shows the figures can confirm them.
+claim never uses state.confirm_call except [CallForm]
 
 const config = site.Config { base: "./" }
 

@@ -1,6 +1,13 @@
+import json
 import test_tabs { BrowserTab, css, open_tab }
-import ./fixtures { confirmed, one_pile }
-import ./pages { badge, choose, fill, open_count, pile_rows, save_as, submit_batch }
+import ./desk { Desk }
+import ./drawn { with_lead_near_the_estimate }
+import ./fixtures { confirmed, one_pile, small_race }
+import ./pages {
+  badge, choose, confirm_call, fill, open_count, open_race, pile_rows, save_as, save_unheard,
+  saved_desk, submit_batch,
+}
+import ./race { Pile }
 
 with test_tabs
 
@@ -57,5 +64,112 @@ test "renaming keeps the call, and putting one candidate in another's place with
   tab.click("Add a candidate")
   tab.type("Candidate 3", "Cruz")
   tab.click("Save race")
+  expect badge(tab) == "Check before calling"
+}
+
+test "a call survives a reload and reaches a second tab, until a pile is added" {
+  (tab, second) = (enter_vale(), open_tab("/"))
+  tab.click("Confirm the call…")
+  expect tab.texts(css("#call-figures"))
+    == ["The count has 1 pile, with at most 200 ballots thought to remain."]
+  tab.click("Confirm")
+  expect badge(tab) == "Unreachable" and badge(second) == "Unreachable"
+  expect tab.is_focused("Withdraw the call")
+  tab.reload()
+  expect badge(tab) == "Unreachable"
+
+  tab.click("The count")
+  tab.click("Add a pile")
+  fill(tab, [("District", "Port"), ("Ballot type", "Mail")])
+  fill(tab, [("Lowest estimate", "9,000"), ("Highest estimate", "11,000")])
+  tab.click("Save pile")
+  expect badge(tab) == "Not settled" and tab.count(css("#standing button")) == 0
+
+  tab.click("Edit Port · Mail")
+  tab.click("Remove pile")
+  expect badge(tab) == "Check before calling" and badge(second) == "Check before calling"
+}
+
+test "confirming and withdrawing change every sentence, and nothing else" {
+  tab = open_race(with_lead_near_the_estimate(small_race(), 0, 1))
+  tab.type("Bell's share", "800")
+  save_as(tab, "Surge")
+  before = saved_desk(tab)
+
+  tab.click("Confirm the call…")
+  expect tab.texts(css("#call-figures strong")) == ["4 piles", "at most 2,800 ballots"]
+  tab.click("Cancel")
+  expect saved_desk(tab) == before
+
+  confirm_call(tab)
+  expect saved_desk(tab) == Desk { ..before, race: confirmed(before.race) }
+  expect tab.count(css("#sentence, blockquote"), showing: "that lead is unreachable") == 2
+
+  tab.click("Withdraw the call")
+  expect saved_desk(tab) == before
+  expect tab.count(css("#sentence, blockquote"), showing: "we are checking") == 2
+}
+
+test "confirming is refused if another tab has changed the figures, heard or not" {
+  var theirs = one_pile([6000, 3000], 0, 200)
+  tab = open_race(theirs)
+  tab.click("Confirm the call…")
+  match each(0..3) {
+    0 => theirs.piles[0].remaining.high = 201
+    1 => theirs.piles[0].remaining.high = 3000
+    else => theirs.piles.push(Pile { ..one_pile([0, 0], 0, 0).piles[0], id: 2, kind: :early })
+  }
+
+  tab.store(:unsent, "desk", json.encode(Desk { race: theirs }), is_heard: each(true, false))
+  expect tab.texts(css("#call-figures strong")) == ["1 pile", "at most 200 ballots"]
+  tab.click("Confirm")
+  expect tab.has_text(css("form .alert"), "changed in another tab")
+  expect saved_desk(tab).race == theirs
+}
+
+test "another tab's slider doesn't stop a confirmation, and nor does its batch stop a withdrawal" {
+  (tab, other) = (open_race(one_pile([6000, 3000], 0, 200)), open_tab("/"))
+  tab.click("Confirm the call…")
+  other.type("Bell's share", "800")
+  tab.click("Confirm")
+  expect badge(other) == "Unreachable" and other.value("Bell's percentage") == "80.0"
+
+  save_unheard(tab, confirmed(one_pile([6000, 3050], 0, 150)))
+  tab.click("Withdraw the call")
+  expect saved_desk(tab).race == one_pile([6000, 3050], 0, 150)
+}
+
+fn open_in_a_new_browser(name: Str, text: Str) -> BrowserTab {
+  tab = open_tab("/", browser: name)
+  tab.add_file("desk.json", "application/json", text.bytes)
+  choose(tab, "Open a file…")
+  tab.drop_files(css(".drop-zone"), ["desk.json"])
+  tab
+}
+
+test "a call goes into a file, but doesn't outlast an estimate that's raised by hand" {
+  tab = enter_vale()
+  confirm_call(tab)
+  choose(tab, "Download as a file")
+  written = tab.downloads()[0].text()
+  expect badge(open_in_a_new_browser("studio", written)) == "Unreachable"
+
+  edited = open_in_a_new_browser("laptop", written.replace(`"high":200`, `"high":3000`))
+  expect badge(edited) == "Not settled" and edited.count(css("#standing button")) == 0
+
+  edited.click("The count")
+  edited.click("Add batch to Vale · Election day")
+  edited.type("Ames", "1")
+  edited.click("Add to the count")
+  expect badge(edited) == "Check before calling"
+}
+
+test "a file or a stored race from before confirmations opens unconfirmed" {
+  older = `{"race":{"title":"Mayor","candidates":["Ames","Bell"],"piles":[{"id":0,"district":"Vale","area":"city","kind":"election_day","counted":[6000,3000],"remaining":{"low":0,"high":200}}]},"scenario":{"turnouts":[],"shares":[]},"saved":[]}`
+  expect badge(open_in_a_new_browser("studio", older)) == "Check before calling"
+
+  tab = open_tab("/")
+  tab.store(:unsent, "desk", older)
+  tab.reload()
   expect badge(tab) == "Check before calling"
 }

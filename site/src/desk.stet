@@ -74,3 +74,20 @@ pub fn Desk.remove_pile(edit self, seen: Pile) {
   @scenario.keep_only_piles_of(@race)
   for edit saved in @saved { saved.scenario.keep_only_piles_of(@race) }
 }
+
+// Confirms the call, unless the piles have changed since they were `seen`.
+pub fn Desk.confirm_call(edit self, seen: Race) {
+  claim succeeds == (old @race.piles == seen.piles)
+  claim if fails { identical(self, old self) }
+  claim if succeeds { identical(self, Desk { ..old self, race: Race { ..old @race, is_confirmed: true } }) }
+
+  if @race.piles != seen.piles { fail Refusal.changed_elsewhere }
+
+  @race.is_confirmed = true
+}
+
+pub fn Desk.withdraw_call(edit self) {
+  claim identical(self, Desk { ..old self, race: Race { ..old @race, is_confirmed: false } })
+
+  @race.is_confirmed = false
+}

@@ -68,3 +68,8 @@ pub fn submit_batch(tab: BrowserTab, ames: Int, bell: Int) {
   fill(tab, [("Ames", "{ames}"), ("Bell", "{bell}")])
   tab.click("Add to the count")
 }
+
+pub fn confirm_call(tab: BrowserTab) {
+  tab.click("Confirm the call…")
+  tab.click("Confirm")
+}

@@ -1,5 +1,6 @@
 // The state of the count, and where the working scenario would take it.
 import ./call { Status }
+import ./call_form { CallButton }
 import ./figures { ballot_range, extent }
 import ./race { Candidate, Race }
 import ./sentence { headline }
@@ -11,10 +12,11 @@ pub view Scoreboard() {
     <div>
       <p class="eyebrow">{state.race.title}</p>
       <h2 id="headline">{headline(state.race)}</h2>
-      <p id="standing">
+      <div id="standing">
         <span class="badge {tone_of(state.call_status)}">{state.call_status.label}</span>
+        <CallButton/>
         <span>{what_remains(state.race)}</span>
-      </p>
+      </div>
     </div>
     <div class="totals">
       <p class="key" aria-hidden="true">

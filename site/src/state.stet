@@ -124,6 +124,11 @@ pub fn set_lineup(shown: Race, title: Str, entrants: [Entrant]) {
   change_race(shown, desk => desk = with_lineup(desk, title, entrants))
 }
 
+pub fn confirm_call(shown: Race) { change_race(shown, desk => desk.confirm_call(shown)) }
+
+// This is never refused, whatever another tab has done.
+pub fn withdraw_call() { change(desk => desk.withdraw_call()) }
+
 // Every form saves through here. `shown` is the race as it stood when the form opened. A form knows
 // a candidate by position, so it's refused if another tab has changed the lineup or the race.
 fn change_race(shown: Race, make_change: pure fn(edit Desk) fails Refusal) {

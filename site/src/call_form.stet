@@ -1,0 +1,60 @@
+// Where the analyst confirms a call, or withdraws it.
+import widgets/dialog
+import ./figures { ballot_count }
+import ./state
+
+pub view CallButton() {
+  var is_asking = false
+
+  live is_called = state.call_status == :called
+
+  // It's one button for both, so that the focus has somewhere to return to.
+  if state.call_status != :open {
+    <button
+      class="small"
+      on.click={if @is_called { state.withdraw_call() } else { @is_asking = true }}
+    >
+      if @is_called { "Withdraw the call" } else { "Confirm the call…" }
+    </button>
+  }
+  if @is_asking { <CallForm on.close={@is_asking = false}/> }
+}
+
+// Its figures stay as they were when it opened, so that none can change just before the press.
+pub view CallForm(on.close) {
+  var shown = state.race
+  var problem: Text? = none
+
+  live piles = @shown.piles.size.with_noun("pile", "piles")
+  live most = "at most {ballot_count(@shown.most_remaining())}"
+
+  fn submit() {
+    state.confirm_call(@shown) catch refusal {
+      @problem = refusal.reason
+      return
+    }
+
+    on.close()
+  }
+
+  <dialog.AlertDialog aria-labelledby="call-title" on.close={on.close()}>
+    <h2 id="call-title">"Call the race?"</h2>
+    <form on.submit={submit()}>
+      <p id="call-figures">
+        "The count has "
+        <strong>{@piles}</strong>
+        ", with "
+        <strong>{@most}</strong>
+        " thought to remain."
+      </p>
+      <p>
+        "Confirm only if every pile is entered and every highest estimate is still right. The presenter will then say that the lead is unreachable."
+      </p>
+      if @problem is some(reason) { <p class="alert danger" role="alert">{reason}</p> }
+      <footer>
+        <button type="button" class="end" on.click={on.close()}>"Cancel"</button>
+        <button class="primary">"Confirm"</button>
+      </footer>
+    </form>
+  </dialog.AlertDialog>
+}
