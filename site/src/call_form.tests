@@ -1,5 +1,5 @@
 import json
-import test_tabs { BrowserTab, css, open_tab }
+import test_tabs { BrowserTab, css, open_tab, wait }
 import ./desk { Desk }
 import ./drawn { with_lead_near_the_estimate }
 import ./fixtures { confirmed, one_pile, small_race }
@@ -7,9 +7,11 @@ import ./pages {
   badge, choose, confirm_call, fill, open_count, open_race, pile_rows, save_as, save_unheard,
   saved_desk, submit_batch,
 }
-import ./race { Pile }
+import ./race { Pile, Race }
 
 with test_tabs
+
+const call_is_back = "That brought back the call that the lead is unreachable."
 
 // Starts a race, and enters its first pile.
 fn enter_vale() -> BrowserTab {
@@ -139,11 +141,15 @@ test "another tab's slider doesn't stop a confirmation, and nor does its batch s
   expect saved_desk(tab).race == one_pile([6000, 3050], 0, 150)
 }
 
-fn open_in_a_new_browser(name: Str, text: Str) -> BrowserTab {
-  tab = open_tab("/", browser: name)
+fn open_file(tab: BrowserTab, text: Str) {
   tab.add_file("desk.json", "application/json", text.bytes)
   choose(tab, "Open a file…")
   tab.drop_files(css(".drop-zone"), ["desk.json"])
+}
+
+fn open_in_a_new_browser(name: Str, text: Str) -> BrowserTab {
+  tab = open_tab("/", browser: name)
+  open_file(tab, text)
   tab
 }
 
@@ -172,4 +178,38 @@ test "a file or a stored race from before confirmations opens unconfirmed" {
   tab.store(:unsent, "desk", older)
   tab.reload()
   expect badge(tab) == "Check before calling"
+}
+
+test "Undo and Redo step through a call, and warn just when they bring it back" {
+  tab = open_count(one_pile([5000, 4000], 500, 900))
+  confirm_call(tab)
+  submit_batch(tab, 100, 300)
+  choose(tab, "Title and candidates…")
+  tab.type("Candidate 1", "Amos")
+  tab.click("Save race")
+  tab.click("Withdraw the call")
+
+  for (button, shown, warns) in [
+    ("Undo", "Unreachable", true),
+    ("Undo", "Unreachable", false),
+    ("Undo", "Unreachable", false),
+    ("Undo", "Check before calling", false),
+    ("Redo", "Unreachable", true),
+    ("Redo", "Unreachable", false),
+    ("Redo", "Unreachable", false),
+    ("Redo", "Check before calling", false),
+  ] {
+    tab.click(button)
+    expect badge(tab) == shown and tab.is_visible(call_is_back) == warns
+    wait(10s)
+  }
+}
+
+test "Undo warns when it puts one called race in place of another" {
+  tab = open_race(confirmed(one_pile([5000, 4000], 500, 900)))
+  other = Race { ..confirmed(one_pile([10, 90], 0, 5)), title: "Sheriff" }
+  open_file(tab, json.encode(Desk { race: other }))
+  expect badge(tab) == "Unreachable" and not tab.is_visible(call_is_back)
+  tab.click("Undo")
+  expect tab.is_visible(call_is_back)
 }

@@ -189,9 +189,16 @@ fn restore(desk: Desk) {
   seen = copy @store.value
   @store.change(newest => if newest == seen { newest = desk })
 
-  // Someone who is undoing their sliders mustn't take back real votes without noticing.
-  if @store.value == desk and desk.race.piles != seen.race.piles {
+  if @store.value != desk { return }
+
+  // Someone who is undoing their sliders mustn't take back real votes, or call the race, without
+  // noticing.
+  if desk.race.piles != seen.race.piles {
     toasts.show("That changed the count or its estimates.", kind: :warning)
+  }
+
+  if call.is_new_call(seen.race, desk.race) {
+    toasts.show("That brought back the call that the lead is unreachable.", kind: :warning)
   }
 }
 
