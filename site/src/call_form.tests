@@ -213,3 +213,23 @@ test "Undo warns when it puts one called race in place of another" {
   tab.click("Undo")
   expect tab.is_visible(call_is_back)
 }
+
+test "a batch above the highest estimate is refused, and withdraws the call" {
+  tab = open_count(one_pile([5000, 4000], 500, 900))
+  confirm_call(tab)
+  submit_batch(tab, 200, 1300)
+  expect badge(tab) == "Check before calling"
+
+  // A second press still says what the first one did.
+  for _ in 0..2 {
+    expect tab.texts(css("form .alert")) == [
+      "That's more than the highest estimate, so the call is withdrawn. Edit the pile's estimate first.",
+    ]
+    tab.click("Add to the count")
+  }
+
+  tab.click("Cancel")
+  expect pile_rows(tab) == ["Port · Mail City 5,000 4,000 500 900"]
+  tab.click("Undo")
+  expect badge(tab) == "Unreachable" and tab.is_visible(call_is_back)
+}
