@@ -22,8 +22,8 @@ pub fn status(race: Race) -> Status {
   }
 }
 
-// Whether going from `before` to `after` makes a call that wasn't there. A new title leaves the piles
-// alone and a batch leaves the names alone, so a race that differs in both has another call.
+// Whether going from `before` to `after` makes a call that wasn't there. A new title leaves the
+// piles alone and a batch leaves the names alone, so a race that differs in both has another call.
 pub fn is_new_call(before: Race, after: Race) -> Bool {
   has_same_names = before.title == after.title and before.candidates == after.candidates
   is_same_race = has_same_names or before.piles == after.piles

@@ -79,7 +79,9 @@ pub fn Desk.remove_pile(edit self, seen: Pile) {
 pub fn Desk.confirm_call(edit self, seen: Race) {
   claim succeeds == (old @race.piles == seen.piles)
   claim if fails { identical(self, old self) }
-  claim if succeeds { identical(self, Desk { ..old self, race: Race { ..old @race, is_confirmed: true } }) }
+  claim if succeeds {
+    identical(self, Desk { ..old self, race: Race { ..old @race, is_confirmed: true } })
+  }
 
   if @race.piles != seen.piles { fail Refusal.changed_elsewhere }
 
