@@ -1,6 +1,6 @@
 // Takes a batch of newly counted votes for one pile.
 import widgets/dialog
-import ./entry { with_batch }
+import ./entry { Refusal, with_batch }
 import ./figures { ballot_range, vote_count }
 import ./pile_form { VoteFields, blanks_as_zero }
 import ./race { Pile, Votes }
@@ -9,13 +9,14 @@ import ./state
 pub view BatchForm(pile: Pile, on.close) {
   var shown = state.race
   var typed = List<Votes?>.filled(pile.counted.size, none)
-  var problem: Text? = none
+  var problem: Refusal? = none
 
   live batch = blanks_as_zero(@typed)
 
   fn submit() {
     state.add_batch(@shown, pile, @batch) catch refusal {
-      @problem = refusal.reason
+      // A second press mustn't hide that the first withdrew the call.
+      if @problem != :call_withdrawn or refusal != :batch_too_large { @problem = refusal }
       return
     }
 
@@ -27,7 +28,7 @@ pub view BatchForm(pile: Pile, on.close) {
     <form on.submit={submit()} on.input={@problem = none}>
       <VoteFields legend="New votes in this batch" names={@shown.candidates} votes={edit @typed}/>
       <p id="batch-effect" class="muted">{describe_effect(pile, @batch)}</p>
-      if @problem is some(reason) { <p class="alert danger" role="alert">{reason}</p> }
+      if @problem is some(refusal) { <p class="alert danger" role="alert">{refusal.reason}</p> }
       <footer>
         <button type="button" class="end" on.click={on.close()}>"Cancel"</button>
         <button class="primary" disabled={@batch.sum() == 0}>"Add to the count"</button>

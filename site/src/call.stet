@@ -1,5 +1,5 @@
 // Whether the race is called. The badge and every sentence go by `status`.
-import ./race { Race }
+import ./race { Pile, Race }
 import ./standing { contest, is_unreachable }
 
 pub table Status | label: Str {
@@ -28,4 +28,11 @@ pub fn is_new_call(before: Race, after: Race) -> Bool {
   has_same_names = before.title == after.title and before.candidates == after.candidates
   is_same_race = has_same_names or before.piles == after.piles
   status(after) == :called and not (status(before) == :called and is_same_race)
+}
+
+// Whether a batch for the pile `seen` shows that a call rests on too low an estimate. It goes by
+// the pile's latest estimate, which another tab may have changed.
+pub fn is_upset_by(race: Race, seen: Pile, batch: [Int]) -> Bool {
+  status(race) == :called
+    and race.piles.any(pile => pile.name() == seen.name() and batch.sum() > pile.remaining.high)
 }

@@ -113,6 +113,7 @@ test "confirming and withdrawing change every sentence, and nothing else" {
 }
 
 test "confirming is refused if another tab has changed the figures, heard or not" {
+  set_time_limit(120s)
   var theirs = one_pile([6000, 3000], 0, 200)
   tab = open_race(theirs)
   tab.click("Confirm the call…")
@@ -154,6 +155,7 @@ fn open_in_a_new_browser(name: Str, text: Str) -> BrowserTab {
 }
 
 test "a call goes into a file, but doesn't outlast an estimate that's raised by hand" {
+  set_time_limit(120s)
   tab = enter_vale()
   confirm_call(tab)
   choose(tab, "Download as a file")

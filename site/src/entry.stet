@@ -8,6 +8,7 @@ pub table Refusal   | reason: Str {
   duplicate_pile    | "That district already has a pile of that type."
   changed_elsewhere | "This has been changed in another tab. Cancel, and open it again."
   batch_too_large   | "That's more than the highest estimate. Edit the pile's estimate first."
+  call_withdrawn    | "That's more than the highest estimate, so the call is withdrawn. Edit the pile's estimate first."
   too_many_votes    | "A pile can't hold more than 999,999,999 votes for one candidate."
 }
 
@@ -77,6 +78,8 @@ pub fn with_batch_counted(race: Race, seen: Pile, batch: [Int]) -> Race {
   // A batch neither makes a call nor ends one, nor hands it to another candidate.
   claim if succeeds { (status(result) == :called) == (status(race) == :called) }
   claim if succeeds and status(race) == :called { contest(result).leader == contest(race).leader }
+
+  if not race.piles.has(seen) { fail Refusal.changed_elsewhere }
 
   // A file may be confirmed and yet have too small a lead, and that mustn't turn into a call.
   is_confirmed = status(race) == :called

@@ -115,6 +115,12 @@ pub fn put_pile(shown: Race, seen: Pile?, pile: Pile) {
 }
 
 pub fn add_batch(shown: Race, seen: Pile, batch: [Int]) {
+  catch_up()
+  if call.is_upset_by(@race, seen, batch) {
+    withdraw_call()
+    fail Refusal.call_withdrawn
+  }
+
   change_race(shown, desk => desk.race = with_batch_counted(desk.race, seen, batch))
 }
 
