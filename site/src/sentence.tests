@@ -92,3 +92,18 @@ test "in any race, the word unreachable needs a lead that no rival can reach" (
     if excess == 1 { expect said.starts_with("{race.candidates[leader]} leads ") }
   }
 }
+
+test "all three are named when they're level" {
+  race = one_pile([1000, 1000, 1000], 300, 300)
+  expect headline(race) == "Ames, Bell and Cruz are level"
+  expect untouched(race).starts_with("Ames, Bell and Cruz are level with up to 300 ballots")
+  expect untouched(race).ends_with("more, Ames, Bell and Cruz could finish neck and neck.")
+}
+
+test "a third candidate is neck and neck only if they're that close" {
+  (close, far) = (one_pile([4000, 3990, 3980], 300, 300), one_pile([4000, 3990, 3000], 300, 300))
+  expect project(close, Scenario {}).finals() == [4100, 4090, 4080]
+  expect untouched(close).ends_with("more, Ames, Bell and Cruz could finish neck and neck.")
+  expect project(far, Scenario {}).finals() == [4109, 4099, 3082]
+  expect untouched(far).ends_with("more, Ames and Bell could finish neck and neck.")
+}
