@@ -1,6 +1,7 @@
 import ./drawn { DrawnRace, is_beyond_every_rival, with_lead_near_the_estimate }
 import ./fixtures { confirmed, one_pile, small_race }
 import ./moves { after }
+import ./race { Pile, Votes, max_candidates }
 import ./scenario { Turnout }
 import ./shares { Share }
 
@@ -106,4 +107,52 @@ test "a third candidate is neck and neck only if they're that close" {
   expect untouched(close).ends_with("more, Ames, Bell and Cruz could finish neck and neck.")
   expect project(far, Scenario {}).finals() == [4109, 4099, 3082]
   expect untouched(far).ends_with("more, Ames and Bell could finish neck and neck.")
+}
+
+// The votes are so close together that ties, and gaps of about half a percent, come up often.
+type Gap = Int where 0 <= it <= 7
+type Gaps = List<Gap> where 2 <= it.size <= max_candidates
+
+fn close_race(gaps: Gaps, remaining: Votes) -> Race {
+  names: List<Text> = ["Ames", "Bell", "Cruz", "Dunn", "Egan", "Ford"]
+  pile = Pile { ..one_pile([0, 0], 0, remaining).piles[0], counted: gaps.map(gap => 200 - gap) }
+  Race { title: "Mayor", candidates: names[..gaps.size], piles: [pile] }
+}
+
+fn names_in(words: Str) -> List<Text> {
+  words.replace(" and ", ", ").split_text(", ").list().map(name => "{name}")
+}
+
+test "in any race, just those who share the highest count are level, in the race's order" (
+  gaps: Gaps,
+) {
+  race = close_race(gaps, each(0, 9))
+  var top = List<Text>()
+  for candidate, gap in gaps {
+    if gaps.all(other => other >= gap) { top.push(race.candidates[candidate]) }
+  }
+
+  if top.size == 1 {
+    expect headline(race).starts_with("{top[0]} leads ")
+  } else {
+    expect names_in(headline(race).cut_text(" are level").0) == top
+  }
+
+  expect untouched(race).starts_with(headline(race))
+}
+
+test "in any race, just those within half a percent are neck and neck, highest first" (gaps: Gaps) {
+  race = close_race(gaps, 20)
+  finals = project(race, Scenario {}).finals()
+  best = finals.max() else panic("a race has candidates")
+  var close = List<Text>()
+  for behind in 0..=finals.sum() * 5 / 1000 {
+    for candidate, votes in finals {
+      if votes == best - behind { close.push(race.candidates[candidate]) }
+    }
+  }
+
+  ending = untouched(race).cut_text(" more, ").1 else panic("the race is open")
+  expect ending.contains("neck and neck") == (close.size > 1)
+  if close.size > 1 { expect names_in(ending.cut_text(" could finish").0) == close }
 }
