@@ -49,7 +49,8 @@ pub fn headline(race: Race) -> Text {
   if race.total_counted() == 0 {
     "No votes are counted yet"
   } else if closest.lead == 0 {
-    "{leader} and {chaser} are level"
+    top = race.counted_for(closest.leader)
+    "{names(race, everyone(race).filter(at => race.counted_for(at) == top))} are level"
   } else {
     "{leader} leads {chaser} by {vote_count(closest.lead)}"
   }
@@ -57,12 +58,13 @@ pub fn headline(race: Race) -> Text {
 
 fn supposing(race: Race, outlook: Outlook) -> Text {
   (now, finals) = (contest(race), outlook.finals())
-  order = List<Candidate>.filled_by(finals.size, at => at).sorted_by(at => -finals[at])
+  order = everyone(race).sorted_by(at => -finals[at])
   (first, second) = (order[0], order[1])
   (first_name, margin) = (race.candidates[first], finals[first] - finals[second])
+  close = order.filter(at => (finals[first] - finals[at]) * close_finish <= finals.sum())
 
-  ending = if margin * close_finish <= finals.sum() {
-    "{first_name} and {race.candidates[second]} could finish neck and neck"
+  ending = if close.size > 1 {
+    "{names(race, close)} could finish neck and neck"
   } else if first == now.leader and now.lead > 0 {
     "{first_name} could hold on by about {vote_count(rounded(margin))}"
   } else {
@@ -71,6 +73,16 @@ fn supposing(race: Race, outlook: Outlook) -> Text {
   }
 
   "{condition(race, outlook, if first == now.leader { second } else { first })}, {ending}"
+}
+
+fn everyone(race: Race) -> List<Candidate> { List.filled_by(race.candidates.size, at => at) }
+
+// As in "Ames, Bell and Cruz".
+fn names(race: Race, named: [Candidate]) -> Text {
+  require named.size >= 2
+
+  (all, last) = (named.map(at => race.candidates[at]), named.size - 1)
+  "{all[..last].join(", ")} and {all[last]}"
 }
 
 fn condition(race: Race, outlook: Outlook, challenger: Candidate) -> Text {
