@@ -1,6 +1,6 @@
 import test_tabs { css }
 import ./fixtures { one_pile, small_race }
-import ./pages { counted, finishes, open_race }
+import ./pages { confirm_call, counted, finishes, open_count, open_race, submit_batch }
 
 with test_tabs
 
@@ -89,4 +89,21 @@ test "what's needed is still enough after the chaser's slider has been to 100%" 
   expect tab.has_text(css("#pile-need"), "Bell passes Ames at 87.5%")
   tab.click("Swing to break-even")
   expect finishes(tab) == [4074, 4075, 2851]
+}
+
+test "a finished count says that no ballots remain, in place of the chart and its figures" {
+  tab = open_count(one_pile([5000, 4000], 1000, 2000))
+  submit_batch(tab, 550, 1450)
+  tab.click("Scenarios")
+  expect tab.is_visible("No ballots are thought to remain.")
+  expect tab.count(css(".chart, .figures")) == 0
+
+  confirm_call(tab)
+  expect tab.texts(css("#sentence")) == [
+    "Ames leads Bell by 100 votes with no ballots thought to remain, so on our estimates that lead is unreachable, though the result is not yet official.",
+  ]
+
+  for _ in 0..2 { tab.click("Undo") }
+  expect tab.count(css(".chart, .figures")) == 2
+  expect not tab.is_visible("No ballots are thought to remain.")
 }
