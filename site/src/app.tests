@@ -1,6 +1,6 @@
-import test_tabs { css, open_tab }
-import ./fixtures { small_race }
-import ./pages { open_race }
+import test_tabs { BrowserTab, css, open_tab }
+import ./fixtures { one_pile, small_race }
+import ./pages { open_race, save_as }
 
 with test_tabs
 
@@ -22,4 +22,41 @@ test "both screens fit a phone, even with long names" {
 test "nothing that's done at random makes the page panic" {
   set_time_limit(120s)
   open_tab("/").run_random_steps(150)
+}
+
+fn expect_no_ballots(tab: BrowserTab, target: Str) {
+  expect tab.has_text(target, "no ballots") and not tab.has_text(css("body"), "0 ballots")
+}
+
+test "however a count has finished, every screen and form says no ballots, and there's no chart" {
+  set_time_limit(120s)
+  (lead, votes) = each((0, 0), (0, 50), (1, 50))
+  tab = open_race(one_pile([votes + lead, votes, 0], 0, 0))
+  save_as(tab, "Final")
+  expect tab.count(css(".chart, .figures")) == 0
+  for target in ["#standing", "#sliders .ballots"] { expect_no_ballots(tab, css(target)) }
+  expect tab.attribute("Turnout", "aria-valuetext") == "no ballots"
+  expect tab.attribute("Port · Mail", "data-tip") == "Port · Mail: no ballots"
+
+  if lead > 0 {
+    tab.click("Confirm the call…")
+    expect_no_ballots(tab, css("#call-figures"))
+    tab.click("Confirm")
+    for target in ["#sentence", "blockquote"] { expect_no_ballots(tab, css(target)) }
+  }
+
+  tab.click("The count")
+  tab.click("Add batch to Port · Mail")
+  expect_no_ballots(tab, css("#batch-effect"))
+}
+
+test "just an estimate of zero is no ballots, and one that may be more keeps its chart" {
+  tab = open_race(one_pile([5, 5], 0, 1))
+  expect tab.count(css(".chart, .figures")) == 2
+    and tab.has_text(css("#standing"), "0 to 1 ballots")
+
+  tab.click("The count")
+  tab.click("Add batch to Port · Mail")
+  tab.type("Ames", "1")
+  expect tab.has_text(css("#batch-effect"), "Counting 1 vote leaves no ballots.")
 }
