@@ -33,6 +33,7 @@ test "however a count has finished, every screen and form says no ballots, and t
   (lead, votes) = each((0, 0), (0, 50), (1, 50))
   tab = open_race(one_pile([votes + lead, votes, 0], 0, 0))
   save_as(tab, "Final")
+  tab.click("Open Final")
   expect tab.count(css(".chart, .figures")) == 0
   for target in ["#standing", "#sliders .ballots"] { expect_no_ballots(tab, css(target)) }
   expect tab.attribute("Turnout", "aria-valuetext") == "no ballots"

@@ -38,7 +38,12 @@ pub view BatchForm(pile: Pile, on.close) {
 }
 
 fn describe_effect(pile: Pile, batch: [Int]) -> Text {
-  now = "This pile has an estimated {ballot_range(pile.remaining.low, pile.remaining.high)} left."
+  now: Text = if pile.remaining.high == 0 {
+    "This pile is thought to have no ballots left."
+  } else {
+    "This pile has an estimated {ballot_range(pile.remaining.low, pile.remaining.high)} left."
+  }
+
   if batch.sum() == 0 { return now }
 
   after = with_batch(pile, batch) catch _ {

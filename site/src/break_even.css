@@ -10,3 +10,4 @@ dt + dd {
   font-weight: 700;
   line-height: 1.25;
 }
+.empty { flex: 1; align-content: center }

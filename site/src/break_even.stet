@@ -9,8 +9,12 @@ pub view BreakEven() {
       <h2 id="break-even-title">"What {state.chaser_name} needs"</h2>
       if state.race.candidates.size > 2 { <ChaserChoice/> }
     </header>
-    <Figures/>
-    <Chart/>
+    if state.race.most_remaining() == 0 {
+      <p class="empty">"No ballots are thought to remain."</p>
+    } else {
+      <Figures/>
+      <Chart/>
+    }
     <div class="row">
       <button disabled={state.even_swing is none} on.click={state.slide(:break_even(state.chase))}>
         "Swing to break-even"

@@ -1,6 +1,6 @@
 // Where the analyst confirms a call, or withdraws it.
 import widgets/dialog
-import ./figures { ballot_count }
+import ./figures { ballots_at_most }
 import ./state
 
 pub view CallButton() {
@@ -26,7 +26,7 @@ pub view CallForm(on.close) {
   var problem: Text? = none
 
   live piles = @shown.piles.size.with_noun("pile", "piles")
-  live most = "at most {ballot_count(@shown.most_remaining())}"
+  live most = ballots_at_most(@shown.most_remaining())
 
   fn submit() {
     state.confirm_call(@shown) catch refusal {

@@ -23,9 +23,18 @@ pub fn vote_count(count: Int) -> Text { count.with_noun("vote", "votes") }
 
 pub fn ballot_count(count: Int) -> Text { count.with_noun("ballot", "ballots") }
 
+// `count` ballots, out of an estimate whose highest is `high`.
+pub fn ballots_within(count: Int, high: Int) -> Text {
+  if high == 0 { "no ballots" } else { ballot_count(count) }
+}
+
+pub fn ballots_at_most(high: Int) -> Text {
+  if high == 0 { "no ballots" } else { "at most {ballot_count(high)}" }
+}
+
 pub fn ballot_range(low: Int, high: Int) -> Text {
   if low == high {
-    ballot_count(high)
+    ballots_within(high, high)
   } else {
     "{low.with_commas()} to {high.with_commas()} ballots"
   }

@@ -1,5 +1,5 @@
 // The sliders for one pile's turnout and shares.
-import ./figures { ballot_count, extent, percent }
+import ./figures { ballots_within, extent, percent }
 import ./moves { Echo }
 import ./needs { share_needed_alone }
 import ./projection { Projection }
@@ -58,6 +58,7 @@ view TurnoutSlider(pile: Pile, ballots: Int) {
   }
 
   live turnout: Int = state.scenario.turnout_of(pile)
+  live in_words = ballots_within(ballots, pile.remaining.high)
 
   <div class="slider">
     <label for="turnout">"Turnout"</label>
@@ -67,7 +68,7 @@ view TurnoutSlider(pile: Pile, ballots: Int) {
         type="range"
         min="0"
         max={full_turnout}
-        aria-valuetext={ballot_count(ballots)}
+        aria-valuetext={@in_words}
         disabled={pile.remaining.low == pile.remaining.high}
         style.--filled="{@turnout}%"
         value={@turnout}
@@ -79,7 +80,7 @@ view TurnoutSlider(pile: Pile, ballots: Int) {
         </span>
       </div>
     </div>
-    <span class="ballots">{ballot_count(ballots)}</span>
+    <span class="ballots">{@in_words}</span>
   </div>
 }
 

@@ -61,5 +61,6 @@ fn bar_width(race: Race, votes: Int) -> F64 {
 
 fn what_remains(race: Race) -> Text {
   if race.piles.is_empty() { return "No estimates have been entered." }
+  if race.most_remaining() == 0 { return "There are thought to be no ballots left to count." }
   "An estimated {ballot_range(race.fewest_remaining(), race.most_remaining())} left to count."
 }

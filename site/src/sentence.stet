@@ -2,7 +2,7 @@
 // rounded, begins with "if", and only says what could happen.
 import ./apportion { position_of_largest }
 import ./call { status }
-import ./figures { ballot_count, vote_count }
+import ./figures { ballot_count, ballots_at_most, vote_count }
 import ./projection { Outlook, project }
 import ./race { Candidate, Race }
 import ./scenario { Scenario }
@@ -32,14 +32,14 @@ fn tone(race: Race) -> Tone {
 }
 
 pub fn for_presenter(race: Race, scenario: Scenario) -> Text {
-  (standing, most) = (headline(race), ballot_count(race.most_remaining()))
+  (standing, most) = (headline(race), race.most_remaining())
   match tone(race) {
     :too_soon => "{standing}, so it is too early to say who is ahead."
     :checking => "{standing}, and we are checking how many ballots remain before saying more."
-    :unreachable => "{standing} with at most {most} thought to remain, so on our estimates that lead is unreachable, though the result is not yet official."
+    :unreachable => "{standing} with {ballots_at_most(most)} thought to remain, so on our estimates that lead is unreachable, though the result is not yet official."
     :dead_heat =>
       "{standing} with no ballots thought to remain, though the result is not yet official."
-    :open => "{standing} with up to {most} thought to remain, so it is too early to call; {supposing(race, project(race, scenario))}."
+    :open => "{standing} with up to {ballot_count(most)} thought to remain, so it is too early to call; {supposing(race, project(race, scenario))}."
   }
 }
 

@@ -1,6 +1,6 @@
 // Draws each uncounted pile as a stack of paper, which can be picked. A stack's height is its
 // ballots and its colors are the shares, so a color's area is that candidate's votes.
-import ./figures { ballot_count, extent }
+import ./figures { ballots_within, extent }
 import ./projection { Projection }
 import ./race { Pile }
 import ./shares { whole }
@@ -31,7 +31,7 @@ view Stack(pile: Pile, projection: Projection, picked: Pile) {
     class.echoed={pile.id != picked.id and state.echo.reaches(picked, pile)}
     aria-label={pile.name()}
     aria-pressed={pile.id == picked.id}
-    data-tip="{pile.name()}: {ballot_count(projection.ballots)}"
+    data-tip="{pile.name()}: {ballots_within(projection.ballots, pile.remaining.high)}"
     on.click={state.pick_pile(pile.id)}
   >
     <span class="room">
