@@ -1,4 +1,4 @@
-import test_tabs { css, open_tab }
+import test_tabs { css, open_tab, role }
 import ./fixtures { one_pile, small_race }
 import ./pages { choose, counted, fill, open_count, pile_rows }
 
@@ -51,4 +51,16 @@ test "votes that were typed for one candidate never go to another who has taken 
   tab.click("Add to the count")
   expect counted(tab) == [1700, 300, 0]
   expect tab.value("Ames") == "100"
+}
+
+test "a batch's field says what it takes when it refuses a number" {
+  tab = open_count(one_pile([5000, 4000], 1000, 2000))
+  tab.click("Add batch to Port · Mail")
+  tab.type("Ames", each("12.5", "-3"))
+  tab.press("enter")
+  expect tab.texts(role(:alert)) == ["Enter a whole number from 0 to 999,999,999."]
+
+  tab.type("Bell", "5")
+  tab.click("Add to the count")
+  expect counted(tab) == [5000, 4000] and tab.is_focused("Ames")
 }

@@ -125,3 +125,11 @@ test "each echo's button carries both kinds of slider to the piles that it names
     tab.click("Reset sliders")
   }
 }
+
+test "a percentage can be typed with its sign" {
+  tab = open_race(one_pile([5000, 4000], 1000, 2000))
+  tab.type("Bell's percentage", "60%")
+  tab.press("enter")
+  expect tab.texts(css("#given dd")) == ["60.0%", "900 of 1,500 ballots"]
+  expect tab.value("Bell's percentage") == "60.0"
+}
