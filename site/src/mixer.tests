@@ -1,4 +1,4 @@
-import test_tabs { BrowserTab, css }
+import test_tabs { BrowserTab, css, open_blank_tab, wait }
 import ./fixtures { one_pile, small_race }
 import ./pages { counted, finishes, open_race, saved_desk }
 
@@ -132,4 +132,33 @@ test "a percentage can be typed with its sign" {
   tab.press("enter")
   expect tab.texts(css("#given dd")) == ["60.0%", "900 of 1,500 ballots"]
   expect tab.value("Bell's percentage") == "60.0"
+}
+
+const percentage_help = "Enter a percentage from 0 to 100, with at most one decimal place."
+
+test "a percentage is read the same with or without its sign, or else the page says what it takes" {
+  set_time_limit(120s)
+  tab = open_race(small_race())
+  sign = each("", "%", " % ")
+  for (typed, read) in [("0", "0"), ("100", "1000"), (" 7.5", "75"), (".5", "5"), ("１２", "120")] {
+    tab.type("Bell's percentage", typed + sign)
+    tab.press("enter")
+    expect tab.value("Bell's share") == read and not tab.has_text(css("body"), percentage_help)
+  }
+
+  for typed in ["100.1", "-3", "7.55", "7,5", "half", "", "%5", "5%%"] {
+    tab.type("Bell's percentage", typed + sign)
+    tab.press("enter")
+    expect tab.has_text(css("body"), percentage_help) and tab.value("Bell's share") == "120"
+    wait(10s)
+  }
+}
+
+test "a percentage may have the decimal mark of the analyst's language" {
+  tab = open_blank_tab()
+  tab.set_language("de")
+  tab.visit("/")
+  tab.type("Okafor's percentage", each("7,5", "7.5") + each("", " %"))
+  tab.press("enter")
+  expect tab.value("Okafor's share") == "75"
 }

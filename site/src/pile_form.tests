@@ -161,3 +161,31 @@ test "a district that's known brings its area, and any other has the one that wa
     }
   }
 }
+
+test "every number field of a form says what it takes, for just as long as it holds anything else" {
+  set_time_limit(120s)
+  tab = open_count(small_race())
+  (opener, button, fields) =
+    each(("Edit Port · Mail", "Save pile", 5), ("Add batch to Port · Mail", "Add to the count", 3))
+
+  tab.click(opener)
+  expect tab.count(css("form [inputmode]")) == fields
+  labels = ["Ames", "Bell", "Cruz", "Lowest estimate", "Highest estimate"][..fields]
+  for label in labels { tab.type(label, "100") }
+
+  for label in labels {
+    for typed in ["12.5", "-3", "many", "1000000000", "5%"] {
+      tab.type(label, typed)
+      tab.click(button)
+      expect tab.texts(role(:alert)) == ["Enter a whole number from 0 to 999,999,999."]
+      expect tab.is_focused(label) and tab.value(label) == typed
+    }
+
+    for typed in ["", "999,999,999", "100"] {
+      tab.type(label, typed)
+      expect tab.count(role(:alert)) == 0
+    }
+  }
+
+  expect counted(tab) == [2000, 1700, 300]
+}
