@@ -1,15 +1,15 @@
 // The sliders for one pile's turnout and shares.
-import ./figures { ballots_within, extent, percent }
+import widgets/toasts
+import ./figures { ballots_within, extent, percent, tenths }
 import ./moves { Echo }
 import ./needs { share_needed_alone }
+import ./number_field { read_percentage }
 import ./projection { Projection }
 import ./race { Candidate, Pile }
 import ./scenario { Basis, Turnout, full_turnout, nearest_count }
 import ./shares { Share, whole }
 import ./stacks { Stacks }
 import ./state
-
-type Percentage = Decimal(1)
 
 pub view Mixer() {
   <section class="panel" aria-labelledby="mixer-title">
@@ -93,6 +93,16 @@ view ShareSlider(pile: Pile, projection: Projection, candidate: Candidate, mark:
     state.slide(:share(pile.id, candidate, Share.of(wanted) else return, state.echo))
   }
 
+  fn set_percentage(typed: Str) {
+    match read_percentage(typed) {
+      some(wanted) => set_share(wanted)
+      none => toasts.show(
+        "{@name}'s percentage: Enter a percentage from 0 to 100, with at most one decimal place.",
+        kind: :error,
+      )
+    }
+  }
+
   <div class="slider candidate-{candidate}">
     <strong>{@name}</strong>
     <div class="track">
@@ -116,8 +126,8 @@ view ShareSlider(pile: Pile, projection: Projection, candidate: Candidate, mark:
         inputmode="decimal"
         aria-label="{@name}'s percentage"
         disabled={pile.remaining.high == 0}
-        value={Percentage.units(@share)}
-        on.change={set_share(value.units)}
+        value={tenths(@share)}
+        on.change={set_percentage(value)}
       />
       "%"
     </span>

@@ -146,7 +146,7 @@ test "a percentage is read the same with or without its sign, or else the page s
     expect tab.value("Bell's share") == read and not tab.has_text(css("body"), percentage_help)
   }
 
-  for typed in ["100.1", "-3", "7.55", "7,5", "half", "", "%5", "5%%"] {
+  for typed in ["100.1", "-3", "7.55", "1,000", "half", "", "%5", "5%%"] {
     tab.type("Bell's percentage", typed + sign)
     tab.press("enter")
     expect tab.has_text(css("body"), percentage_help) and tab.value("Bell's share") == "120"

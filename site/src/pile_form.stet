@@ -4,6 +4,7 @@ import unicode
 import widgets/combobox
 import widgets/dialog
 import ./entry { is_same_name }
+import ./number_field { CountField }
 import ./race { Area, Estimate, Kind, Pile, Votes }
 import ./state
 
@@ -99,8 +100,8 @@ pub view PileForm(original: Pile?, on.close) {
       <VoteFields legend="Votes counted so far" names={@shown.candidates} votes={edit @counted}/>
       <fieldset class="fields">
         <legend>"Ballots left to count"</legend>
-        <label>"Lowest estimate" <input inputmode="numeric" value={edit @low}/></label>
-        <label>"Highest estimate" <input inputmode="numeric" value={edit @high}/></label>
+        <CountField id="lowest" label="Lowest estimate" count={edit @low}/>
+        <CountField id="highest" label="Highest estimate" count={edit @high}/>
       </fieldset>
       if @problem is some(reason) { <p class="alert danger" role="alert">{reason}</p> }
       <footer>
@@ -119,9 +120,12 @@ pub view VoteFields(legend: Str, names: [Text], edit votes: List<Votes?>) {
   <fieldset class="fields">
     <legend>{legend}</legend>
     for candidate, name in names key candidate {
-      <label>
-        {name} <input inputmode="numeric" placeholder="0" value={edit @votes[candidate]}/>
-      </label>
+      <CountField
+        id="votes-{candidate}"
+        label={name}
+        placeholder="0"
+        count={edit @votes[candidate]}
+      />
     }
   </fieldset>
 }
