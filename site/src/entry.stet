@@ -2,7 +2,6 @@
 import unicode
 import ./call { status }
 import ./race { Estimate, Pile, Race, max_votes }
-import ./standing { contest }
 
 pub table Refusal   | reason: Str {
   duplicate_pile    | "That district already has a pile of that type."
@@ -75,9 +74,8 @@ pub fn with_batch_counted(race: Race, seen: Pile, batch: [Int]) -> Race {
     every i, other in race.piles { other == seen or is_same_count(result.piles[i], other) }
   }
 
-  // A batch neither makes a call nor ends one, nor hands it to another candidate.
-  claim if succeeds { (status(result) == :called) == (status(race) == :called) }
-  claim if succeeds and status(race) == :called { contest(result).leader == contest(race).leader }
+  // A batch leaves a race confirmed just when it was called.
+  claim if succeeds { result.is_confirmed == (status(race) == :called) }
 
   if not race.piles.has(seen) { fail Refusal.changed_elsewhere }
 
