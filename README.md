@@ -9,16 +9,6 @@ It runs in the browser with no server, and is written in Stet. Stet's pages are 
     stet test
     stet release        # writes the site to site/dist
 
-## Questions for the owner
-
-The first three each let the page say "unreachable" too soon, within the brief's rule. Please settle them before it's used on air.
-
-1. **Should the analyst have to confirm that every pile is entered?** The page can't know of one that's missing. A new race whose first pile is fully counted is called unreachable at once, and removing a pile can do the same. For now, enter them all first.
-2. **Should a batch that's larger than its pile's highest estimate withdraw a call?** It's refused until that estimate is revised, and meanwhile the call stands on an estimate that's known to be too low.
-3. **Should a highest estimate have to be confirmed once batches have lowered it?** Each batch comes off both estimates, so a call can rest on a figure that nobody entered, even zero.
-4. **Should the sentence name everyone in a tie?** It names two candidates as "level" or "neck and neck", even when a third is too.
-5. **Should a stored race that can't be read be offered as a download?** The page shows the sample with a warning, which goes at the first change. The damaged text stays in the browser's storage, where only a programmer would find it.
-
 ## Using it
 
 It opens on an invented race. A *pile* is one type of ballot in one district.
@@ -27,9 +17,25 @@ It opens on an invented race. A *pile* is one type of ballot in one district.
 - **Pick a pile** to trade its turnout and shares. *Echo to* repeats each change in similar piles. The tick on the trailing candidate's slider is the share that would do it in that pile alone.
 - **Save the scenario** under a name, and it gets a pin on the chart and a sentence to copy.
 - **The count** is where you enter counted votes and the range of what's left, and add batches as they're reported.
+- **Confirm the call** appears beside the badge once the lead exceeds the highest estimate.
 - **Race** starts a race of your own, with two to six candidates, and downloads or opens one as a file.
 
 Your work is kept in the browser, even if that crashes. Undo goes back 200 steps, until you reload or another tab makes a change.
+
+## Calling a race
+
+| The badge | When | The presenter says |
+|-|-|-|
+| Not settled | The lead is no more than the highest estimate of all remaining ballots. | How the count stands, and what could happen. |
+| Check before calling | It's more, and the analyst hasn't confirmed it. | That we are checking how many ballots remain. |
+| Unreachable | It's more, and the analyst has confirmed it. | That the lead is unreachable, though not official. |
+
+- To confirm is to say that every pile is entered and every highest estimate is still right. The form shows the number of piles and the estimate. It's refused if another tab has changed a pile, the title or the candidates since it opened.
+- The call is withdrawn by *Withdraw the call*, by adding or removing a pile or a candidate, by changing a pile's votes or estimates under *Edit*, and by submitting a batch above its pile's highest estimate. That batch is refused.
+- A batch that fits keeps the call. So do sliders, scenarios, renaming, and changing a pile's area or ballot type.
+- Confirming and withdrawing are steps for Undo and Redo, which warn when they bring a call back.
+- A confirmation is kept with the race, in every tab and in a downloaded file. Older files and stored races open unconfirmed.
+- The page can't know of a missing pile, and relies on the analyst's confirmation. Nor can it tell that a file was edited by hand, so a confirmed file opens as called if its lead still exceeds the highest estimate.
 
 ## The rules that it keeps
 
@@ -37,9 +43,12 @@ The proofs are about the functions that the page calls, for calls that return. T
 
 | Rule | Proved | Only tested |
 |-|-|-|
-| Counted votes never change when a slider moves. | Outside the count's screen, the Race menu, Undo and Redo, a handler can save only through `store_scenarios` (app.stet), and each change that's passed to it leaves the race as it was (desk.stet). A projection repeats the race's counted totals (projection.stet). | That `store_scenarios`, which is one line in state.stet, does nothing but make that change. |
+| Counted votes never change when a slider moves. | Outside the count's screen, the Race menu, Undo and Redo, a handler can save only by confirming or withdrawing a call, or through `store_scenarios` (app.stet). Each change that's passed to that leaves the race as it was (desk.stet). A projection repeats the race's counted totals (projection.stet). | That `store_scenarios`, which is one line in state.stet, does nothing but make that change. |
 | Projected votes are whole numbers that add up to their pile. | Each pile has the scenario's turnout and shares, and stays within its estimate. Its votes add up exactly, none is negative, and each is less than one vote from its exact share. A candidate finishes with their count plus their votes in every pile, and the finishes add up to the count plus all the projected ballots (projection.stet, scenario.stet). | Which count a pile's shares follow until they're moved. |
-| A lead is called unreachable only when it exceeds the highest estimate of all remaining ballots. | It's unreachable in just that case, and then no rival draws level even by winning every one of them (standing.stet). The sentence's tone follows the same rule (sentence.stet). | The words of the badge and the sentence. The sentence is tried on drawn races of up to five piles and six candidates, at the limit and one vote to each side. |
+| A lead is called unreachable just when it exceeds the highest estimate of all remaining ballots, and is confirmed. | The race is called in just that case (call.stet), and then no rival draws level even by winning every one of those ballots (standing.stet). Only the form that shows the figures can ask to confirm them (app.stet), and it can't once the piles have changed (desk.stet). | That a confirmation is saved and read back, and that an older file has none. |
+| A call is withdrawn when its figures change. | Entering or correcting a pile keeps a confirmation just when every vote and estimate stays as it was (entry.stet), and removing one never does (desk.stet). A new lineup keeps it just when nobody is added or removed (lineup.stet). A batch that's taken leaves the race confirmed just when it was called (entry.stet), and the same leader is then still out of reach (standing.stet). | That a batch above the highest estimate withdraws the call, and the warning from Undo and Redo. |
+| Confirming or withdrawing never changes a vote, an estimate or a scenario. | Each changes only the confirmation (desk.stet). | That the two lines in state.stet that save them do nothing else. |
+| The badge and every sentence agree on whether the race is called. | The sentence's tone follows the status that the badge shows, whatever the scenario (sentence.stet). | The words of the badge and the sentence. The sentence is tried on drawn races of up to five piles and six candidates, at the limit and one vote to each side. |
 | Raising one share lowers the others. | The moved pile gets the share that was asked for (moves.stet). Raising it raises no other share in that pile, between any two points of a drag. Moving one candidate's share there in two steps gives the same shares as in one, even by way of 100% (shares.stet). | That the others give way in proportion. |
 | A change can be echoed across similar piles. | Each similar pile moves by the same points or steps, as far as it can, and no other pile moves. A turnout gets the value that was asked for and leaves the shares alone, and a share leaves the turnouts alone. An arrow key moves every pile alike (moves.stet). | Where a drag of the dot, or *Swing to break-even*, ends up. |
 | What's needed is enough, and a tie isn't. | The even swing passes the leader, and so does every larger one, but a tenth of a point less doesn't. The same holds of the share that's needed in one pile alone. There's no such swing or share just when winning every ballot in question wouldn't do (needs.stet). | That moving the sliders there gives that finish, the table's rows, and the chart. |
@@ -51,12 +60,14 @@ The proofs about which piles move suppose that no two have the same id. That's p
 
 Some rules are checked at run time, whenever a value is made or loaded: shares add up to 100%, a lowest estimate isn't above its highest, and a pile has a count for each candidate. *Needs* also checks on every call that the even swing leaves the two candidates more ballots than the lead.
 
-Saving, files, undo and working in several tabs are otherwise only tested. Browsers have no lock on their storage, so if two tabs save within a few milliseconds, one change may be lost. Surviving a crash was tried by hand, by killing Chromium.
+Who is named in a tie, the words for a finished count, and the number fields are only tested. So are saving, files, undo and working in several tabs, except as above. Browsers have no lock on their storage, so if two tabs save within a few milliseconds, one change may be lost. Surviving a crash was tried by hand, by killing Chromium.
 
 ## Where the brief was silent
 
 - A file is refused if the forms couldn't have entered its race, as when two candidates share a name or a district has two spellings.
-- A saved scenario keeps its turnouts and shares, and not its result. Its sentence is rewritten whenever the count changes.
+- A stored race that can't be read isn't offered as a download. The page shows the sample with a warning, and the damaged text stays in the browser's storage.
+- A batch lowers both of its pile's estimates, and the lowest stops at zero.
+- A saved scenario keeps its turnouts and shares, and not its result. Its sentence follows the latest count.
 - Turnout is a place in a pile's range, and starts in the middle. Until they're moved, a pile's shares follow its own count, or else its district's, or else the race's.
 - An echo adds the same number of points to each similar pile, and stops at 0% and 100%.
 - Every figure for what's needed supposes that all the rivals give way in proportion, as they do under a slider. So *Needs* says "Too many" only when the scenario's ballots are no more than the lead.
@@ -64,13 +75,15 @@ Saving, files, undo and working in several tabs are otherwise only tested. Brows
 - *Needs* gives a share of whole votes, rounded up, so in a small pile it can be above the slider's, by up to one vote's worth.
 - In each pile, the rivals keep the proportions that they had before a candidate's share began to move, whichever control moves it. They start afresh when another candidate's share is moved, or a candidate is added or removed.
 - The chart plots the margin over the leader, and not a share, so that the line is the same whatever other candidates get. Passing the leader isn't always winning, so the sentence names whoever would finish first.
-- The sentence calls a finish within half a percent "neck and neck".
+- Everyone who shares the highest count is named as "level", in the race's order. Everyone within half a percent of the projected first is "neck and neck", highest first, with equals in the race's order. That's half a percent of all the votes at the finish.
+- A highest estimate of zero reads "no ballots", for a pile or for the race. If it's the race's, a line that says so takes the place of the chart and its three figures.
+- Votes and estimates are whole numbers from 0 to 999,999,999. A percentage is from 0 to 100, with at most one decimal place after a point or a comma, and may end in "%". The page says so when it refuses one.
 - It's meant for dozens of piles. A move is slower with a couple of hundred, or when a race hangs on a handful of ballots in each. Either took about 25 ms in Chromium, with drawing.
 
 ## Stet's parts
 
 It uses the look, data_table, undo, uploads, icons, dialog, menus, tabs, toasts, tooltips, shortcuts and combobox. These were left:
 
-- **data_table's grid** keeps one cell at a time, so a half-entered pile could briefly be called unreachable. A form saves a pile whole.
+- **data_table's grid** keeps one cell at a time, so the presenter could briefly be given a half-entered pile. A form saves a pile whole.
 - **range_slider** needs an upper limit, and an estimate is an exact number with no natural one.
 - **sortable, panes and zoomable** have nothing to do here. Scenarios keep the order in which they were saved, the panels stack on a phone, and the chart fits itself to what it shows.
