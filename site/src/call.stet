@@ -27,7 +27,8 @@ pub fn status(race: Race) -> Status {
 pub fn is_new_call(before: Race, after: Race) -> Bool {
   has_same_names = before.title == after.title and before.candidates == after.candidates
   is_same_race = has_same_names or before.piles == after.piles
-  status(after) == :called and not (status(before) == :called and is_same_race)
+  has_same_leader = contest(before).leader == contest(after).leader
+  status(after) == :called and not (status(before) == :called and is_same_race and has_same_leader)
 }
 
 // Whether a batch for the pile `seen` shows that a call rests on too low an estimate. It goes by

@@ -207,9 +207,11 @@ test "Undo and Redo step through a call, and warn just when they bring it back" 
   }
 }
 
-test "Undo warns when it puts one called race in place of another" {
+test "Undo warns when it puts one called race in place of another, or calls another winner" {
+  set_time_limit(120s)
   tab = open_race(confirmed(one_pile([5000, 4000], 500, 900)))
-  other = Race { ..confirmed(one_pile([10, 90], 0, 5)), title: "Sheriff" }
+  (title, ames, bell) = each(("Sheriff", 90, 10), ("Mayor", 10, 90))
+  other = Race { ..confirmed(one_pile([ames, bell], 0, 5)), title }
   open_file(tab, json.encode(Desk { race: other }))
   expect badge(tab) == "Unreachable" and not tab.is_visible(call_is_back)
   tab.click("Undo")
