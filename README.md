@@ -17,10 +17,45 @@ It opens on an invented race. A *pile* is one type of ballot in one district.
 - **Pick a pile** to trade its turnout and shares. *Echo to* repeats each change in similar piles. The tick on the trailing candidate's slider is the share that would do it in that pile alone.
 - **Save the scenario** under a name, and it gets a pin on the chart and a sentence to copy.
 - **The count** is where you enter counted votes and the range of what's left, and add batches as they're reported.
+- **Paste returns**, in The count, takes a whole table of running totals at once. Each *drop* of new votes gets a line to copy.
 - **Confirm the call** appears beside the badge once the lead exceeds the highest estimate.
 - **Race** starts a race of your own, with two to six candidates, and downloads or opens one as a file.
 
 Your work is kept in the browser, even if that crashes. Undo goes back 200 steps, until you reload or another tab makes a change.
+
+## Pasting the returns
+
+    District,Type,Ames,Bell
+    Vale,Election day,7300,3200
+    Port,Mail,2400,4100
+
+The headings, in any order, are District, Type and every candidate, and optionally Area, Lowest and Highest. Cells are split by tabs if the heading line has one, and otherwise by commas, and may be in double quotes. Case, surrounding spaces and blank lines are ignored. Names and numbers follow the forms' rules.
+
+Each row gives one pile's running totals, and unlisted piles stay as they are.
+
+| The row is | When | It needs |
+|-|-|-|
+| Unchanged | Its totals are the pile's, and so are any estimates that it gives. | |
+| New estimates | Only its estimates differ. | |
+| A batch | A total rises, and none falls. | |
+| A correction | Any total falls. | The *Accept corrections* tick, since the table may be an old one. |
+| A new pile | The race has no such pile. | Both estimates, and an Area if its district is new. |
+
+- A net rise lowers both estimates, as a batch does, and is a problem if it's above the highest. A net fall raises only the highest.
+- Lowest and Highest, given together, replace the estimates instead. They say what's left after these totals.
+- The preview shows each row's figures before and after, and the resulting headline and badge. It lists every problem with its line number.
+- *Apply* takes the whole table, as one step for Undo. It's refused if there's any problem, or if another tab has changed the race since the preview was made.
+
+## Drops
+
+A table's batches together make one drop, and so does a batch that's entered by hand. Corrections and new piles are no part of one. The count lists the drops, newest first, and Scenarios shows the latest line:
+
+> Drop 1: 2,000 votes from 2 piles. Bell took 65.0%, and needed 63.6% there.
+
+- It names whoever was second just before the drop. If nobody led, it has only its first sentence.
+- What was needed is that candidate's *Needs, if all swing* in each of those piles, under the working scenario just before, averaged by the piles' new votes. It's left out if any of them had no such figure. Both percentages are rounded to the nearest tenth, halves up.
+- A drop is history. Later sliders, edits and changes of candidates leave it alone, and undoing its step removes it.
+- Drops are kept with the race, in every tab and in a downloaded file. Older files and new races have none.
 
 ## Calling a race
 
@@ -33,6 +68,7 @@ Your work is kept in the browser, even if that crashes. Undo goes back 200 steps
 - To confirm is to say that every pile is entered and every highest estimate is still right. The form shows the number of piles and the estimate. It's refused if another tab has changed a pile, the title or the candidates since it opened.
 - The call is withdrawn by *Withdraw the call*, by adding or removing a pile or a candidate, by changing a pile's votes or estimates under *Edit*, and by submitting a batch above its pile's highest estimate. That batch is refused.
 - A batch that fits keeps the call. So do sliders, scenarios, renaming, and changing a pile's area or ballot type.
+- A table keeps the call just when every row leaves its pile unchanged, or as a batch that fits would. Pressing *Apply* with a rise that's too large withdraws it, though the table is refused.
 - Confirming and withdrawing are steps for Undo and Redo, which warn when they bring a call back.
 - A confirmation is kept with the race, in every tab and in a downloaded file. Older files and stored races open unconfirmed.
 - The page can't know of a missing pile, and relies on the analyst's confirmation. Nor can it tell that a file was edited by hand, so a confirmed file opens as called if its lead still exceeds the highest estimate.
