@@ -1,14 +1,20 @@
 // Everything that the page keeps.
 import json { Json }
-import ./entry { Refusal }
+import ./drop { Drop, drop_between }
+import ./entry { Refusal, with_batch_counted }
 import ./moves { Move }
 import ./race { Pile, Race }
 import ./scenario { Scenario }
 
 pub data Saved { key name: Text, scenario: Scenario }
 
-// `scenario` is the working one, which the sliders show.
-pub data Desk { race: Race, scenario: Scenario = Scenario {}, saved: List<Saved> = [] }
+// `scenario` is the working one, which the sliders show. `drops` has the oldest first.
+pub data Desk {
+  race: Race,
+  scenario: Scenario = Scenario {},
+  saved: List<Saved> = [],
+  drops: List<Drop> = [],
+}
 
 Saved is Json
 Desk is Json
@@ -16,7 +22,7 @@ Desk is Json
 // Makes a change that isn't meant to touch the count. The claim is proved of each change that the
 // page passes here, including any that's added later.
 pub fn Desk.change_scenarios(edit self, make_change: pure fn(edit Desk)) {
-  claim identical(@race, old @race)
+  claim identical(@race, old @race) and identical(@drops, old @drops)
   claim every _, shares in @scenario.shares { shares.parts.size == @race.candidates.size }
 
   make_change(edit self)
@@ -51,11 +57,22 @@ pub fn Desk.save_scenario(edit self, name: Str) {
   }
 }
 
+// Counts a batch that was entered by hand, for the pile as it was `seen`.
+pub fn Desk.add_batch(edit self, seen: Pile, batch: [Int]) {
+  @count(with_batch_counted(@race, seen, batch))
+}
+
+// Takes the race with its latest returns, and notes the drop that their batches make.
+fn Desk.count(edit self, take counted: Race) {
+  if drop_between(@race, @scenario, counted) is some(drop) { @drops.push(drop) }
+  @race = counted
+}
+
 // Removes a pile, unless it has changed since it was `seen`.
 pub fn Desk.remove_pile(edit self, seen: Pile) {
   claim succeeds == (old @race.piles).has(seen)
   claim if fails { identical(self, old self) }
-  claim @race.candidates == old @race.candidates
+  claim @race.candidates == old @race.candidates and identical(@drops, old @drops)
   claim if succeeds {
     @race.piles == (old @race.piles).filter(pile => pile.id != seen.id)
   }

@@ -58,4 +58,20 @@ pub fn one_pile(counted: List<Int>, low: Votes, high: Votes) -> Race {
   Race { title: "Mayor", candidates: names[..counted.size], piles: [pile] }
 }
 
+// Ames has 9,000 votes and Bell 6,000. Bell's "Needs, if all swing" is 41.1% in Vale, and 71.1% in
+// Port.
+pub fn two_piles() -> Race {
+  vale = Pile {
+    id: 0,
+    district: "Vale",
+    area: :rural,
+    kind: :election_day,
+    counted: [7000, 3000],
+    remaining: Estimate { low: 1000, high: 3000 },
+  }
+
+  port = one_pile([2000, 3000], 6000, 10_000)
+  Race { ..port, piles: [vale, port.piles[0]] }
+}
+
 pub fn confirmed(race: Race) -> Race { Race { ..race, is_confirmed: true } }

@@ -52,6 +52,9 @@ pub fn with_lineup(desk: Desk, title: Str, lineup: [Entrant]) -> Desk {
       and result.saved[i].scenario.turnouts == saved.scenario.turnouts
   }
 
+  // A drop keeps the names that it had.
+  claim identical(result.drops, desk.drops)
+
   Desk {
     race: Race {
       title,
@@ -64,6 +67,7 @@ pub fn with_lineup(desk: Desk, title: Str, lineup: [Entrant]) -> Desk {
     },
     scenario: recast(desk.scenario, lineup),
     saved: desk.saved.map(saved => Saved { ..saved, scenario: recast(saved.scenario, lineup) }),
+    drops: copy desk.drops,
   }
 }
 

@@ -5,7 +5,7 @@ import widgets/toasts
 import ./call
 import ./desk { Desk }
 import ./desk_file { read_stored_desk }
-import ./entry { Refusal, with_batch_counted, with_pile }
+import ./entry { Refusal, with_pile }
 import ./lineup { Entrant, with_lineup }
 import ./moves { Echo, Move }
 import ./needs { overall_need }
@@ -121,7 +121,7 @@ pub fn add_batch(shown: Race, seen: Pile, batch: [Int]) {
     fail Refusal.call_withdrawn
   }
 
-  change_race(shown, desk => desk.race = with_batch_counted(desk.race, seen, batch))
+  change_race(shown, desk => desk.add_batch(seen, batch))
 }
 
 pub fn remove_pile(shown: Race, seen: Pile) { change_race(shown, desk => desk.remove_pile(seen)) }
