@@ -15,7 +15,7 @@ h1 em { color: var(--on-air) }
 .screens { border: 0; background: none; box-shadow: none }
 .tools { display: flex; margin-inline-start: auto }
 main { padding-block: 1.25rem 4rem }
-main, .scenarios { display: grid; grid-template-columns: minmax(0, 1fr); gap: 1.25rem }
+main, .screen { display: grid; grid-template-columns: minmax(0, 1fr); gap: 1.25rem }
 .pair { display: grid; grid-template-columns: repeat(auto-fit, minmax(min(29rem, 100%), 1fr)); gap: 1.25rem }
 
 @media (width < 46rem) {

@@ -9,6 +9,7 @@ import widgets/tooltips
 import ./break_even { BreakEven }
 import ./call_form { CallForm }
 import ./count { Count }
+import ./drop_list { DropList, LatestDrop }
 import ./mixer { Mixer }
 import ./presenter { Presenter }
 import ./race_menu { RaceMenu }
@@ -87,10 +88,18 @@ view Page() {
       }
       <Scoreboard/>
       <tabs.Panel id="screens">
-        match @screen {
-          :scenarios => <Scenarios/>
-          :count => <Count/>
-        }
+        <div class="screen">
+          match @screen {
+            :scenarios => {
+              <LatestDrop/>
+              <Scenarios/>
+            }
+            :count => {
+              <Count/>
+              <DropList/>
+            }
+          }
+        </div>
       </tabs.Panel>
     </main>
     <dialog.ConfirmDialog/>
@@ -113,11 +122,9 @@ view Scenarios() {
       <button class="primary" on.click={@screen = :count}>"Enter the count"</button>
     </div>
   } else {
-    <div class="scenarios">
-      <div class="pair"><BreakEven/> <Mixer/></div>
-      <Presenter/>
-      <WhereTable/>
-    </div>
+    <div class="pair"><BreakEven/> <Mixer/></div>
+    <Presenter/>
+    <WhereTable/>
   }
 }
 

@@ -41,6 +41,8 @@ pub fn pile_rows(tab: BrowserTab) -> List<Text> {
   tab.texts(css("#count tbody tr")).map(row => row.replace(" Add batchEdit", ""))
 }
 
+pub fn drop_lines(tab: BrowserTab) -> List<Text> { tab.texts(css("#drops li p")) }
+
 pub fn save_as(tab: BrowserTab, name: Str) {
   tab.type("Scenario name", name)
   tab.click("Save scenario")

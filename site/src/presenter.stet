@@ -73,7 +73,7 @@ view Card(number: Int, saved: Saved) {
       <button
         class="small ghost"
         aria-label="Copy sentence for {saved.name}"
-        on.click={copy_sentence(@sentence)}
+        on.click={copy_words(@sentence, "sentence")}
       >
         <Icon name={icons.clipboard}/>"Copy sentence"
       </button>
@@ -105,12 +105,13 @@ fn open_on_chart(saved: Saved) {
   Window.focus("dot")
 }
 
-action copy_sentence(sentence: Text) {
+// `noun` is what the toast calls them.
+pub action copy_words(words: Text, noun: Text) {
   queue if running
 
-  if await Clipboard.write(sentence) {
-    toasts.show("The sentence is copied.", kind: :success)
+  if await Clipboard.write(words) {
+    toasts.show("The {noun} is copied.", kind: :success)
   } else {
-    toasts.show("This browser wouldn't copy the sentence.", kind: :error)
+    toasts.show("This browser wouldn't copy the {noun}.", kind: :error)
   }
 }

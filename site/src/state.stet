@@ -45,6 +45,7 @@ pub live whole_desk = @store.value
 pub live race = @store.value.race
 pub live scenario = @store.value.scenario
 pub live saved = @store.value.saved
+pub live drops = @store.value.drops
 pub live call_status = call.status(@race)
 pub live outlook = project(@race, @scenario)
 pub live chase = contest(@race, @followed)
