@@ -4,6 +4,7 @@ import ./drop { Drop, drop_between }
 import ./entry { Refusal, with_batch_counted }
 import ./moves { Move }
 import ./race { Pile, Race }
+import ./returns_table { Table, changes_in, with_table }
 import ./scenario { Scenario }
 
 pub data Saved { key name: Text, scenario: Scenario }
@@ -60,6 +61,20 @@ pub fn Desk.save_scenario(edit self, name: Str) {
 // Counts a batch that was entered by hand, for the pile as it was `seen`.
 pub fn Desk.add_batch(edit self, seen: Pile, batch: [Int]) {
   @count(with_batch_counted(@race, seen, batch))
+}
+
+// Applies a whole table, unless the race has changed since it was `seen` in the preview.
+pub fn Desk.apply_table(edit self, seen: Race, pasted: Table, accepts_corrections: Bool) {
+  require pasted.is_for(seen)
+
+  if @race != seen { fail Refusal.changed_elsewhere }
+
+  counted = with_table(seen, pasted)
+  if not accepts_corrections and changes_in(seen, pasted).any(change => change.effect() == :correction) {
+    fail Refusal.corrections_not_accepted
+  }
+
+  @count(counted)
 }
 
 // Takes the race with its latest returns, and notes the drop that their batches make.

@@ -9,6 +9,8 @@ pub table Refusal   | reason: Str {
   batch_too_large   | "That's more than the highest estimate. Edit the pile's estimate first."
   call_withdrawn    | "That's more than the highest estimate, so the call is withdrawn. Edit the pile's estimate first."
   too_many_votes    | "A pile can't hold more than 999,999,999 votes for one candidate."
+  table_has_problems | "Mend every problem first."
+  corrections_not_accepted | "Tick \"Accept corrections\" if the totals that fall are right."
 }
 
 // Moves newly counted votes out of what's left, and into the count. A batch that's larger than the
@@ -145,7 +147,7 @@ pub fn with_pile(race: Race, seen: Pile?, pile: Pile) -> Race {
   Race { ..copy race, piles, is_confirmed: race.is_confirmed and has_same_figures }
 }
 
-fn unused_id(piles: [Pile]) -> Size {
+pub fn unused_id(piles: [Pile]) -> Size {
   claim every pile in piles { pile.id != result }
 
   var id: Size = piles.size

@@ -1,0 +1,142 @@
+// What a table of running totals does to the count.
+import ./call { status }
+import ./drop { is_batch }
+import ./entry { Refusal, unused_id }
+import ./figures { vote_count }
+import ./race { Estimate, Pile, Race, max_votes }
+
+pub data Problem { line: Size, reason: Text }
+
+// A row for the race's pile at `position`. Its estimate, if it has one, is what's left after its
+// totals.
+pub data Update { line: Size, position: Size, totals: List<Int>, estimate: Estimate? }
+  where totals.all(votes => 0 <= votes <= max_votes)
+
+// A row for a pile that the race doesn't have.
+pub data Addition { line: Size, pile: Pile }
+
+// A table as it was read for one race, with the problems that were found in reading it.
+pub data Table {
+  updates: List<Update> = [],
+  additions: List<Addition> = [],
+  problems: List<Problem> = [],
+}
+  where not problems.is_empty()
+    or Set.of(updates.map(update => update.position)).size == updates.size
+
+pub fn Table.is_for(self, race: Race) -> Bool {
+  @updates.all(
+    update => update.position < race.piles.size and update.totals.size == race.candidates.size
+  ) and @additions.all(addition => addition.pile.counted.size == race.candidates.size)
+}
+
+fn net_rise(pile: Pile, totals: [Int]) -> Int { totals.sum() - pile.counted.sum() }
+
+// What's left of a pile's estimate after a net `rise`, unless that's no estimate at all. Votes that
+// are taken back may be counted again, but needn't be, so a fall raises only the highest.
+fn left_after(remaining: Estimate, rise: Int) -> Estimate? {
+  claim (result is none) == (rise > remaining.high or remaining.high - rise > max_votes)
+  claim if result is some(left) {
+    left.high == remaining.high - rise
+      and left.low == if rise > 0 { max(0, remaining.low - rise) } else { remaining.low }
+  }
+
+  high = remaining.high - rise
+  if not (0 <= high <= max_votes) { return none }
+  Estimate { low: max(0, remaining.low - max(0, rise)), high }
+}
+
+// The pile as a row leaves it, or none if the row can't be taken without new estimates.
+fn updated(pile: Pile, update: Update) -> Pile? {
+  remaining = try (update.estimate else left_after(pile.remaining, net_rise(pile, update.totals)))
+  Pile { ..copy pile, counted: update.totals, remaining }
+}
+
+// Every problem with the table, in the order of its lines.
+pub fn problems_in(race: Race, pasted: Table) -> List<Problem> {
+  require pasted.is_for(race)
+
+  misfits = pasted.updates.filter(update => updated(race.piles[update.position], update) is none)
+  (pasted.problems + misfits.map(update => explain(race.piles[update.position], update))).sorted_by(
+    problem => problem.line
+  )
+}
+
+fn explain(pile: Pile, misfit: Update) -> Problem {
+  rise = net_rise(pile, misfit.totals)
+  reason: Text = if rise > 0 {
+    "A rise of {vote_count(rise)} is above this pile's highest estimate of {pile.remaining.high.with_commas()}."
+  } else {
+    "A fall of {vote_count(-rise)} would take this pile's highest estimate past 999,999,999."
+  }
+
+  Problem { line: misfit.line, reason: "{reason} Give Lowest and Highest for what's left." }
+}
+
+// The race once the whole table is applied. The preview shows this, and Apply saves it.
+pub fn with_table(race: Race, pasted: Table) -> Race {
+  require pasted.is_for(race)
+
+  if not pasted.problems.is_empty() { fail Refusal.table_has_problems }
+
+  var piles = copy race.piles
+  for update in pasted.updates {
+    piles[update.position] =
+      updated(race.piles[update.position], update) else fail Refusal.table_has_problems
+  }
+
+  for addition in pasted.additions { piles.push(Pile { ..addition.pile, id: unused_id(piles) }) }
+  if piles == race.piles { return race }
+
+  // As with a batch, a file that's confirmed with too small a lead mustn't turn into a call.
+  is_confirmed = status(race) == :called
+    and pasted.additions.is_empty()
+    and pasted.updates.all(
+      update => keeps_a_call(race.piles[update.position], piles[update.position])
+    )
+  Race { ..copy race, piles, is_confirmed }
+}
+
+// Whether a pile is unchanged, or as a batch that fits would leave it.
+fn keeps_a_call(before: Pile, after: Pile) -> Bool {
+  (after.counted == before.counted or is_batch(before, after))
+    and left_after(before.remaining, net_rise(before, after.counted)) == after.remaining
+}
+
+pub table Effect | label: Str {
+  unchanged      | "Unchanged"
+  batch          | "Batch"
+  correction     | "Correction"
+  new_estimates  | "New estimates"
+  new_pile       | "New pile"
+}
+
+// One row of the preview.
+pub data Change { line: Size, before: Pile?, after: Pile }
+
+pub fn Change.effect(self) -> Effect {
+  before = @before else return :new_pile
+  if before.counted == @after.counted {
+    if before.remaining == @after.remaining { :unchanged } else { :new_estimates }
+  } else if is_batch(before, @after) {
+    :batch
+  } else {
+    :correction
+  }
+}
+
+// What each row would do, apart from those that can't be taken.
+pub fn changes_in(race: Race, pasted: Table) -> List<Change> {
+  require pasted.is_for(race)
+
+  to_known_piles = pasted.updates.filter_map(update => {
+    before = race.piles[update.position]
+    Change { line: update.line, before, after: try updated(before, update) }
+  })
+
+  to_known_piles + pasted.additions.map(addition => Change {
+    line: addition.line,
+    before: none,
+    after: addition.pile,
+  })
+}
