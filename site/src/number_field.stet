@@ -29,6 +29,34 @@ pub view CountField(id: HtmlName, label: Str, edit count: Votes?, placeholder: S
   </div>
 }
 
+// Reads a table's cell as a CountField reads what's typed in English. Stet doesn't offer that
+// reader by itself, so a test compares the two.
+pub fn read_votes(cell: Str) -> Votes? {
+  trimmed = unicode.trim(cell)
+  var plain = ""
+  for character in (trimmed.strip_prefix("+") else trimmed).chars {
+    if character == ',' {
+      plain.add(",")
+    } else {
+      plain.add("{try unicode.digit_value(character)}")
+    }
+  }
+
+  if plain.has(',') and not is_well_grouped(plain) { return none }
+  Votes.of(try plain.replace(",", "").to_int())
+}
+
+// As in 1,000,000 or India's 10,00,000, and not as in 12,5 or 0,100, which may be fractions.
+fn is_well_grouped(digits: Str) -> Bool {
+  sizes = digits.split(',').list().map(group => Int(group.size))
+  later = sizes[1..]
+  1 <= sizes[0] <= 3
+    and not digits.starts_with("0")
+    and later == later.sorted()
+    and later[0] >= 2
+    and later.last() == 3
+}
+
 // Like Stet's own number fields, this takes any language's digits and decimal mark. It takes only
 // one decimal place, so "1,000" is never read as 1.
 pub fn read_percentage(typed: Str) -> Share? {
