@@ -7,6 +7,8 @@ import ./race { Estimate, Pile, Race, max_votes }
 
 pub data Problem { line: Size, reason: Text }
 
+pub fn Problem.new(line: Size, reason: Str) -> Problem { Problem { line, reason } }
+
 // A row for the race's pile at `position`. Its estimate, if it has one, is what's left after its
 // totals.
 pub data Update { line: Size, position: Size, totals: List<Int>, estimate: Estimate? }
@@ -70,7 +72,7 @@ fn explain(pile: Pile, misfit: Update) -> Problem {
     "A fall of {vote_count(-rise)} would take this pile's highest estimate past 999,999,999."
   }
 
-  Problem { line: misfit.line, reason: "{reason} Give Lowest and Highest for what's left." }
+  Problem(misfit.line, "{reason} Give Lowest and Highest for what's left.")
 }
 
 // The race once the whole table is applied. The preview shows this, and Apply saves it.
