@@ -5,7 +5,7 @@ import widgets/combobox
 import widgets/dialog
 import ./entry { is_same_name }
 import ./number_field { CountField }
-import ./race { Area, Estimate, Kind, Pile, Votes }
+import ./race { Area, Estimate, Kind, Pile, Votes, max_district_size }
 import ./state
 
 pub view PileForm(original: Pile?, on.close) {
@@ -73,7 +73,7 @@ pub view PileForm(original: Pile?, on.close) {
       <label>
         "District"
         <combobox.Combobox
-          maxlength="60"
+          maxlength={max_district_size}
           text={@district}
           options={@suggestions}
           no_options=""

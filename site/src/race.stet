@@ -7,6 +7,9 @@ pub const max_candidates = 6
 // This is more than any election has had, and keeps every sum far from overflowing.
 pub const max_votes = 999_999_999
 
+// This is in UTF-16 units, as a field's `maxlength` is.
+pub const max_district_size = 60
+
 pub type Votes = Int where 0 <= it <= max_votes, "Enter a whole number from 0 to 999,999,999."
 
 // A candidate is known by their position in the race's list.
