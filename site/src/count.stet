@@ -5,9 +5,10 @@ import extra/data_table { Column, column }
 import ./batch_form { BatchForm }
 import ./pile_form { PileForm }
 import ./race { Pile }
+import ./returns_form { ReturnsForm }
 import ./state
 
-type Form = add | correct(Pile) | batch(Pile)
+type Form = add | correct(Pile) | batch(Pile) | returns
 
 data Row { position: Size, id: Size, name: Text, area: Text, low: Int, high: Int }
 
@@ -24,9 +25,14 @@ pub view Count() {
     <header>
       <h2 id="count-title">"Counted votes and estimates"</h2>
       <p>"A pile is one type of ballot in one district."</p>
-      <button class="primary end" on.click={@form = :add}>
-        <Icon name={icons.plus}/>"Add a pile"
-      </button>
+      <div class="row end">
+        <button on.click={@form = :returns}>
+          <Icon name={icons.clipboard_paste}/>"Paste returns"
+        </button>
+        <button class="primary" on.click={@form = :add}>
+          <Icon name={icons.plus}/>"Add a pile"
+        </button>
+      </div>
     </header>
     <data_table.Table
       table={@table}
@@ -66,6 +72,7 @@ pub view Count() {
     some(:add) => <PileForm key="new" original={none} on.close={@form = none}/>
     some(:correct(pile)) => <PileForm key={pile.id} original={pile} on.close={@form = none}/>
     some(:batch(pile)) => <BatchForm key={pile.id} pile={pile} on.close={@form = none}/>
+    some(:returns) => <ReturnsForm on.close={@form = none}/>
     none => {}
   }
 }

@@ -70,7 +70,8 @@ pub fn Desk.apply_table(edit self, seen: Race, pasted: Table, accepts_correction
   if @race != seen { fail Refusal.changed_elsewhere }
 
   counted = with_table(seen, pasted)
-  if not accepts_corrections and changes_in(seen, pasted).any(change => change.effect() == :correction) {
+  if not accepts_corrections
+      and changes_in(seen, pasted).any(change => change.effect() == :correction) {
     fail Refusal.corrections_not_accepted
   }
 

@@ -9,6 +9,6 @@ li:last-child { padding-bottom: 0 }
 
 /* The names have no colors, since a later lineup may have given theirs to someone else. */
 dl, dl div { display: flex; flex-wrap: wrap; gap: 0.1rem 1.5rem; margin: 0 }
-dl div { column-gap: 0.4rem; min-width: 0 }
+dl div { column-gap: 0.4rem; align-items: baseline; min-width: 0 }
 dt { min-width: 0; color: var(--muted-foreground) }
 dd { margin: 0; font-variant-numeric: tabular-nums }

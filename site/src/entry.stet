@@ -3,13 +3,13 @@ import unicode
 import ./call { status }
 import ./race { Estimate, Pile, Race, max_votes }
 
-pub table Refusal   | reason: Str {
-  duplicate_pile    | "That district already has a pile of that type."
-  changed_elsewhere | "This has been changed in another tab. Cancel, and open it again."
-  batch_too_large   | "That's more than the highest estimate. Edit the pile's estimate first."
-  call_withdrawn    | "That's more than the highest estimate, so the call is withdrawn. Edit the pile's estimate first."
-  too_many_votes    | "A pile can't hold more than 999,999,999 votes for one candidate."
-  table_has_problems | "Mend every problem first."
+pub table Refusal          | reason: Str {
+  duplicate_pile           | "That district already has a pile of that type."
+  changed_elsewhere        | "This has been changed in another tab. Cancel, and open it again."
+  batch_too_large          | "That's more than the highest estimate. Edit the pile's estimate first."
+  call_withdrawn           | "That's more than the highest estimate, so the call is withdrawn. Edit the pile's estimate first."
+  too_many_votes           | "A pile can't hold more than 999,999,999 votes for one candidate."
+  table_has_problems       | "Mend every problem first."
   corrections_not_accepted | "Tick \"Accept corrections\" if the totals that fall are right."
 }
 

@@ -75,3 +75,9 @@ pub fn confirm_call(tab: BrowserTab) {
   tab.click("Confirm the call…")
   tab.click("Confirm")
 }
+
+// Opens the form from the count's screen, and pastes these lines into it.
+pub fn paste_returns(tab: BrowserTab, lines: [Str]) {
+  tab.click("Paste returns")
+  tab.paste("Running totals", lines.join("\n"))
+}

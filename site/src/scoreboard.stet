@@ -13,7 +13,7 @@ pub view Scoreboard() {
       <p class="eyebrow">{state.race.title}</p>
       <h2 id="headline">{headline(state.race)}</h2>
       <div id="standing">
-        <span class="badge {tone_of(state.call_status)}">{state.call_status.label}</span>
+        <Badge status={state.call_status}/>
         <CallButton/>
         <span>{what_remains(state.race)}</span>
       </div>
@@ -29,6 +29,10 @@ pub view Scoreboard() {
       </ul>
     </div>
   </section>
+}
+
+pub view Badge(status: Status) {
+  <span class="badge {tone_of(status)}">{status.label}</span>
 }
 
 table tone_of(status: Status) -> Literal {

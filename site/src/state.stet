@@ -11,6 +11,7 @@ import ./moves { Echo, Move }
 import ./needs { overall_need }
 import ./projection { project }
 import ./race { Candidate, Pile, Race }
+import ./returns_table { Table }
 import ./sample
 import ./scenario { Scenario }
 import ./standing { contest }
@@ -123,6 +124,10 @@ pub fn add_batch(shown: Race, seen: Pile, batch: [Int]) {
   }
 
   change_race(shown, desk => desk.add_batch(seen, batch))
+}
+
+pub fn apply_table(shown: Race, pasted: Table, accepts_corrections: Bool) {
+  change_race(shown, desk => desk.apply_table(shown, pasted, accepts_corrections))
 }
 
 pub fn remove_pile(shown: Race, seen: Pile) { change_race(shown, desk => desk.remove_pile(seen)) }

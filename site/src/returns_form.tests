@@ -1,0 +1,205 @@
+import json
+import test_tabs { BrowserTab, css, open_tab }
+import ./desk { Desk }
+import ./fixtures { one_pile, two_piles }
+import ./pages { drop_lines, open_count, paste_returns, pile_rows, saved_desk, submit_batch }
+import ./race { Race }
+
+with test_tabs
+
+const headings = "District,Type,Ames,Bell"
+const two_batches = [headings, "Vale,Election day,7300,3200", "Port,Mail,2400,4100"]
+
+const at_the_start: List<Text> = [
+  "Vale · Election day Rural 7,000 3,000 1,000 3,000",
+  "Port · Mail City 2,000 3,000 6,000 10,000",
+]
+
+const after_two_batches: List<Text> = [
+  "Vale · Election day Rural 7,300 3,200 500 2,500",
+  "Port · Mail City 2,400 4,100 4,500 8,500",
+]
+
+fn previewed(tab: BrowserTab) -> List<Text> { tab.texts(css("#preview tbody tr")) }
+
+fn outcome(tab: BrowserTab) -> List<Text> { tab.texts(css("#outcome strong, #outcome .badge")) }
+
+fn problem_lines(tab: BrowserTab) -> List<Text> {
+  tab.texts(css("#problems li")).map(problem => "{problem.cut(':').0}")
+}
+
+// Presses Apply, and expects that it changes nothing.
+fn expect_refusal(tab: BrowserTab, reason: Str) {
+  tab.click("Apply")
+  expect tab.texts(css("#refusal")) == ["Nothing was applied. {reason}"]
+  tab.click("Cancel")
+  expect pile_rows(tab) == at_the_start and drop_lines(tab).is_empty() and tab.is_disabled("Undo")
+}
+
+test "a table is previewed, applied once, and undone in one step" {
+  tab = open_count(two_piles())
+  separator = each(",", "\t")
+  lines = two_batches.map(line => line.replace(",", separator)).join("\n")
+  paste_returns(tab, [lines])
+  expect previewed(tab) == [
+    "Vale · Election day 2 Batch 7,000 → 7,300 3,000 → 3,200 1,000 → 500 3,000 → 2,500",
+    "Port · Mail 3 Batch 2,000 → 2,400 3,000 → 4,100 6,000 → 4,500 10,000 → 8,500",
+  ]
+  expect outcome(tab) == ["Ames leads Bell by 2,400 votes", "Not settled"]
+  expect pile_rows(tab) == at_the_start and not tab.is_visible("Accept corrections")
+
+  tab.click("Apply")
+  line = "Drop 1: 2,000 votes from 2 piles. Bell took 65.0%, and needed 63.6% there."
+  expect pile_rows(tab) == after_two_batches and drop_lines(tab) == [line]
+  expect tab.texts(css("#drops dd")) == ["+700", "+1,300"]
+
+  paste_returns(tab, [lines])
+  expect tab.texts(css("#preview .badge")) == ["Unchanged", "Unchanged"]
+  tab.click("Apply")
+  expect pile_rows(tab) == after_two_batches and drop_lines(tab) == [line]
+
+  tab.click("Undo")
+  expect pile_rows(tab) == at_the_start and drop_lines(tab).is_empty() and tab.is_disabled("Undo")
+}
+
+test "a table may have its own order and case, and leaves unlisted piles alone" {
+  tab = open_count(two_piles())
+  paste_returns(tab, ["bell,AMES,type,district", `"4,100","2,400",MAIL, port`])
+  tab.click("Apply")
+  expect pile_rows(tab) == [at_the_start[0], after_two_batches[1]]
+  expect drop_lines(tab)
+    == ["Drop 1: 1,500 votes from 1 pile. Bell took 73.3%, and needed 71.1% there."]
+}
+
+test "a correction needs the tick, and makes no drop" {
+  (bell, figures) = each((3000, "3,000 1,000 3,100"), (3400, "3,400 700 2,700"))
+  lines = "{headings}\nVale,Election day,6900,{bell}"
+  tab = open_count(two_piles())
+  paste_returns(tab, [lines])
+  expect tab.texts(css("#preview .badge")) == ["Correction"]
+  expect_refusal(tab, `Tick "Accept corrections" if the totals that fall are right.`)
+
+  paste_returns(tab, [lines])
+  tab.click("Accept corrections")
+  tab.click("Apply")
+  expect pile_rows(tab)[0] == "Vale · Election day Rural 6,900 {figures}"
+    and drop_lines(tab).is_empty()
+}
+
+test "a tick doesn't carry over to a table that has changed" {
+  tab = open_count(two_piles())
+  paste_returns(tab, [headings, "Vale,Election day,6900,3000"])
+  tab.click("Accept corrections")
+  expect tab.is_checked("Accept corrections")
+  tab.paste("Running totals", "\nPort,Mail,1,1")
+  expect previewed(tab).size == 2 and not tab.is_checked("Accept corrections")
+}
+
+test "every problem is listed with its line, and then not even the sound rows are applied" {
+  tab = open_count(two_piles())
+  paste_returns(tab, [
+    headings,
+    "Port,Mail,2400,4100",
+    "Vale,Election day,9000,4001",
+    "port,mail,2400,4100",
+    "Lake,Early,10,20",
+  ])
+  expect problem_lines(tab) == ["Line 3", "Line 4", "Line 5", "Line 5"]
+  expect tab.has_text(css("#problems"), "Line 3: A rise of 3,001 votes")
+  expect previewed(tab).size == 1 and outcome(tab).is_empty()
+  expect_refusal(tab, "Mend every problem first.")
+}
+
+test "a bad number, a wrong number of cells or a wrong heading stops a table" {
+  tab = open_count(two_piles())
+  for (top, row, line) in [
+    (headings, "Port,Mail,2400,", "Line 2"),
+    (headings, "Port,Mail,2400,12.5", "Line 2"),
+    (headings, "Port,Mail,2,400,4,100", "Line 2"),
+    ("District,Type,Ames", "Port,Mail,2400", "Line 1"),
+    ("District,Type,Ames,Bell,Cruz", "Port,Mail,2400,4100,0", "Line 1"),
+  ] {
+    paste_returns(tab, [top, row])
+    expect problem_lines(tab) == [line]
+    expect_refusal(tab, "Mend every problem first.")
+  }
+}
+
+test "new estimates let a large rise in, and by themselves make no drop" {
+  tab = open_count(two_piles())
+  paste_returns(tab, [
+    "{headings},Lowest,Highest",
+    "Vale,Election day,9000,4001,0,500",
+    "Port,Mail,2000,3000,0,9",
+  ])
+  expect tab.texts(css("#preview .badge")) == ["Batch", "New estimates"]
+  expect outcome(tab) == ["Ames leads Bell by 3,999 votes", "Check before calling"]
+  tab.click("Apply")
+  expect pile_rows(tab)
+    == ["Vale · Election day Rural 9,000 4,001 0 500", "Port · Mail City 2,000 3,000 0 9"]
+  expect drop_lines(tab)
+    == ["Drop 1: 3,001 votes from 1 pile. Bell took 33.4%, and needed 41.1% there."]
+}
+
+fn enter_piles(vale: Str, port: Str) -> BrowserTab {
+  tab = open_count(Race { ..two_piles(), piles: [] })
+  paste_returns(tab, [
+    "District,Area,Type,Ames,Bell,Lowest,Highest",
+    "Vale,Rural,Election day,{vale},1000,3000",
+    "Port,City,Mail,{port},6000,10000",
+  ])
+  tab
+}
+
+test "a table can enter a whole race, which is no drop" {
+  tab = enter_piles("7000,3000", "2000,3000")
+  expect previewed(tab)[1] == "Port · Mail (City) 3 New pile 2,000 3,000 6,000 10,000"
+  tab.click("Apply")
+  expect saved_desk(tab) == Desk { race: two_piles() }
+}
+
+test "the first drop of a race has only its first sentence" {
+  tab = enter_piles("0,0", "0,0")
+  tab.click("Apply")
+  submit_batch(tab, 100, 300)
+  expect drop_lines(tab) == ["Drop 1: 400 votes from 1 pile."]
+}
+
+test "a preview that another tab has overtaken is never applied, until it's made again" {
+  (tab, other) = (open_count(two_piles()), open_tab("/"))
+  paste_returns(tab, two_batches)
+  expect not tab.is_visible("Preview again")
+  other.click("The count")
+  submit_batch(other, 100, 100)
+  for _ in 0..2 { tab.click("Apply") }
+  expect tab.texts(css("#refusal")) == ["Nothing was applied. Preview the table again first."]
+  expect pile_rows(other) == [at_the_start[0], "Port · Mail City 2,100 3,100 5,800 9,800"]
+
+  tab.click("Preview again")
+  expect previewed(tab)[1].starts_with("Port · Mail 3 Batch 2,100 → 2,400 3,100 → 4,100")
+  tab.click("Apply")
+  expect pile_rows(other) == after_two_batches
+  expect other.texts(css("#drops dd")) == ["+600", "+1,200", "+100", "+100"]
+}
+
+test "any change to the race refuses a table, heard or not, and a slider doesn't" {
+  set_time_limit(120s)
+  tab = open_count(two_piles())
+  paste_returns(tab, [headings, "Port,Mail,2400,4100"])
+  var theirs = Desk { race: two_piles() }
+  match each(0..5) {
+    0 => theirs.race.piles[0].remaining.low = 999
+    1 => theirs.race.candidates = ["Bell", "Ames"]
+    2 => theirs.race = one_pile([1, 2, 3], 4, 5)
+    3 => theirs.race.is_confirmed = true
+    else => theirs.scenario.turnouts[1] = 100
+  }
+
+  tab.store(:unsent, "desk", json.encode(theirs), is_heard: each(true, false))
+  tab.click("Apply")
+  if theirs.race == two_piles() {
+    expect drop_lines(tab)[0].ends_with("needed 67.6% there.")
+  } else {
+    expect saved_desk(tab) == theirs and tab.is_visible("Preview again")
+  }
+}

@@ -1,0 +1,4 @@
+#problems { display: block; max-height: 14rem; overflow-y: auto; margin: 0; list-style: none }
+#outcome { display: flex; flex-wrap: wrap; gap: 0.25rem 0.75rem; align-items: center }
+#outcome strong { min-width: 0; font: 700 1.2rem var(--font-heading) }
+.figure > * { display: inline-block; white-space: pre }
