@@ -23,8 +23,10 @@ pub view ReturnsForm(on.close) {
   }
 
   fn submit() {
-    state.apply_table(@shown, @pasted, @accepts_corrections) catch reason {
-      @refusal = reason
+    state.apply_table(@shown, @text, @accepts_corrections) catch reason {
+      // The withdrawal is this form's own change, and a second press mustn't hide it.
+      if reason == :rise_withdrew_call { @shown.is_confirmed = false }
+      if @refusal != :rise_withdrew_call { @refusal = reason }
       return
     }
 

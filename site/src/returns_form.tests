@@ -1,8 +1,10 @@
 import json
 import test_tabs { BrowserTab, css, open_tab }
 import ./desk { Desk }
-import ./fixtures { one_pile, two_piles }
-import ./pages { drop_lines, open_count, paste_returns, pile_rows, saved_desk, submit_batch }
+import ./fixtures { confirmed, one_pile, two_piles }
+import ./pages {
+  badge, drop_lines, open_count, paste_returns, pile_rows, save_unheard, saved_desk, submit_batch,
+}
 import ./race { Race }
 
 with test_tabs
@@ -202,4 +204,71 @@ test "any change to the race refuses a table, heard or not, and a slider doesn't
   } else {
     expect saved_desk(tab) == theirs and tab.is_visible("Preview again")
   }
+}
+
+fn called_race() -> Race { confirmed(one_pile([5000, 4000], 500, 900)) }
+
+test "a table keeps the call just when it's as a batch that fits" {
+  (row, figures, shown) = each(
+    ("5100,4300,,", "5,100 4,300 100 500", "Unreachable"),
+    ("5100,4300,100,500", "5,100 4,300 100 500", "Unreachable"),
+    ("5100,4300,100,600", "5,100 4,300 100 600", "Check before calling"),
+    ("4990,4000,,", "4,990 4,000 500 910", "Check before calling"),
+  )
+
+  tab = open_count(called_race())
+  paste_returns(tab, ["{headings},Lowest,Highest", "Port,Mail,{row}"])
+  is_correction = row.starts_with("4990")
+  if is_correction { tab.click("Accept corrections") }
+  expect outcome(tab)[1] == shown
+  tab.click("Apply")
+  expect pile_rows(tab) == ["Port · Mail City {figures}"] and badge(tab) == shown
+  expect drop_lines(tab).join("")
+    == if is_correction { "" } else { "Drop 1: 400 votes from 1 pile. Bell took 75.0%." }
+}
+
+test "pressing Apply with too large a rise withdraws the call and says so, and Cancel keeps it" {
+  rows = each("Port,Mail,5200,5300", "Port,Mail,4999,4902", "Lake,Mail,x,1\nPort,Mail,5000,4901")
+  tab = open_count(called_race())
+  paste_returns(tab, [headings, rows])
+  expect tab.has_text(css("#problems"), "above this pile's highest estimate of 900")
+  tab.click("Cancel")
+  expect badge(tab) == "Unreachable"
+
+  paste_returns(tab, [headings, rows])
+  for _ in 0..2 {
+    tab.click("Apply")
+    expect tab.texts(css("form .alert")) == [
+      "Nothing was applied. A rise is above its pile's highest estimate, so the call is withdrawn.",
+    ]
+  }
+
+  tab.click("Cancel")
+  expect saved_desk(tab) == Desk { race: one_pile([5000, 4000], 500, 900) }
+  expect badge(tab) == "Check before calling"
+  tab.click("Undo")
+  expect badge(tab) == "Unreachable" and tab.is_disabled("Undo")
+}
+
+test "a table that's refused for any other reason keeps the call" {
+  tab = open_count(called_race())
+  for row in ["Port,Mail,4990,4000,,", "Port,Mail,5000,x,,", "Port,Mail,5200,5300,0,0\nPort"] {
+    paste_returns(tab, ["{headings},Lowest,Highest", row])
+    tab.click("Apply")
+    tab.click("Cancel")
+  }
+
+  expect saved_desk(tab) == Desk { race: called_race() }
+}
+
+test "a rise is judged by its pile's latest estimate, even if another tab has revised that" {
+  (high, rise) = (each(500, 950), each(600, 950))
+  tab = open_count(called_race())
+  paste_returns(tab, [headings, "Port,Mail,5000,{4000 + rise}"])
+  theirs = one_pile([5000, 4000], 500, high)
+  save_unheard(tab, confirmed(theirs))
+  tab.click("Apply")
+  expect saved_desk(tab).race == Race { ..theirs, is_confirmed: rise <= high }
+  expect tab.has_text(css("#refusal"), "the call is withdrawn") == (rise > high)
+  expect tab.is_visible("Preview again")
 }

@@ -75,6 +75,16 @@ fn explain(pile: Pile, misfit: Update) -> Problem {
   Problem(misfit.line, "{reason} Give Lowest and Highest for what's left.")
 }
 
+// Whether a row shows that a call rests on too low an estimate, whatever else is wrong.
+pub fn Table.upsets_call(self, race: Race) -> Bool {
+  require @is_for(race)
+
+  status(race) == :called and @updates.any(update => {
+    pile = race.piles[update.position]
+    update.estimate is none and net_rise(pile, update.totals) > pile.remaining.high
+  })
+}
+
 // The race once the whole table is applied. The preview shows this, and Apply saves it.
 pub fn with_table(race: Race, pasted: Table) -> Race {
   require pasted.is_for(race)

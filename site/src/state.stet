@@ -11,7 +11,7 @@ import ./moves { Echo, Move }
 import ./needs { overall_need }
 import ./projection { project }
 import ./race { Candidate, Pile, Race }
-import ./returns_table { Table }
+import ./returns_match { read_table }
 import ./sample
 import ./scenario { Scenario }
 import ./standing { contest }
@@ -126,7 +126,15 @@ pub fn add_batch(shown: Race, seen: Pile, batch: [Int]) {
   change_race(shown, desk => desk.add_batch(seen, batch))
 }
 
-pub fn apply_table(shown: Race, pasted: Table, accepts_corrections: Bool) {
+pub fn apply_table(shown: Race, text: Str, accepts_corrections: Bool) {
+  // Like a batch, a rise is judged by its pile's latest figures, which another tab may have changed.
+  catch_up()
+  if read_table(text, @race).upsets_call(@race) {
+    withdraw_call()
+    fail Refusal.rise_withdrew_call
+  }
+
+  pasted = read_table(text, shown)
   change_race(shown, desk => desk.apply_table(shown, pasted, accepts_corrections))
 }
 
