@@ -19,6 +19,11 @@
 .pile { display: block; flex: 1 0 2.35rem; width: 2.35rem; padding: 0.3rem 0 0; border-radius: 5px; outline-offset: -2px }
 .pile:hover, .pile[aria-pressed="true"], .echoed { background: color-mix(in srgb, var(--foreground) 8%, transparent) }
 .room { position: relative; display: block; width: min(100% - 0.5rem, 6rem); height: 9rem; margin-inline: auto }
+
+/* The strip scrolls to the picked stack's room. These margins reach past both ends of the window, so
+   the page has no need to scroll too. */
+.room { scroll-margin: 1000vh 3rem }
+
 .ceiling, .paper { position: absolute; inset: auto 0 0 }
 .ceiling { border: 1px dashed var(--input); border-bottom: 0 }
 .paper { display: flex; mask: repeating-linear-gradient(to top, #000 0 3px, #0005 3px 4px) }

@@ -7,6 +7,13 @@ import ./shares { whole }
 import ./state
 
 pub view Stacks(picked: Pile) {
+  task show_picked {
+    restart on picked.id
+
+    await next_draw()
+    Window.scroll_into_view("room-{picked.id}")
+  }
+
   <div class="stacks">
     for district in state.race.districts() {
       <div class="district" role="group" aria-label={district}>
@@ -34,7 +41,7 @@ view Stack(pile: Pile, projection: Projection, picked: Pile) {
     data-tip="{pile.name()}: {ballots_within(projection.ballots, pile.remaining.high)}"
     on.click={state.pick_pile(pile.id)}
   >
-    <span class="room">
+    <span id="room-{pile.id}" class="room">
       <span class="ceiling" style.height="{extent(pile.remaining.high, @tallest)}%"></span>
       <span class="paper" style.height="{extent(projection.ballots, @tallest)}%">
         for candidate, share in projection.shares.parts key candidate {
