@@ -64,3 +64,34 @@ test "a batch's field says what it takes when it refuses a number" {
   tab.click("Add to the count")
   expect counted(tab) == [5000, 4000] and tab.is_focused("Ames")
 }
+
+test "a field doesn't complain while 1,000 is half typed, but does when it's left with 12.5" {
+  tab = open_count(one_pile([5000, 4000], 1000, 2000))
+  tab.click("Add batch to Port · Mail")
+
+  // It's as patient the second time, after it has once complained.
+  for _ in 0..2 {
+    tab.type("Ames", "")
+    for key in ["1", ",", "0", "0", "0"] {
+      tab.press(key)
+      expect tab.count(role(:alert)) == 0
+    }
+
+    expect tab.has_text(css("#batch-effect"), "Counting 1,000 votes")
+    tab.type("Ames", "12.5")
+    tab.press("tab")
+    expect tab.texts(role(:alert)) == ["Enter a whole number from 0 to 999,999,999."]
+  }
+}
+
+test "a complaint doesn't move Cancel from under the press that leaves the field" {
+  tab = open_count(small_race())
+  tab.click("Add batch to Port · Mail")
+  tab.type("Ames", "12.5")
+  before = tab.bounding_box("Cancel")
+  tab.hover("Cancel")
+  tab.pointer_down()
+  expect tab.bounding_box("Cancel").y < before.y + 2.0
+  tab.pointer_up()
+  expect not tab.is_visible("Cancel")
+}

@@ -8,12 +8,22 @@ type Percentage = Decimal(1)
 // Text that isn't a count stops the form, and the style sheet then shows what the field takes. That
 // stands in for the browser's bubble, which would only say "This isn't valid."
 pub view CountField(id: HtmlName, label: Str, edit count: Votes?, placeholder: Str = "") {
+  // "1,000" isn't a count until its last key, so the message waits for the typing to end.
+  var is_typing = false
+
+  // The message would move a button from under the press that's leaving the field. Any button here
+  // closes the form or submits it, and a submission shows the message.
+  fn leave() {
+    if Window.find("form button:enabled:active", "").is_empty() { @is_typing = false }
+  }
+
   fn stay_here(invalid: BasicEvent) {
     invalid.prevent_default()
+    @is_typing = false
     Window.focus(id)
   }
 
-  <div class="count-field">
+  <div class="count-field" class.typing={@is_typing}>
     <label>
       {label}
       <input
@@ -22,6 +32,9 @@ pub view CountField(id: HtmlName, label: Str, edit count: Votes?, placeholder: S
         placeholder={placeholder}
         aria-describedby="{id}-help"
         value={edit @count}
+        on.input={@is_typing = true}
+        on.blur={leave()}
+        on.keydown.enter={@is_typing = false}
         on.invalid={stay_here(event)}
       />
     </label>

@@ -183,6 +183,7 @@ test "every number field of a form says what it takes, for just as long as it ho
 
     for typed in ["", "999,999,999", "100"] {
       tab.type(label, typed)
+      tab.press("tab")
       expect tab.count(role(:alert)) == 0
     }
   }
