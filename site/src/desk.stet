@@ -3,8 +3,8 @@ import json { Json }
 import ./drop { Drop, drop_between }
 import ./entry { Refusal, with_batch_counted }
 import ./moves { Move }
-import ./race { Pile, Race }
-import ./returns_table { Table, changes_in, with_table }
+import ./race { Pile, Race, max_votes }
+import ./returns_table { Table, changes_in, problems_in, with_table }
 import ./scenario { Scenario }
 
 pub data Saved { key name: Text, scenario: Scenario }
@@ -60,12 +60,28 @@ pub fn Desk.save_scenario(edit self, name: Str) {
 
 // Counts a batch that was entered by hand, for the pile as it was `seen`.
 pub fn Desk.add_batch(edit self, seen: Pile, batch: [Int]) {
+  require batch.size == seen.counted.size and batch.all(votes => 0 <= votes <= max_votes)
+  claim if fails { identical(self, old self) }
+  claim if succeeds {
+    has_counted(old self, with_batch_counted(old @race, seen, batch), self)
+  }
+
   @count(with_batch_counted(@race, seen, batch))
 }
 
 // Applies a whole table, unless the race has changed since it was `seen` in the preview.
 pub fn Desk.apply_table(edit self, seen: Race, pasted: Table, accepts_corrections: Bool) {
   require pasted.is_for(seen)
+  spec has_a_fall = any update in pasted.updates {
+    any candidate, votes in update.totals { votes < seen.piles[update.position].counted[candidate] }
+  }
+
+  claim succeeds
+    == (old @race == seen
+      and problems_in(seen, pasted).is_empty()
+      and (accepts_corrections or not has_a_fall))
+  claim if fails { identical(self, old self) }
+  claim if succeeds { has_counted(old self, with_table(seen, pasted), self) }
 
   if @race != seen { fail Refusal.changed_elsewhere }
 
@@ -76,6 +92,15 @@ pub fn Desk.apply_table(edit self, seen: Race, pasted: Table, accepts_correction
   }
 
   @count(counted)
+}
+
+// The race is `counted`, any drop in it has joined the earlier ones, and nothing else has changed.
+spec fn has_counted(before: Desk, counted: Race, after: Desk) -> Bool {
+  identical(after, Desk { ..before, race: counted, drops: after.drops })
+    and match drop_between(before.race, before.scenario, counted) {
+      some(drop) => after.drops == before.drops + [drop]
+      none => after.drops == before.drops
+    }
 }
 
 // Takes the race with its latest returns, and notes the drop that their batches make.

@@ -46,10 +46,30 @@ pub fn is_batch(before: Pile, after: Pile) -> Bool {
 // counted. `after` has the same piles in the same order, and then any new ones.
 pub fn drop_between(before: Race, scenario: Scenario, after: Race) -> Drop? {
   require before.candidates == after.candidates and before.piles.size <= after.piles.size
+  spec batched =
+    range_list(0, before.piles.size).filter(at => is_batch(before.piles[at], after.piles[at]))
+  claim (result is none) == batched.is_empty()
+
+  // A drop's votes are exactly those that its batches added to the count.
+  claim if result is some(drop) {
+    drop.names == before.candidates
+      and drop.pile_count == batched.size
+      and every candidate, votes in drop.votes {
+        votes == batched.sum(
+          at => after.piles[at].counted[candidate] - before.piles[at].counted[candidate]
+        )
+      }
+  }
+
+  // It names whoever was second, if anyone led.
+  claim if result is some(drop) {
+    drop.chaser == if contest(before).lead > 0 { some(contest(before).chaser) } else { none }
+  }
 
   positions = List<Size>
     .filled_by(before.piles.size, at => at)
     .filter(at => is_batch(before.piles[at], after.piles[at]))
+  prove positions == batched
   if positions.is_empty() { return none }
 
   votes = List.filled_by(

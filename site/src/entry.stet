@@ -10,7 +10,7 @@ pub table Refusal          | reason: Str {
   call_withdrawn           | "That's more than the highest estimate, so the call is withdrawn. Edit the pile's estimate first."
   too_many_votes           | "A pile can't hold more than 999,999,999 votes for one candidate."
   table_has_problems       | "Mend every problem first."
-  rise_withdrew_call | "A rise is above its pile's highest estimate, so the call is withdrawn."
+  rise_withdrew_call       | "A rise is above its pile's highest estimate, so the call is withdrawn."
   corrections_not_accepted | "Tick \"Accept corrections\" if the totals that fall are right."
 }
 

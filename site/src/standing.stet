@@ -4,12 +4,21 @@ import ./race { Candidate, Race }
 // The leader of the count, and one candidate who is `lead` votes behind. They may be level.
 pub data Contest { leader: Candidate, chaser: Candidate, lead: Int }
 
+pub spec fn total_for(race: Race, candidate: Candidate) -> Int {
+  race.piles.sum(pile => pile.counted[candidate])
+}
+
 // Returns whoever has the most counted votes apart from `passed_over`, or the first of those who
 // tie.
 fn strongest(race: Race, passed_over: Candidate? = none) -> Candidate {
   claim result < race.candidates.size and passed_over != result
   claim every other in 0..race.candidates.size {
     passed_over == other or race.counted_for(other) <= race.counted_for(result)
+  }
+
+  // This says the same in sums that can't overflow, for a proof that compares two races.
+  claim every other in 0..race.candidates.size {
+    passed_over == other or total_for(race, other) <= total_for(race, result)
   }
 
   var best: Candidate = if passed_over == 0 { 1 } else { 0 }

@@ -127,7 +127,8 @@ pub fn add_batch(shown: Race, seen: Pile, batch: [Int]) {
 }
 
 pub fn apply_table(shown: Race, text: Str, accepts_corrections: Bool) {
-  // Like a batch, a rise is judged by its pile's latest figures, which another tab may have changed.
+  // Like a batch, a rise is judged by its pile's latest figures, which another tab may have
+  // changed.
   catch_up()
   if read_table(text, @race).upsets_call(@race) {
     withdraw_call()
