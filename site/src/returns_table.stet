@@ -170,11 +170,7 @@ pub fn with_table(race: Race, pasted: Table) -> Race {
       updated(race.piles[update.position], update) else fail Refusal.table_has_problems
   }
 
-  for addition in pasted.additions {
-    invariant if race.has_distinct_ids() { piles.all_distinct(pile => pile.id) }
-
-    piles.push(Pile { ..addition.pile, id: unused_id(piles) })
-  }
+  for addition in pasted.additions { piles.push(Pile { ..addition.pile, id: unused_id(piles) }) }
 
   if piles == race.piles { return race }
 

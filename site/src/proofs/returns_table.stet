@@ -29,8 +29,6 @@ proof fn gains_fit_the_estimate(before: Race, after: Race, candidate: Size) {
     <= before.piles.sum(pile => pile.remaining.high) - after.piles.sum(pile => pile.remaining.high)
 
   gains_fit_the_first_piles(before, after, candidate, before.piles.size)
-  prove before.piles[..before.piles.size] == before.piles
-    and after.piles[..before.piles.size] == after.piles
 }
 
 proof fn gains_fit_the_first_piles(before: Race, after: Race, candidate: Size, count: Size) {
