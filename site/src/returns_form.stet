@@ -15,7 +15,9 @@ pub view ReturnsForm(on.close) {
   var refusal: Refusal? = none
 
   live pasted = read_table(@text, @shown)
-  live corrections = changes_in(@shown, @pasted).count(change => change.effect() == :correction)
+  live corrected_lines = changes_in(@shown, @pasted)
+    .filter(change => change.effect() == :correction)
+    .map(change => "{change.line}")
 
   // A tick is for the corrections that were shown, and these may be others.
   fn preview_afresh() {
@@ -59,7 +61,7 @@ pub view ReturnsForm(on.close) {
           <button type="button" class="small" on.click={preview_afresh()}>"Preview again"</button>
         </div>
       }
-      if @corrections > 0 {
+      if not @corrected_lines.is_empty() {
         <div>
           <label>
             <input
@@ -71,7 +73,12 @@ pub view ReturnsForm(on.close) {
             "Accept corrections"
           </label>
           <p id="corrections-help" class="muted">
-            "A total falls in {@corrections.with_noun("row", "rows")}, so check that this isn't an old table."
+            if @corrected_lines.size == 1 {
+              "A total falls on line "
+            } else {
+              "Totals fall on lines "
+            }
+            "{@corrected_lines.join(", ")}, so check that this isn't an old table."
           </p>
         </div>
       }

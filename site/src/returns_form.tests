@@ -5,7 +5,7 @@ import ./fixtures { confirmed, one_pile, two_piles }
 import ./pages {
   badge, drop_lines, open_count, paste_returns, pile_rows, save_unheard, saved_desk, submit_batch,
 }
-import ./race { Race }
+import ./race { Pile, Race }
 
 with test_tabs
 
@@ -271,4 +271,35 @@ test "a rise is judged by its pile's latest estimate, even if another tab has re
   expect saved_desk(tab).race == Race { ..theirs, is_confirmed: rise <= high }
   expect tab.has_text(css("#refusal"), "the call is withdrawn") == (rise > high)
   expect tab.is_visible("Preview again")
+}
+
+test "a long preview names the corrections on its later pages, and paging doesn't apply it" {
+  set_time_limit(120s)
+  piles = List.filled_by(30, id => Pile { ..two_piles().piles[1], id, district: "Ward {id}" })
+  race = Race { ..two_piles(), piles }
+  rows = List.filled_by(30, id => "Ward {id},Mail,{if id < 28 { 2001 } else { 1999 }},3000")
+  tab = open_count(race)
+  paste_returns(tab, [headings, rows.join("\n")])
+  expect tab.texts(css("#corrections-help"))
+    == ["Totals fall on lines 30, 31, so check that this isn't an old table."]
+
+  tab.click("Accept corrections")
+  tab.click(css("dialog button", text: "2"))
+  expect tab.texts(css("#preview .badge"))
+    == ["Batch", "Batch", "Batch", "Correction", "Correction"]
+  expect saved_desk(tab).race == race
+  tab.click("Apply")
+  expect drop_lines(tab)[0].starts_with("Drop 1: 28 votes from 28 piles.")
+}
+
+test "the preview and the drops fit a phone" {
+  set_time_limit(120s)
+  tab = open_count(Race { ..two_piles(), candidates: ["Ames", "Bartholomew Featherstonehaugh"] })
+  tab.resize(360, 740)
+  paste_returns(tab, ["District,Type,Ames,Bartholomew Featherstonehaugh", two_batches[1]])
+  expect not tab.overflows_horizontally(css("dialog.returns"))
+  tab.click("Apply")
+  expect drop_lines(tab).size == 1 and not tab.overflows_horizontally(css("html"))
+  tab.click("Scenarios")
+  expect not tab.overflows_horizontally(css("html"))
 }
