@@ -44,7 +44,7 @@ Each row gives one pile's running totals, and unlisted piles stay as they are.
 - A net rise lowers both estimates, as a batch does, and is a problem if it's above the highest. A net fall raises only the highest.
 - Lowest and Highest, given together, replace the estimates instead. They say what's left after these totals.
 - The preview shows each row's figures before and after, and the resulting headline and badge. It lists every problem with its line number.
-- *Apply* takes the whole table, as one step for Undo. It's refused if there's any problem, or if another tab has changed the race since the preview was made.
+- *Apply* takes the whole table, as one step for Undo. It's refused if there's any problem, or if another tab has changed the race since the preview was made. *Preview again*, or any edit of the text, brings the preview up to date and clears the tick.
 
 ## Drops
 
@@ -91,10 +91,14 @@ The proofs are about the functions that the page calls, for calls that return. T
 | The figures for what's needed agree. | *Needs* has no answer just when there's no even swing. Its votes are the fewest that pass the leader if the other candidates take the number that it names, and its share is enough to give those votes (needs.stet). | That this number is what the others take at the even swing, and that the share is no higher than rounding explains. |
 | A batch moves votes from the estimate to the count. | The race gains just the batch's votes, and as many come off its pile's highest estimate, and off the lowest until that's zero. Every other pile keeps its votes and estimates (entry.stet). | That the race takes a batch that fits its pile. |
 | An edit changes only what it's about. | A pile is entered with the votes and estimates that were given. Adding, correcting or removing one leaves the others' as they were, and a pile is removed just when it's still as it was seen (entry.stet, desk.stet). When the lineup changes, each candidate who stays keeps their votes in every pile, and a newcomer has none (lineup.stet). | That a valid pile is taken and a duplicate refused, that shares stay with their candidate, and that a form is refused once another tab has changed the race's title or lineup. |
+| A table is applied whole, exactly as previewed, or changes no vote or estimate. | Once its text is read, a table is applied just when the race is as it was previewed, no problem is listed, and any fall has been accepted. Otherwise applying it changes nothing (desk.stet). Each row's figures in the preview are those that the pile gets (returns_table.stet). | Reading the text, finding its problems and matching its rows to piles. That applying it again changes nothing. The preview's labels, headline and badge. |
+| After a table, each listed pile has exactly its row's totals. | It has them, and the row's estimates if there are any. Otherwise its counted votes plus its highest estimate are as before, and only a net rise lowers its lowest. A new pile is added as it was read, and no other pile changes (returns_table.stet). | That a row's totals and estimates are the ones in its text. |
+| A table keeps the call just when it's as batches that fit. | A table that changes anything leaves the race confirmed just when it was called, and every pile is unchanged or as such a batch leaves it. It's then still called for the same leader, and no table makes a call (returns_table.stet). | That *Apply* with too large a rise withdraws the call. |
+| A drop's votes are exactly those that its batches added to the count. | A table or a batch adds a drop just when some pile's totals rise and none of them falls. Its votes are what those piles gained, and it names the runner-up from before, if anyone led (drop.stet, desk.stet). Sliders, scenarios, a new lineup and removing a pile leave the drops alone (desk.stet, lineup.stet). | The share that was needed, the rounding and the words. That other edits leave drops alone, and that they're saved and undone. |
 
 The proofs about which piles move suppose that no two have the same id. That's proved of a race that's read from a file or from storage, and each edit is proved to keep it so. For the sample it's only tested.
 
-Some rules are checked at run time, whenever a value is made or loaded: shares add up to 100%, a lowest estimate isn't above its highest, and a pile has a count for each candidate. *Needs* also checks on every call that the even swing leaves the two candidates more ballots than the lead.
+Some rules are checked at run time, whenever a value is made or loaded: shares add up to 100%, a lowest estimate isn't above its highest, a pile has a count for each candidate, and a table with no problems lists none of the race's piles twice. *Needs* also checks on every call that the even swing leaves the two candidates more ballots than the lead.
 
 Who is named in a tie, the words for a finished count, and the number fields are only tested. So are saving, files, undo and working in several tabs, except as above. Browsers have no lock on their storage, so if two tabs save within a few milliseconds, one change may be lost. Surviving a crash was tried by hand, by killing Chromium.
 
@@ -103,6 +107,13 @@ Who is named in a tie, the words for a finished count, and the number fields are
 - A file is refused if the forms couldn't have entered its race, as when two candidates share a name or a district has two spellings.
 - A stored race that can't be read isn't offered as a download. The page shows the sample with a warning, and the damaged text stays in the browser's storage.
 - A batch lowers both of its pile's estimates, and the lowest stops at zero.
+- In a table, each row is one line, and line numbers count blank lines. A line of nothing but separators is blank. A blank Area, or a blank Lowest and Highest, is as if it weren't given.
+- A table's numbers are read as the forms read them in English, so "1,000" is a thousand whatever the browser's language.
+- A new district takes its spelling and its Area from the first of its rows that has them, and its name has at most 60 characters.
+- If a candidate is named like another heading, such as "Area", the columns of that name are taken in this order: District or Type, the candidate, and then Area, Lowest or Highest.
+- A fall that would take a highest estimate past 999,999,999 is a problem, unless the row gives estimates.
+- A table with problems has no resulting headline or badge. Its too-large rise withdraws the call whatever else is wrong, and is judged by the pile's latest figures, as a batch is.
+- Raising a pile's votes under *Edit* makes no drop. If two candidates were level in second place, a drop names the one whom the headline did.
 - A saved scenario keeps its turnouts and shares, and not its result. Its sentence follows the latest count.
 - Turnout is a place in a pile's range, and starts in the middle. Until they're moved, a pile's shares follow its own count, or else its district's, or else the race's.
 - An echo adds the same number of points to each similar pile, and stops at 0% and 100%.
@@ -113,13 +124,14 @@ Who is named in a tie, the words for a finished count, and the number fields are
 - The chart plots the margin over the leader, and not a share, so that the line is the same whatever other candidates get. Passing the leader isn't always winning, so the sentence names whoever would finish first.
 - Everyone who shares the highest count is named as "level", in the race's order. Everyone within half a percent of the projected first is "neck and neck", highest first, with equals in the race's order. That's half a percent of all the votes at the finish.
 - A highest estimate of zero reads "no ballots", for a pile or for the race. If it's the race's, a line that says so takes the place of the chart and its three figures.
-- Votes and estimates are whole numbers from 0 to 999,999,999. A percentage is from 0 to 100, with at most one decimal place after a point or a comma, and may end in "%". The page says so when it refuses one.
+- Votes and estimates are whole numbers from 0 to 999,999,999. A percentage is from 0 to 100, with at most one decimal place after a point or a comma, and may end in "%". The page says so when it refuses one, and a vote field waits until it's left or Enter is pressed.
+- The strip scrolls to the picked pile when Scenarios opens or the pick changes. The page itself doesn't move.
 - It's meant for dozens of piles. A move is slower with a couple of hundred, or when a race hangs on a handful of ballots in each. Either took about 25 ms in Chromium, with drawing.
 
 ## Stet's parts
 
 It uses the look, data_table, undo, uploads, icons, dialog, menus, tabs, toasts, tooltips, shortcuts and combobox. These were left:
 
-- **data_table's grid** keeps one cell at a time, so the presenter could briefly be given a half-entered pile. A form saves a pile whole.
+- **data_table's grid** keeps one cell at a time, so the presenter could briefly be given a half-entered pile. A form saves a pile whole. Its paste goes by a cell's place, and returns have to be matched by their names.
 - **range_slider** needs an upper limit, and an estimate is an exact number with no natural one.
 - **sortable, panes and zoomable** have nothing to do here. Scenarios keep the order in which they were saved, the panels stack on a phone, and the chart fits itself to what it shows.
