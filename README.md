@@ -15,6 +15,7 @@ It opens on an invented race. A *pile* is one type of ballot in one district.
 
 - **Drag the dot** across the break-even line, or use the arrow keys, to move every pile at once. Escape takes back a drag.
 - **Pick a pile** to trade its turnout and shares. *Echo to* repeats each change in similar piles. The tick on the trailing candidate's slider is the share that would do it in that pile alone.
+- **Type the ballots** beside *Turnout* to try an exact figure, such as the clerk's.
 - **Save the scenario** under a name, and it gets a pin on the chart and a sentence to copy.
 - **The count** is where you enter counted votes and the range of what's left, and add batches as they're reported.
 - **Paste returns**, in The count, takes a whole table of running totals at once. Each *drop* of new votes gets a line to copy.
@@ -22,6 +23,20 @@ It opens on an invented race. A *pile* is one type of ballot in one district.
 - **Race** starts a race of your own, with two to six candidates, and downloads or opens one as a file.
 
 Your work is kept in the browser, even if that crashes. Undo goes back 200 steps, until you reload or another tab makes a change.
+
+## Typing a turnout
+
+*Ballots in this scenario* shows the picked pile's projected ballots, and is disabled when the Turnout slider is. Enter, or leaving the field, takes a changed number as one step for Undo.
+
+- It reads numbers as a table's cells are read. For other text, a blank, or a number outside the pile's estimate, it says what it takes and changes nothing.
+- The pile then projects exactly that many ballots. Its slider sits at the nearest step, halves up, and an echo moves similar piles by as many steps as the slider went.
+- Once the slider, an echo or the dot moves that pile by a step or more, it goes on from the nearest step and the typed number is gone. *Reset sliders* clears it too. Moving shares and *Swing to break-even* leave it alone.
+- It's part of the scenario, so it's saved with it, in every tab and in a downloaded file, and is never rounded to a step. Older files and stored races have none.
+
+The ticket didn't say how a typed number meets the estimate or the later count. These are open to the owner's correction:
+
+- **No pile is ever projected outside its estimate,** since the badge and the sentence rely on it. To try a figure beyond it, edit the estimate first. If a revised estimate leaves a typed number outside, the pile projects the nearer end for as long as that's so. Otherwise revising it leaves the number alone.
+- **Votes that the pile gains afterwards come off the number,** in saved scenarios too, or they'd be both counted and projected. So 8,333 is 7,333 after a batch of 1,000. It never rises above what was typed, unless the lowest estimate does, and a change of candidates leaves it as it stands.
 
 ## Pasting the returns
 
@@ -115,7 +130,7 @@ Who is named in a tie, the words for a finished count, and the number fields are
 - A table with problems has no resulting headline or badge. Its too-large rise withdraws the call whatever else is wrong, and is judged by the pile's latest figures, as a batch is.
 - Raising a pile's votes under *Edit* makes no drop. If two candidates were level in second place, a drop names the one whom the headline did.
 - A saved scenario keeps its turnouts and shares, and not its result. Its sentence follows the latest count.
-- Turnout is a place in a pile's range, and starts in the middle. Until they're moved, a pile's shares follow its own count, or else its district's, or else the race's.
+- A turnout that wasn't typed is a place in a pile's range, and starts in the middle. Until they're moved, a pile's shares follow its own count, or else its district's, or else the race's.
 - An echo adds the same number of points to each similar pile, and stops at 0% and 100%.
 - Every figure for what's needed supposes that all the rivals give way in proportion, as they do under a slider. So *Needs* says "Too many" only when the scenario's ballots are no more than the lead.
 - With three or more candidates, rounding to whole votes can let one share pass the leader while a higher one doesn't. The page names the share from which every higher one passes, and tells a chaser who is ahead below that swing that it's only by rounding.
