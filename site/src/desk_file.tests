@@ -97,7 +97,9 @@ test "in any file, just the sliders of the piles that are there are read" (
 
   expect project(kept, desk.scenario) == project(kept, scenario)
   expect desk.saved[0].scenario == desk.scenario
-  for id in desk.scenario.turnouts.keys() + desk.scenario.shares.keys() {
+  for id in desk.scenario.turnouts.keys()
+      + desk.scenario.shares.keys()
+      + desk.scenario.typed.keys() {
     expect kept.position_of(id) is not none
   }
 }

@@ -1,7 +1,7 @@
 // Races and scenarios for tests with generated inputs. The piles are small, so that rounding, ties
 // and leads near the estimate come up often.
 import ./race { Area, Estimate, Kind, Pile, Race, max_candidates }
-import ./scenario { Scenario, Turnout }
+import ./scenario { Scenario, Turnout, Typed }
 import ./shares { Shares }
 
 const names: List<Text> = ["Ames", "Bell", "Cruz", "Dunn", "Egan", "Ford"]
@@ -14,7 +14,8 @@ table District | label: Str | area: Area {
 
 type CandidateCount = Int where 2 <= it <= max_candidates
 
-// `turnout` and `weights` are where the pile's sliders stand, if they've been moved.
+// `turnout` and `weights` are where the pile's sliders stand, if they've been moved. `typed` is a
+// number of ballots and how far the count has risen since, and may be outside the estimate.
 type DrawnPile {
   district: District,
   kind: Kind,
@@ -23,6 +24,7 @@ type DrawnPile {
   spread: u8,
   turnout: Turnout?,
   weights: [u8; 6]?,
+  typed: (u8, i8)?,
 }
 
 type DrawnPiles = List<DrawnPile> where 1 <= it.size <= 5
@@ -52,6 +54,11 @@ pub fn DrawnRace.scenario(self) -> Scenario {
   var scenario = Scenario {}
   for at, drawn in @piles {
     if drawn.turnout is some(turnout) { scenario.turnouts[id_at(at)] = turnout }
+    if drawn.typed is some((ballots, gained)) {
+      counted = max(0, drawn.counted[..@candidates].sum(votes => Int(votes)) - gained)
+      scenario.typed[id_at(at)] = Typed { ballots: Int(drawn.low) + ballots, counted }
+    }
+
     weights = (drawn.weights else continue)[..@candidates].map(weight => Int(weight))
     if weights.sum() > 0 { scenario.shares[id_at(at)] = Shares.of_votes(weights) }
   }

@@ -2,7 +2,7 @@
 import ./desk { Desk, Saved }
 import ./entry { is_same_name }
 import ./race { Candidate, Pile, Race }
-import ./scenario { Scenario }
+import ./scenario { Scenario, Typed }
 import ./shares { Shares }
 
 // `was` is the candidate's position in the old lineup, or none for a newcomer.
@@ -65,8 +65,11 @@ pub fn with_lineup(desk: Desk, title: Str, lineup: [Entrant]) -> Desk {
       }),
       is_confirmed: desk.race.is_confirmed and keeps_every_place(lineup, desk.race.candidates.size),
     },
-    scenario: recast(desk.scenario, lineup),
-    saved: desk.saved.map(saved => Saved { ..saved, scenario: recast(saved.scenario, lineup) }),
+    scenario: recast(desk.scenario, desk.race, lineup),
+    saved: desk.saved.map(saved => Saved {
+      ..saved,
+      scenario: recast(saved.scenario, desk.race, lineup),
+    }),
     drops: copy desk.drops,
   }
 }
@@ -78,7 +81,7 @@ fn carried_over(numbers: [Int], lineup: [Entrant]) -> List<Int> {
 
 // A removed candidate's share goes to the rest. If they had it all, the pile follows its count
 // again.
-fn recast(scenario: Scenario, lineup: [Entrant]) -> Scenario {
+fn recast(scenario: Scenario, race: Race, lineup: [Entrant]) -> Scenario {
   var shares = Map<Size, Shares>()
   for id, chosen in scenario.shares {
     kept = carried_over(chosen.parts, lineup)
@@ -89,7 +92,19 @@ fn recast(scenario: Scenario, lineup: [Entrant]) -> Scenario {
     }
   }
 
-  Scenario { ..copy scenario, shares }
+  Scenario { ..copy scenario, shares, typed: recounted(copy scenario.typed, race, lineup) }
+}
+
+// A removed candidate's votes leave the count, which mustn't hide what a pile has gained since its
+// number was typed. So that number starts again from what's left of it.
+fn recounted(take typed: Map<Size, Typed>, race: Race, lineup: [Entrant]) -> Map<Size, Typed> {
+  for pile in race.piles {
+    ballots = (typed.get(pile.id) else continue).left_in(pile)
+    counted = carried_over(pile.counted, lineup).sum()
+    if counted != pile.counted.sum() { typed[pile.id] = Typed { ballots, counted } }
+  }
+
+  typed
 }
 
 fn keeps_every_place(lineup: [Entrant], count: Size) -> Bool {

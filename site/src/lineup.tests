@@ -23,3 +23,11 @@ test "in any race, a change of names leaves the scenarios just as they were" (dr
   lineup = List.filled_by(race.candidates.size, at => Entrant { name: "Number {at}", was: at })
   expect with_lineup(Desk { race, scenario }, "Sheriff", lineup).scenario == scenario
 }
+
+test "in any race, removing a candidate leaves every pile's projected ballots" (drawn: DrawnRace) {
+  (race, scenario) = (drawn.race(), drawn.scenario())
+  lineup = [Entrant { name: "Bell", was: 1 }, Entrant { name: "Gray" }]
+  desk = with_lineup(Desk { race, scenario }, race.title, lineup)
+  expect desk.race.piles.map(pile => desk.scenario.ballots_of(pile))
+    == race.piles.map(pile => scenario.ballots_of(pile))
+}

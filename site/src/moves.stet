@@ -169,7 +169,12 @@ fn turned_out(take scenario: Scenario, piles: [Pile], steps: Int) -> Scenario {
       }
     }
 
-    scenario.turnouts[pile.id] = (scenario.turnout_of(pile) + steps).clamp(0, full_turnout)
+    from = scenario.turnout_of(pile)
+    to = (from + steps).clamp(0, full_turnout)
+    scenario.turnouts[pile.id] = to
+
+    // A pile that's already at that end hasn't moved, so it keeps any typed number.
+    if to != from { _ = scenario.typed.swap_remove(pile.id) }
   }
 
   scenario

@@ -1,7 +1,8 @@
 import ./drawn { DrawnRace }
-import ./fixtures { one_pile, small_race }
+import ./fixtures { one_pile, small_race, two_piles }
 import ./frame
 import ./projection { Outlook }
+import ./scenario { Typed }
 import ./standing { contest }
 
 fn outlook_after(move: Move) -> Outlook {
@@ -141,4 +142,24 @@ test "in any race, aiming at where the dot already is changes nothing" (drawn: D
 test "aiming leaves the turnouts alone if the estimates are exact" (ballots: u16) {
   race = one_pile([600, 400], 1000, 1000)
   expect after(race, Scenario {}, :aim(contest(race), ballots, 50.0)).turnouts.is_empty()
+}
+
+// Vale's ballots and Port's, after a move from a scenario with `typed` in Port.
+fn ballots_after(typed: u16, move: Move) -> List<Int> {
+  var start = Scenario {}
+  start.typed[1] = Typed { ballots: typed, counted: 5000 }
+  project(two_piles(), after(two_piles(), start, move)).piles.map(pile => pile.ballots)
+}
+
+test "a slider, an echo or the dot goes on from a typed number's nearest step" {
+  expect ballots_after(8333, :turnout(1, 57, :everywhere)) == [1980, 8280]
+  expect ballots_after(8333, :turnout(0, 51, :everywhere)) == [2020, 8360]
+  expect ballots_after(8333, :nudge(1, 0, 5)) == [2100, 8520]
+  expect ballots_after(8333, :aim(contest(two_piles()), 10_380, 0.0)) == [2020, 8360]
+}
+
+test "a typed number stays unless its own pile moves by a step" {
+  expect ballots_after(8333, :turnout(0, 51, :alone)) == [2020, 8333]
+  expect ballots_after(8333, :aim(contest(two_piles()), 10_333, 40.0)) == [2000, 8333]
+  expect ballots_after(9990, :nudge(1, 0, 5)) == [2100, 9990]
 }

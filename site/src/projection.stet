@@ -1,7 +1,7 @@
 // Turns a scenario into whole votes.
 import ./apportion { apportion }
 import ./race { Candidate, Pile, Race, Votes }
-import ./scenario { Scenario, ballots_at }
+import ./scenario { Scenario }
 import ./shares { Shares, whole }
 import ./standing { Contest }
 
@@ -50,7 +50,7 @@ pub fn project(race: Race, scenario: Scenario) -> Outlook {
 
   // Each pile has the turnout and the shares that the scenario gives it.
   claim every i, pile in race.piles {
-    result.piles[i].ballots == ballots_at(pile.remaining, scenario.turnout_of(pile))
+    result.piles[i].ballots == scenario.ballots_of(pile)
       and result.piles[i].shares == scenario.shares_of(race, pile)
   }
 
@@ -62,10 +62,10 @@ pub fn project(race: Race, scenario: Scenario) -> Outlook {
 
 fn project_pile(race: Race, scenario: Scenario, pile: Pile) -> Projection {
   claim pile.remaining.low <= result.ballots <= pile.remaining.high
-  claim result.votes.sum() == ballots_at(pile.remaining, scenario.turnout_of(pile))
+  claim result.votes.sum() == scenario.ballots_of(pile)
   claim result.shares == scenario.shares_of(race, pile)
 
-  Projection(ballots_at(pile.remaining, scenario.turnout_of(pile)), scenario.shares_of(race, pile))
+  Projection(scenario.ballots_of(pile), scenario.shares_of(race, pile))
 }
 
 pub fn Outlook.ballots(self) -> Int {

@@ -1,5 +1,5 @@
-// What the analyst supposes about the uncounted ballots. A scenario holds no counted votes, so it
-// can be laid over the count again whenever that changes.
+// What the analyst supposes about the uncounted ballots. A scenario holds no candidate's counted
+// votes, so it can be laid over the count again whenever that changes.
 import json { Json }
 import ./race { Estimate, Pile, Race, Votes }
 import ./shares { Shares }
@@ -10,9 +10,18 @@ pub const full_turnout = 100
 // ballots, it still makes sense after the estimate has been revised.
 pub type Turnout = Int where 0 <= it <= full_turnout
 
-// Both maps are keyed by a pile's id, and have only what the analyst has moved.
-pub data Scenario { turnouts: Map<Size, Turnout> = Map(), shares: Map<Size, Shares> = Map() }
+// An exact turnout: `ballots` more were expected when the pile had `counted` votes in all.
+pub data Typed { ballots: Votes, counted: Size }
 
+// The maps are keyed by a pile's id, and have only what the analyst has moved. A pile's `typed`
+// number takes the place of its step in `turnouts`.
+pub data Scenario {
+  turnouts: Map<Size, Turnout> = Map(),
+  shares: Map<Size, Shares> = Map(),
+  typed: Map<Size, Typed> = Map(),
+}
+
+Typed is Json
 Scenario is Json
 
 // Where a pile's shares come from until the analyst moves them.
@@ -29,12 +38,53 @@ pub fn ballots_at(estimate: Estimate, turnout: Turnout) -> Votes {
   estimate.low + (estimate.high - estimate.low) * turnout / full_turnout
 }
 
-pub fn Scenario.is_untouched(self) -> Bool { @turnouts.is_empty() and @shares.is_empty() }
+pub fn nearest_step(estimate: Estimate, ballots: Votes) -> Turnout {
+  require estimate.low < estimate.high and estimate.low <= ballots <= estimate.high
 
+  width = estimate.high - estimate.low
+  ((ballots - estimate.low) * full_turnout + width / 2) / width
+}
+
+// Votes that the pile has gained since were among the typed ballots, so they come off.
+pub fn Typed.left_in(self, pile: Pile) -> Votes {
+  gained = max(0, pile.counted.sum() - @counted)
+  max(0, @ballots - gained)
+}
+
+// The estimate may have been revised since, and no projection goes outside it.
+fn Typed.ballots_in(self, pile: Pile) -> Votes {
+  @left_in(pile).clamp(pile.remaining.low, pile.remaining.high)
+}
+
+pub fn Scenario.is_untouched(self) -> Bool {
+  @turnouts.is_empty() and @shares.is_empty() and @typed.is_empty()
+}
+
+// Where the pile's slider sits.
 pub fn Scenario.turnout_of(self, pile: Pile) -> Turnout {
-  claim if @turnouts.get(pile.id) is some(chosen) { result == chosen } else { result == 50 }
+  claim if @typed.get(pile.id) is some(typed) and pile.remaining.low < pile.remaining.high {
+    result == nearest_step(pile.remaining, typed.ballots_in(pile))
+  } else if @turnouts.get(pile.id) is some(chosen) {
+    result == chosen
+  } else {
+    result == 50
+  }
+
+  if @typed.get(pile.id) is some(typed) and pile.remaining.low < pile.remaining.high {
+    return nearest_step(pile.remaining, typed.ballots_in(pile))
+  }
 
   @turnouts.get(pile.id) else (full_turnout / 2)
+}
+
+pub fn Scenario.ballots_of(self, pile: Pile) -> Votes {
+  claim pile.remaining.low <= result <= pile.remaining.high
+  claim if not @typed.has(pile.id) { result == ballots_at(pile.remaining, @turnout_of(pile)) }
+
+  match @typed.get(pile.id) {
+    some(typed) => typed.ballots_in(pile)
+    none => ballots_at(pile.remaining, @turnout_of(pile))
+  }
 }
 
 pub fn Scenario.shares_of(self, race: Race, pile: Pile) -> Shares {
@@ -56,6 +106,7 @@ pub fn Scenario.shares_of(self, race: Race, pile: Pile) -> Shares {
 pub fn Scenario.keep_only_piles_of(edit self, race: Race) {
   @turnouts.retain((id, _) => race.position_of(id) is not none)
   @shares.retain((id, _) => race.position_of(id) is not none)
+  @typed.retain((id, _) => race.position_of(id) is not none)
 }
 
 // Finds the counted votes that say the most about a pile, which may have none of its own yet.
