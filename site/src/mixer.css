@@ -14,10 +14,11 @@ h3 { font-size: 1.1rem }
 .slider, .echo { display: grid; grid-template-columns: subgrid; align-items: center }
 .slider { --color: var(--candidate, var(--foreground)) }
 strong, label, #echo-label { color: var(--color); font-weight: 700 }
-.votes, .ballots { text-align: end }
-.ballots { grid-column: span 2; font-weight: 700 }
-.percentage { display: flex; gap: 0.2rem; align-items: center }
-.percentage input { width: 3.8rem; min-width: 0; min-height: 0; padding: 0.2rem 0.4rem; text-align: end }
+.votes { text-align: end }
+.ballots, .percentage { display: flex; gap: 0.2rem; align-items: center }
+.ballots { grid-column: span 2; white-space: nowrap }
+.ballots input, .percentage input { width: 3.8rem; min-width: 0; min-height: 0; padding: 0.2rem 0.4rem; text-align: end }
+.ballots input { flex: 1; font-weight: 700 }
 .track { position: relative; display: grid }
 .ends { display: flex; justify-content: space-between; color: var(--muted-foreground); font-size: 0.7rem; line-height: 1 }
 

@@ -3,7 +3,7 @@ import widgets/toasts
 import ./figures { ballots_within, extent, percent, tenths }
 import ./moves { Echo }
 import ./needs { share_needed_alone }
-import ./number_field { read_percentage }
+import ./number_field { read_percentage, read_votes }
 import ./projection { Projection }
 import ./race { Candidate, Pile }
 import ./scenario { Basis, Turnout, full_turnout, nearest_count }
@@ -80,8 +80,42 @@ view TurnoutSlider(pile: Pile, ballots: Int) {
         </span>
       </div>
     </div>
-    <span class="ballots">{@in_words}</span>
+    <BallotsField pile={pile} ballots={ballots}/>
   </div>
+}
+
+view BallotsField(pile: Pile, ballots: Int) {
+  fn set_ballots(typed: Str) {
+    wanted = read_votes(typed)
+    if wanted is some(number) { state.slide(:ballots(pile.id, number, state.echo)) }
+
+    // The move went by the latest estimate, which another tab may just have changed.
+    estimate = state.race.piles[state.race.position_of(pile.id) else return].remaining
+    if wanted is some(number) and estimate.allows(number) { return }
+
+    range = "{estimate.low.with_commas()} to {estimate.high.with_commas()}"
+    toasts.show(
+      "Ballots in this scenario: Enter a whole number from {range}, which is this pile's estimate.",
+      kind: :error,
+    )
+  }
+
+  <span class="ballots">
+    <input
+      inputmode="numeric"
+      aria-label="Ballots in this scenario"
+      disabled={pile.remaining.low == pile.remaining.high}
+      value={ballots.with_commas()}
+      on.change={set_ballots(value)}
+    />
+    if pile.remaining.high == 0 {
+      "no ballots"
+    } else if ballots == 1 {
+      "ballot"
+    } else {
+      "ballots"
+    }
+  </span>
 }
 
 // `mark` is the share at which this candidate would pass the leader.

@@ -23,7 +23,8 @@ test "raising one share lowers the others, and leaves the counted votes alone" {
 test "turnout moves within the estimate, and the votes add up to it" {
   tab = open_race(small_race())
   tab.type("Turnout", "1")
-  expect tab.texts(css(".slider .ballots, .slider .votes")) == ["608 ballots", "182", "365", "61"]
+  expect tab.value("Ballots in this scenario") == "608"
+  expect tab.texts(css(".slider .ballots, .slider .votes")) == ["ballots", "182", "365", "61"]
   expect counted(tab) == [2000, 1700, 300]
 }
 

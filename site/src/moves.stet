@@ -1,8 +1,8 @@
 // The ways in which a slider or a drag changes a scenario.
 import ./needs { break_even_swing, swing_to_gain }
 import ./projection { project }
-import ./race { Candidate, Pile, Race }
-import ./scenario { Scenario, Turnout, full_turnout }
+import ./race { Candidate, Pile, Race, Votes }
+import ./scenario { Scenario, Turnout, Typed, full_turnout, nearest_step }
 import ./search { tipping_point }
 import ./shares { Share, whole }
 import ./standing { Contest }
@@ -14,6 +14,7 @@ pub type Echo = alone | same_kind | same_area | same_district | everywhere
 pub type Move =
   | share(pile: Size, candidate: Candidate, share: Share, echo: Echo)
   | turnout(pile: Size, turnout: Turnout, echo: Echo)
+  | ballots(pile: Size, ballots: Votes, echo: Echo)
   | nudge(candidate: Candidate, swing: Int, turnout_steps: Int)
   | aim(contest: Contest, ballots: Int, margin: F64)
   | break_even(contest: Contest)
@@ -72,6 +73,8 @@ pub fn after(race: Race, start: Scenario, move: Move) -> Scenario {
       steps = turnout - start.turnout_of(moved)
       turned_out(start, race.piles.filter(pile => echo.reaches(moved, pile)), steps)
     }
+    :ballots(id, ballots, echo) =>
+      with_ballots(race, start, race.piles[race.position_of(id) else return start], ballots, echo)
     :nudge(candidate, swing, steps) =>
       swung(race, turned_out(start, race.piles, steps), race.piles, candidate, swing)
     :aim(contest, ballots, margin) => aimed(race, start, contest, ballots, margin)
@@ -177,6 +180,16 @@ fn turned_out(take scenario: Scenario, piles: [Pile], steps: Int) -> Scenario {
     if to != from { _ = scenario.typed.swap_remove(pile.id) }
   }
 
+  scenario
+}
+
+// Takes a typed number, if it's a change and the pile's estimate allows it.
+fn with_ballots(race: Race, start: Scenario, moved: Pile, ballots: Votes, echo: Echo) -> Scenario {
+  if not moved.remaining.allows(ballots) or ballots == start.ballots_of(moved) { return start }
+
+  steps = nearest_step(moved.remaining, ballots) - start.turnout_of(moved)
+  var scenario = turned_out(start, race.piles.filter(pile => echo.reaches(moved, pile)), steps)
+  scenario.typed[moved.id] = Typed { ballots, counted: moved.counted.sum() }
   scenario
 }
 

@@ -60,6 +60,8 @@ Race is Json
 // A scenario knows a pile by its id, so two piles with one id would move together.
 pub spec fn Race.has_distinct_ids(self) -> Bool { @piles.all_distinct(pile => pile.id) }
 
+pub fn Estimate.allows(self, ballots: Int) -> Bool { @low <= ballots <= @high }
+
 pub fn Pile.name(self) -> Text { "{@district} · {@kind.label}" }
 
 pub fn Race.counted_for(self, candidate: Candidate) -> Int {
