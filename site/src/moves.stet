@@ -52,6 +52,20 @@ pub fn Move.continues(self, earlier: Move) -> Bool {
   }
 }
 
+// Where a gesture's next move begins. That's `start`, except that a typed number which the gesture
+// has moved off stays gone, and its pile goes on from the nearest step.
+pub fn resumed(race: Race, start: Scenario, now: Scenario) -> Scenario {
+  var scenario = copy start
+  for pile in race.piles {
+    if start.typed.has(pile.id) and not now.typed.has(pile.id) {
+      scenario.turnouts[pile.id] = start.turnout_of(pile)
+      _ = scenario.typed.swap_remove(pile.id)
+    }
+  }
+
+  scenario
+}
+
 // An echo repeats the change and not the new value, so piles that differed still do.
 pub fn after(race: Race, start: Scenario, move: Move) -> Scenario {
   // A share's move leaves every turnout alone, and a turnout's leaves every share alone.

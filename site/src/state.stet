@@ -7,7 +7,7 @@ import ./desk { Desk }
 import ./desk_file { read_stored_desk }
 import ./entry { Refusal, with_pile }
 import ./lineup { Entrant, with_lineup }
-import ./moves { Echo, Move }
+import ./moves { Echo, Move, resumed }
 import ./needs { overall_need }
 import ./projection { project }
 import ./race { Candidate, Pile, Race }
@@ -79,7 +79,8 @@ pub fn slide(move: Move) {
   if @gesture is some(held) and not move.continues(held.first_move) { end_gesture() }
 
   current = copy @gesture else Gesture { start: @scenario, first_move: move }
-  store_scenarios(desk => desk.slide(current.start, move))
+  start = resumed(@race, current.start, @scenario)
+  store_scenarios(desk => desk.slide(start, move))
   @gesture = current
 }
 

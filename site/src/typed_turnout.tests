@@ -72,6 +72,27 @@ test "the slider goes on from the nearest step, and each is one step to undo" {
   expect turnout(tab) == ("8,000", "50") and tab.is_disabled("Undo")
 }
 
+test "a typed number is still gone when a slider or its echo comes back to the same step" {
+  tab = open_with_8333()
+  tab.click("Every pile")
+  tab.click(each("Port · Mail", "Vale · Election day"))
+  for key in ["right", "left"] { tab.press_in("Turnout", key) }
+  tab.click("Port · Mail")
+  expect turnout(tab) == ("8,320", "58") and vale(tab) == "2,000 ballots"
+  tab.click("Undo")
+  expect turnout(tab) == ("8,333", "58")
+}
+
+test "Escape brings back a typed number that a drag of the dot had moved" {
+  tab = open_with_8333()
+  tab.point_at(css("#dot"), 10, 10)
+  tab.pointer_down()
+  tab.point_at(css("#plot"), 100, 100)
+  expect tab.value(field) != "8,333"
+  tab.press("escape")
+  expect turnout(tab) == ("8,333", "58")
+}
+
 test "each changed number is a step to undo, and an unchanged one isn't" {
   tab = open_race(two_piles())
   enter(tab, "8000")
