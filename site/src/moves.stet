@@ -70,11 +70,13 @@ pub fn resumed(race: Race, start: Scenario, now: Scenario) -> Scenario {
 pub fn after(race: Race, start: Scenario, move: Move) -> Scenario {
   // A share's move leaves every turnout alone, and a turnout's leaves every share alone.
   claim if move is :share(_, _, _, _) | :break_even(_) {
-    identical(result.turnouts, start.turnouts)
+    identical(result.turnouts, start.turnouts) and identical(result.typed, start.typed)
   }
 
-  claim if move is :turnout(_, _, _) { identical(result.shares, start.shares) }
-  claim if move is :reset { result.turnouts.is_empty() and result.shares.is_empty() }
+  claim if move is :turnout(_, _, _) | :ballots(_, _, _) { identical(result.shares, start.shares) }
+  claim if move is :reset {
+    result.turnouts.is_empty() and result.shares.is_empty() and result.typed.is_empty()
+  }
 
   match move {
     :share(id, candidate, share, echo) => {
@@ -126,6 +128,7 @@ fn swung(
   swing: Int,
 ) -> Scenario {
   claim identical(result.turnouts, old scenario.turnouts)
+  claim identical(result.typed, old scenario.typed)
   claim every id: Size {
     piles.any(pile => pile.id == id) or result.shares.get(id) == (old scenario).shares.get(id)
   }
@@ -160,15 +163,27 @@ fn swung(
 
 spec fn stepped(turnout: Turnout, steps: Int) -> Int { max(0, min(100, turnout + steps)) }
 
+// Whether `pile` has lost any typed number if its slider has moved, and kept it if not.
+spec fn is_typed_until_moved(pile: Pile, start: Scenario, now: Scenario) -> Bool {
+  if now.turnout_of(pile) == start.turnout_of(pile) {
+    now.typed.get(pile.id) == start.typed.get(pile.id)
+  } else {
+    not now.typed.has(pile.id)
+  }
+}
+
 fn turned_out(take scenario: Scenario, piles: [Pile], steps: Int) -> Scenario {
   claim identical(result.shares, old scenario.shares)
   claim every id: Size {
-    piles.any(pile => pile.id == id) or result.turnouts.get(id) == (old scenario).turnouts.get(id)
+    piles.any(pile => pile.id == id)
+      or (result.turnouts.get(id) == (old scenario).turnouts.get(id)
+        and result.typed.get(id) == (old scenario).typed.get(id))
   }
 
   claim if piles.all_distinct(pile => pile.id) {
     every pile in piles {
       result.turnout_of(pile) == stepped((old scenario).turnout_of(pile), steps)
+        and is_typed_until_moved(pile, old scenario, result)
     }
   }
 
@@ -177,12 +192,14 @@ fn turned_out(take scenario: Scenario, piles: [Pile], steps: Int) -> Scenario {
   for at, pile in piles {
     invariant every id: Size {
       piles[..at].any(done => done.id == id)
-        or scenario.turnouts.get(id) == (old scenario).turnouts.get(id)
+        or (scenario.turnouts.get(id) == (old scenario).turnouts.get(id)
+          and scenario.typed.get(id) == (old scenario).typed.get(id))
     }
 
     invariant if piles.all_distinct(other => other.id) {
       every done in piles[..at] {
         scenario.turnout_of(done) == stepped((old scenario).turnout_of(done), steps)
+          and is_typed_until_moved(done, old scenario, scenario)
       }
     }
 
@@ -288,6 +305,49 @@ pub proof fn a_turnout_is_echoed(
     steps = if is_similar(echo, moved, other) { turnout - start.turnout_of(moved) } else { 0 }
     now.turnout_of(moved) == turnout
       and now.turnout_of(other) == stepped(start.turnout_of(other), steps)
+      and is_typed_until_moved(other, start, now)
+  }
+}
+
+// A number within the estimate is what the pile's projected votes add up to. Any other, or the one
+// that it has already, changes nothing.
+pub proof fn a_typed_number_is_exact(
+  race: Race,
+  start: Scenario,
+  position: Size,
+  ballots: Votes,
+  echo: Echo,
+) {
+  require race.has_distinct_ids() and position < race.piles.size
+
+  spec moved = race.piles[position]
+  claim if after(race, start, :ballots(moved.id, ballots, echo)) returns now {
+    is_within = moved.remaining.low <= ballots <= moved.remaining.high
+    (if is_within and project(race, now) returns outlook {
+      outlook.piles[position].votes.sum() == ballots
+    }) and (if not is_within or ballots == start.ballots_of(moved) { identical(now, start) })
+  }
+}
+
+// A typed number puts its slider at the nearest step. Each similar pile goes as many steps as that
+// slider did, and no other moves.
+pub proof fn a_typed_number_is_echoed(
+  race: Race,
+  start: Scenario,
+  moved: Pile,
+  other: Pile,
+  ballots: Votes,
+  echo: Echo,
+) {
+  require race.has_distinct_ids() and race.piles.has(moved) and race.piles.has(other)
+  require moved.remaining.low <= ballots <= moved.remaining.high
+  require ballots != start.ballots_of(moved)
+  claim if after(race, start, :ballots(moved.id, ballots, echo)) returns now {
+    went = now.turnout_of(moved) - start.turnout_of(moved)
+    steps = if is_similar(echo, moved, other) { went } else { 0 }
+    now.turnout_of(moved) == nearest_step(moved.remaining, ballots)
+      and now.turnout_of(other) == stepped(start.turnout_of(other), steps)
+      and (other.id == moved.id or is_typed_until_moved(other, start, now))
   }
 }
 
@@ -303,6 +363,7 @@ pub proof fn a_nudge_moves_every_pile(
   require race.has_distinct_ids() and race.piles.has(pile)
   claim if after(race, start, :nudge(candidate, swing, steps)) returns now {
     now.turnout_of(pile) == stepped(start.turnout_of(pile), steps)
+      and is_typed_until_moved(pile, start, now)
       and if swing == 0 {
         identical(now.shares, start.shares)
       } else {

@@ -163,3 +163,15 @@ test "a typed number stays unless its own pile moves by a step" {
   expect ballots_after(8333, :aim(contest(two_piles()), 10_333, 40.0)) == [2000, 8333]
   expect ballots_after(9990, :nudge(1, 0, 5)) == [2100, 9990]
 }
+
+test "in any race, a number that's typed within the estimate is projected exactly" (
+  drawn: DrawnRace,
+  place: u8,
+  echo: Echo,
+) {
+  race = drawn.race()
+  pile = race.piles[0]
+  ballots = min(pile.remaining.low + place, pile.remaining.high)
+  typed = after(race, drawn.scenario(), :ballots(pile.id, ballots, echo))
+  expect project(race, typed).piles[0].votes.sum() == ballots
+}

@@ -41,6 +41,10 @@ pub fn ballots_at(estimate: Estimate, turnout: Turnout) -> Votes {
 pub fn nearest_step(estimate: Estimate, ballots: Votes) -> Turnout {
   require estimate.low < estimate.high and estimate.low <= ballots <= estimate.high
 
+  // It's within half a step, and a half goes up.
+  spec range = estimate.high - estimate.low
+  claim -range < 2 * (result * range - (ballots - estimate.low) * 100) <= range
+
   width = estimate.high - estimate.low
   ((ballots - estimate.low) * full_turnout + width / 2) / width
 }
@@ -80,6 +84,18 @@ pub fn Scenario.turnout_of(self, pile: Pile) -> Turnout {
 pub fn Scenario.ballots_of(self, pile: Pile) -> Votes {
   claim pile.remaining.low <= result <= pile.remaining.high
   claim if not @typed.has(pile.id) { result == ballots_at(pile.remaining, @turnout_of(pile)) }
+
+  // A typed number is exact, less any votes gained since, or else as near as the estimate allows.
+  claim if @typed.get(pile.id) is some(typed) {
+    left = typed.ballots - max(0, pile.counted.sum() - typed.counted)
+    result == max(pile.remaining.low, min(pile.remaining.high, left))
+  }
+
+  // No ballot is both counted and projected: unless its lowest estimate says so, the pile never
+  // finishes larger than the typed number made it.
+  claim if @typed.get(pile.id) is some(typed) and result > pile.remaining.low {
+    pile.counted.sum() + result <= typed.counted + typed.ballots
+  }
 
   match @typed.get(pile.id) {
     some(typed) => typed.ballots_in(pile)
