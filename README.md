@@ -102,6 +102,8 @@ The proofs are about the functions that the page calls, for calls that return. T
 | The badge and every sentence agree on whether the race is called. | The sentence's tone follows the status that the badge shows, whatever the scenario (sentence.stet). | The words of the badge and the sentence. The sentence is tried on drawn races of up to five piles and six candidates, at the limit and one vote to each side. |
 | Raising one share lowers the others. | The moved pile gets the share that was asked for (moves.stet). Raising it raises no other share in that pile, between any two points of a drag. Moving one candidate's share there in two steps gives the same shares as in one, even by way of 100% (shares.stet). | That the others give way in proportion. |
 | A change can be echoed across similar piles. | Each similar pile moves by the same points or steps, as far as it can, and no other pile moves. A turnout gets the value that was asked for and leaves the shares alone, and a share leaves the turnouts alone. An arrow key moves every pile alike (moves.stet). | Where a drag of the dot, or *Swing to break-even*, ends up. |
+| A pile projects exactly the number that's typed. | Once it's read, a number within the estimate is what the pile's projected votes add up to. One that's outside, or unchanged, changes nothing. The slider is at the nearest step, halves up, and each similar pile goes as many steps, as far as it can (moves.stet, scenario.stet). | Reading the text, the message, and the step for Undo. That saving, reloading and downloading keep the number exact, and that an older file gives the same figures. |
+| A typed number lasts until its pile's turnout moves. | A slider's move, an echo or an arrow key clears it just when that pile goes a step or more. Shares and *Swing to break-even* keep it, and *Reset sliders* clears it (moves.stet). Later the pile projects that number less the votes that it has gained, or the nearer end of its estimate, so it finishes no larger than was typed unless it's at its lowest estimate (scenario.stet). | The same for a drag of the dot, and that the number stays gone when a slider comes back. That a change of candidates leaves it as it stands. |
 | What's needed is enough, and a tie isn't. | The even swing passes the leader, and so does every larger one, but a tenth of a point less doesn't. The same holds of the share that's needed in one pile alone. There's no such swing or share just when winning every ballot in question wouldn't do (needs.stet). | That moving the sliders there gives that finish, the table's rows, and the chart. |
 | The figures for what's needed agree. | *Needs* has no answer just when there's no even swing. Its votes are the fewest that pass the leader if the other candidates take the number that it names, and its share is enough to give those votes (needs.stet). | That this number is what the others take at the even swing, and that the share is no higher than rounding explains. |
 | A batch moves votes from the estimate to the count. | The race gains just the batch's votes, and as many come off its pile's highest estimate, and off the lowest until that's zero. Every other pile keeps its votes and estimates (entry.stet). | That the race takes a batch that fits its pile. |
