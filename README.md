@@ -90,28 +90,31 @@ A table's batches together make one drop, and so does a batch that's entered by 
 
 ## The rules that it keeps
 
-The proofs are about the functions that the page calls, for calls that return. That each control asks for the right move, and that the page draws what it's given, is only tested.
+The proofs cover the calculations behind the page, whenever those give an answer. That the controls ask for the right moves in the right order, and that the page draws what it's given, is only tested. REVIEWS.md lists the known bugs.
+
+What's proved of a slider or an echo is about one move, from a given scenario. Choosing that scenario is only tested. Moves in a row on one slider count as a single move, from where the first began.
 
 | Rule | Proved | Only tested |
 |-|-|-|
-| Counted votes never change when a slider moves. | Outside the count's screen, the Race menu, Undo and Redo, a handler can save only by confirming or withdrawing a call, or through `store_scenarios` (app.stet). Each change that's passed to that leaves the race as it was (desk.stet). A projection repeats the race's counted totals (projection.stet). | That `store_scenarios`, which is one line in state.stet, does nothing but make that change. |
+| Counted votes never change when a slider moves. | Apart from The count, the Race menu, Undo and Redo, a control can save only a change to the scenarios or the call (app.stet). A change to the scenarios leaves the race as it was (desk.stet). A projection starts from the race's counted totals (projection.stet). | That the one line that saves a change to the scenarios, `store_scenarios` in state.stet, does nothing else. |
 | Projected votes are whole numbers that add up to their pile. | Each pile has the scenario's turnout and shares, and stays within its estimate. Its votes add up exactly, none is negative, and each is less than one vote from its exact share. A candidate finishes with their count plus their votes in every pile, and the finishes add up to the count plus all the projected ballots (projection.stet, scenario.stet). | Which count a pile's shares follow until they're moved. |
 | A lead is called unreachable just when it exceeds the highest estimate of all remaining ballots, and is confirmed. | The race is called in just that case (call.stet), and then no rival draws level even by winning every one of those ballots (standing.stet). Only the form that shows the figures can ask to confirm them (app.stet), and it can't once the piles have changed (desk.stet). | That a confirmation is saved and read back, and that an older file has none. |
-| A call is withdrawn when its figures change. | Entering or correcting a pile keeps a confirmation just when every vote and estimate stays as it was (entry.stet), and removing one never does (desk.stet). A new lineup keeps it just when nobody is added or removed (lineup.stet). A batch that's taken leaves the race confirmed just when it was called (entry.stet), and the same leader is then still out of reach (standing.stet). | That a batch above the highest estimate withdraws the call, and the warning from Undo and Redo. |
+| A call is withdrawn when its figures change. | Entering or correcting a pile keeps a confirmation just when every vote and estimate stays as it was (entry.stet), and removing one never does (desk.stet). Editing the candidates keeps it just when nobody is added or removed, even if their names are swapped (lineup.stet). A batch that's taken leaves the race confirmed just when it was called (entry.stet), and the same leader is then still out of reach (standing.stet). | That a batch above the highest estimate withdraws the call, and the warning from Undo and Redo. |
 | Confirming or withdrawing never changes a vote, an estimate or a scenario. | Each changes only the confirmation (desk.stet). | That the two lines in state.stet that save them do nothing else. |
-| The badge and every sentence agree on whether the race is called. | The sentence's tone follows the status that the badge shows, whatever the scenario (sentence.stet). | The words of the badge and the sentence. The sentence is tried on drawn races of up to five piles and six candidates, at the limit and one vote to each side. |
+| The badge and every sentence agree on whether the race is called. | The sentence for an unreachable lead, or the one for checking, is chosen just when the badge has that status, whatever the scenario (sentence.stet). | The words of the badge and the sentence. The sentence is tried on drawn races of up to five piles and six candidates, at the limit and one vote to each side. |
 | Raising one share lowers the others. | The moved pile gets the share that was asked for (moves.stet). Raising it raises no other share in that pile, between any two points of a drag. Moving one candidate's share there in two steps gives the same shares as in one, even by way of 100% (shares.stet). | That the others give way in proportion. |
-| A change can be echoed across similar piles. | Each similar pile moves by the same points or steps, as far as it can, and no other pile moves. A turnout gets the value that was asked for and leaves the shares alone, and a share leaves the turnouts alone. An arrow key moves every pile alike (moves.stet). | Where a drag of the dot, or *Swing to break-even*, ends up. |
-| A pile projects exactly the number that's typed. | Once it's read, a number within the estimate is what the pile's projected votes add up to. One that's outside, or unchanged, changes nothing. The slider is at the nearest step, halves up, and each similar pile goes as many steps, as far as it can (moves.stet, scenario.stet). | Reading the text, the message, and the step for Undo. That saving, reloading and downloading keep the number exact, and that an older file gives the same figures. |
-| A typed number lasts until its pile's turnout moves. | A slider's move, an echo or an arrow key clears it just when that pile goes a step or more. Shares and *Swing to break-even* keep it, and *Reset sliders* clears it (moves.stet). Later the pile projects that number less the votes that it has gained, or the nearer end of its estimate, so it finishes no larger than was typed unless it's at its lowest estimate (scenario.stet). | The same for a drag of the dot, and that the number stays gone when a slider comes back. That a change of candidates leaves it as it stands. |
-| What's needed is enough, and a tie isn't. | The even swing passes the leader, and so does every larger one, but a tenth of a point less doesn't. The same holds of the share that's needed in one pile alone. There's no such swing or share just when winning every ballot in question wouldn't do (needs.stet). | That moving the sliders there gives that finish, the table's rows, and the chart. |
+| A change can be echoed across similar piles. | Each similar pile moves by the same points or steps, as far as it can, and no other pile moves. Moving a turnout puts it at the step that was asked for and leaves the shares alone. Moving a share leaves the turnouts alone. An arrow key on the dot moves every pile alike (moves.stet). | Where a drag of the dot, or *Swing to break-even*, ends up. |
+| A pile projects exactly the number that's typed. | If the number is within the estimate, the pile's projected votes add up to it. If it's outside, or is already the pile's, nothing changes. The slider is at the nearest step, halves up, and each similar pile goes as many steps, as far as it can (moves.stet, scenario.stet). | Reading the text, the message, and the step for Undo. That saving, reloading and downloading keep the number exact, and that an older file gives the same figures. |
+| A typed number lasts until its pile's turnout moves. | A slider's move, an echo or an arrow key clears it just when that pile goes a step or more. Shares and *Swing to break-even* keep it, and *Reset sliders* clears it (moves.stet). | The same for a drag of the dot, and that the number stays gone when a slider comes back. |
+| Votes that a pile gains come off its typed number. | The number is saved with its pile's count at the time. Any rise above that count comes off, and the pile projects the rest, or the nearer end of its estimate (scenario.stet). So after a count is corrected downward, batches don't come off until it's back where it was, which is bug 1 in REVIEWS.md. | That the right count is saved with the number. That a change of candidates leaves the number as it stands. |
+| What's needed is enough, and a tie isn't. | The even swing, which adds the same points in every pile, puts the trailing candidate past the leader. So does every larger one, but a tenth of a point less doesn't. The same holds of the share that's needed in one pile alone. There's no such swing or share just when winning every ballot in question wouldn't do (needs.stet). | That moving the sliders there gives that finish, the table's rows, and the chart. |
 | The figures for what's needed agree. | *Needs* has no answer just when there's no even swing. Its votes are the fewest that pass the leader if the other candidates take the number that it names, and its share is enough to give those votes (needs.stet). | That this number is what the others take at the even swing, and that the share is no higher than rounding explains. |
 | A batch moves votes from the estimate to the count. | The race gains just the batch's votes, and as many come off its pile's highest estimate, and off the lowest until that's zero. Every other pile keeps its votes and estimates (entry.stet). | That the race takes a batch that fits its pile. |
-| An edit changes only what it's about. | A pile is entered with the votes and estimates that were given. Adding, correcting or removing one leaves the others' as they were, and a pile is removed just when it's still as it was seen (entry.stet, desk.stet). When the lineup changes, each candidate who stays keeps their votes in every pile, and a newcomer has none (lineup.stet). | That a valid pile is taken and a duplicate refused, that shares stay with their candidate, and that a form is refused once another tab has changed the race's title or lineup. |
-| A table is applied whole, exactly as previewed, or changes no vote or estimate. | Once its text is read, a table is applied just when the race is as it was previewed, no problem is listed, and any fall has been accepted. Otherwise applying it changes nothing (desk.stet). Each row's figures in the preview are those that the pile gets (returns_table.stet). | Reading the text, finding its problems and matching its rows to piles. That applying it again changes nothing. The preview's labels, headline and badge. |
-| After a table, each listed pile has exactly its row's totals. | It has them, and the row's estimates if there are any. Otherwise its counted votes plus its highest estimate are as before, and only a net rise lowers its lowest. A new pile is added as it was read, and no other pile changes (returns_table.stet). | That a row's totals and estimates are the ones in its text. |
-| A table keeps the call just when it's as batches that fit. | A table that changes anything leaves the race confirmed just when it was called, and every pile is unchanged or as such a batch leaves it. It's then still called for the same leader, and no table makes a call (returns_table.stet). | That *Apply* with too large a rise withdraws the call. |
-| A drop's votes are exactly those that its batches added to the count. | A table or a batch adds a drop just when some pile's totals rise and none of them falls. Its votes are what those piles gained, and it names the runner-up from before, if anyone led (drop.stet, desk.stet). Sliders, scenarios, a new lineup and removing a pile leave the drops alone (desk.stet, lineup.stet). | The share that was needed, the rounding and the words. That other edits leave drops alone, and that they're saved and undone. |
+| An edit changes only what it's about. | A pile is entered with the votes and estimates that were given. Adding, correcting or removing one leaves the others' as they were, and a pile is removed just when it's still as it was seen (entry.stet, desk.stet). When the candidates change, each one who stays keeps their votes in every pile, and a newcomer has none (lineup.stet). | That a valid pile is taken and a duplicate refused, that shares stay with their candidate, and that a form is refused once another tab has changed the race's title or candidates. |
+| A table is applied whole, exactly as previewed, or changes no vote or estimate. | Once its text is read, a table is applied just when the race is as it was previewed, no problem is listed, and any fall has been accepted. Otherwise no vote or estimate changes (desk.stet). Each row's figures in the preview are those that the pile gets (returns_table.stet). | Reading the text, finding its problems and matching its rows to piles. That applying it again changes nothing. The preview's labels, headline and badge. |
+| After a table, each listed pile has exactly its row's totals. | It has them, and any estimates that the row gives. If the row gives none, the pile's counted votes plus its highest estimate are as before, and only a net rise lowers its lowest. A new pile is added as it was read, and no other pile changes (returns_table.stet). | That a row's totals and estimates are the ones in its text. |
+| A table keeps the call just when it only adds batches that fit. | A called race stays called just when every pile is unchanged, or is as a batch within its highest estimate would leave it. The call stays with the same leader, and no table makes a call (returns_table.stet). | That *Apply* with too large a rise withdraws the call. It doesn't if that row's pile or totals can't be read. |
+| A drop's votes are exactly those that its batches added to the count. | A table or a batch adds a drop just when, in some pile, a total rises and none falls. Its votes are what such piles gained, and it names the runner-up from before, if anyone led (drop.stet, desk.stet). Sliders, scenarios, a change of candidates and removing a pile leave the drops alone (desk.stet, lineup.stet). | The share that was needed, the rounding and the words. That other edits leave drops alone, and that they're saved and undone. |
 
 The proofs about which piles move suppose that no two have the same id. That's proved of a race that's read from a file or from storage, and each edit is proved to keep it so. For the sample it's only tested.
 
