@@ -45,3 +45,36 @@ Each was seen, and each may be what's wanted.
 - **A typed number can give way without a word.** Lower Port's highest estimate to 8,000, and 8,333 becomes 8,000. And typing the 8,000 that's already shown doesn't fix it there, so it becomes 10,000 when the highest is raised to 14,000. A clerk's figure outside the estimate is refused, with a message.
 - **Moves in a row on one slider or percentage count as one, however far apart.** With *Every pile*, enter 10 and later 20 as Bell's percentage in Port. The second adds ten points there, but Vale stays at 0%. One Undo takes back both.
 - **Until a pile is clicked, the sliders can change piles.** They follow the highest estimate. If Vale's is 9,500, another tab's batch of 1,000 in Port switches them to Vale, and a half-typed number is dropped.
+
+## 2027-01-08, a second review, at 7d453c3
+
+This looked where the first didn't, on the built page in Chromium:
+
+- Killing the browser just after a batch, also twice running. Full, blocked and damaged storage. A frozen tab, and Back after another tab withdrew the call.
+- Emulated touch, with a second finger and an interrupted drag. Releasing the dot outside the chart, a double click on Delete, and Ctrl+Z over a form.
+- 2,475 random steps on 99 races, through the forms, tables, changes of candidates and the dot, with odd names. The badge and each drop's line agreed with a separate model, and each share or swing that was named did pass the leader. Every race was then compared with a fresh tab, undone, redone, downloaded and opened.
+- Numbers in four languages, more malformed tables, and tens of millions of votes at a phone's width.
+
+Nothing panicked, and no crash lost a batch. Other browsers, a real phone and a screen reader weren't tried. Votes are given as Ames/Bell, and "the ticket's race" is the one above.
+
+### One more bug
+
+**4. After one failed save, a tab can stop saving and stop following other tabs, and go on calling a race that's open again.** This takes storage that was full for a moment, and a second tab.
+
+- *Input:* A race has only Port mail, 5,000/4,000 with 500 to 900 left. It's confirmed, and open in tabs A and B. Fill the site's `localStorage` under another key, save a scenario in A, and dismiss "Your changes couldn't be saved on this device." Remove that key, so that there's room again. In B, edit Port's highest estimate to 5,000. Then add a batch of 100/300 in A, and reload A.
+- *Right:* After B's edit, A shows "Not settled", or says that it's out of date. SPEC.md calls a lead unreachable only when it exceeds the highest entered estimate, and README.md says that such an edit withdraws the call, which is kept "in every tab". The batch is saved, or refused with a message, since "Your work is kept in the browser".
+- *Seen:* B shows "Not settled". A still shows "Unreachable", and gives the presenter "with at most 900 ballots thought to remain, so on our estimates that lead is unreachable". A takes the batch with no warning and shows a lead of 800, but never saves it, so after the reload the lead is 1,000 again. If the notice isn't dismissed it stays up, and A is cut off just the same. With only one tab, saving resumes as it should.
+
+### For the owner to decide
+
+Each was seen, and each may be what's wanted.
+
+- **Mending a mistyped batch under *Edit* leaves the estimate used up.** Port is 5,000/3,000 with 3,000 to 6,000 left. Enter 5,000/500 for 500/500, and then edit Ames to 5,500. A lead of 2,000 is "Check before calling" with at most 500 left, where the right batch leaves 5,000. The drop still has its 5,500 votes.
+- **The sentence's rounding can put one condition before opposite winners.** One pile is 5,100/4,900 with exactly 200,000 left. At 49.6% and at 50.4% for Bell, it says "if Bell takes about 50% of roughly 200,000 more". One ends "Ames could hold on by about 1,800 votes", and the other "Bell could finish about 1,400 votes ahead", though Bell loses at 50%.
+- **A candidate who is added late gets nothing in piles whose shares were moved.** In the ticket's race, swing to break-even and save the scenario. Add Cruz, and paste 4,000 in Vale and 4,500 in Port for Cruz, with the same estimates. Its sentence opens "Ames leads Cruz by 500 votes" and ends "Bell and Ames could finish neck and neck", with none of the 10,000 ballots for Cruz. The 8,500 votes also make a drop, in which "Bell took 0.0%".
+- **When two tabs save at once, the change that's lost can be a batch, and nothing says so.** README.md names this gap. While a script moved a slider in one tab 60 times a second, five of ten batches from the other were lost. One person with one mouse is unlikely to meet it.
+- **A replaced race can be gone sooner than its warning says.** The warning is that "Undo brings them back until you reload or another tab makes a change". But each arrow key on the dot is one of Undo's 200 steps, so after *Load the sample* and 200 presses, Undo ends at the sample.
+- **Typing the percentage that's already shown doesn't fix it there.** In the ticket's race, type 60 for Bell in Port and save the scenario. After a batch of 1,000/0, it opens at 50.0%.
+- **Small slips move a scenario.** Grabbing the dot one pixel right of its center and dragging straight up turns a typed 8,333 into 8,360. An upward swipe that began on a share's track took it from 67.6% to 13.0%.
+- **A large race is slow before any votes are in.** With six candidates and ten saved scenarios, one move of the dot took 0.2 seconds with 200 uncounted piles, 1.2 with 1,000, and 4.7 with 3,000, which took 19 seconds to open. README.md says that it's meant for dozens.
+- **On a phone, a pile's votes can break across lines.** At 390 pixels, 8,610,000 beside a slider reads "8,610,00" above "0".
