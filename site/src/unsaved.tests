@@ -1,7 +1,10 @@
 // What a tab does when the browser's storage won't take its changes.
-import test_tabs { css, open_tab }
+import json
+import test_tabs { BrowserTab, css, open_tab }
+import ./call { status }
 import ./fixtures { confirmed, one_pile }
-import ./pages { badge, open_race, save_as, submit_batch }
+import ./pages { badge, counted, finishes, open_race, save_as, saved_desk, submit_batch }
+import ./projection { project }
 
 with test_tabs
 
@@ -27,4 +30,64 @@ test "a tab that couldn't save takes the race that another saves, and goes on fr
   for tab in [first, second] { expect tab.is_visible("Ames leads Bell by 800 votes") }
   first.reload()
   expect first.is_visible("Ames leads Bell by 800 votes")
+}
+
+// The last two are another tab's saves, each of which makes or ends the call.
+type Step = fill_or_free | slide | batch | undo | heard_save | unheard_save
+
+fn shows_what_is_saved(tab: BrowserTab) -> Bool {
+  desk = saved_desk(tab)
+  counted(tab) == desk.race.piles[0].counted
+    and finishes(tab) == project(desk.race, desk.scenario).finals()
+    and badge(tab) == status(desk.race).label
+}
+
+test "whatever fails and whoever saves, a tab shows what's saved or warns, and misses no save" (
+  steps: [Step; 7],
+) {
+  set_time_limit(240s)
+  tab = open_race(confirmed(one_pile([9000, 4000], 2000, 2000)))
+  var is_full = true, is_behind = false, is_unsaved = false, losses = 0
+  tab.set_storage_full(is_full)
+
+  for number, step in steps {
+    match step {
+      :fill_or_free => {
+        is_full = not is_full
+        tab.set_storage_full(is_full)
+      }
+      :slide => tab.type("Bell's share", "{700 + 10 * number}")
+      :batch => {
+        tab.click("The count")
+        submit_batch(tab, 0, 1 + number)
+        if tab.is_visible("Cancel") { tab.click("Cancel") }
+        tab.click("Scenarios")
+      }
+      :undo => tab.press_in(css("#dot"), "ctrl+z")
+      :heard_save | :unheard_save => {
+        var theirs = saved_desk(tab)
+        theirs.race.piles[0].counted[0] += 100
+        theirs.race.is_confirmed = not theirs.race.is_confirmed
+        tab.store(:unsent, "desk", json.encode(theirs), is_heard: step == :heard_save)
+      }
+    }
+
+    // A tab can't know of an unheard save until it's next used.
+    if step == :fill_or_free { continue }
+    if is_unsaved and (is_behind or step == :heard_save) and step != :unheard_save { losses += 1 }
+    is_behind = step == :unheard_save
+    if is_behind { continue }
+
+    race = saved_desk(tab).race
+    expect counted(tab)[0] == race.piles[0].counted[0] and badge(tab) == status(race).label
+    expect tab.count(css("[data-kind]"), showing: "unsaved changes were dropped") == losses
+
+    is_unsaved = not shows_what_is_saved(tab)
+    expect tab.has_text(css("body"), "couldn't be saved") == is_unsaved
+    if step == :heard_save or (step == :slide and not is_full) { expect not is_unsaved }
+
+    // Dismissing a notice mustn't hide that there's something unsaved.
+    if losses == 0 and tab.count("Dismiss") == 1 { tab.click("Dismiss") }
+    expect tab.has_text(css("body"), "couldn't be saved") == is_unsaved
+  }
 }
