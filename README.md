@@ -24,6 +24,8 @@ It opens on an invented race. A *pile* is one type of ballot in one district.
 
 Your work is kept in the browser, even if that crashes. Undo goes back 200 steps, until you reload or another tab makes a change.
 
+If a save fails, as when the browser's storage is full, the tab warns for as long as it has unsaved changes, and each new change tries again. If another tab saves meanwhile, the saved race wins: this tab shows it, says that its own changes were dropped, and saves as usual from then on. If it can't read that race, it shows only that it's out of date, until it's reloaded. If the storage has been emptied instead, it saves the race that it has.
+
 ## Typing a turnout
 
 *Ballots in this scenario* shows the picked pile's projected ballots, and is disabled when the Turnout slider is. Enter, or leaving the field, takes a changed number as one step for Undo.

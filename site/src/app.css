@@ -18,6 +18,9 @@ main { padding-block: 1.25rem 4rem }
 main, .screen { display: grid; grid-template-columns: minmax(0, 1fr); gap: 1.25rem }
 .pair { display: grid; grid-template-columns: repeat(auto-fit, minmax(min(29rem, 100%), 1fr)); gap: 1.25rem }
 
+/* It's always in view, and at the foot so that it moves nothing under a drag. */
+#unsaved { position: sticky; bottom: 0; z-index: 10; border-radius: 0 }
+
 @media (width < 46rem) {
   .masthead { column-gap: 0; padding-top: 0.4rem }
   .screens { order: 1; width: 100% }

@@ -18,11 +18,13 @@ import ./state
 import ./where_table { WhereTable }
 
 // Only the count's screen, the Race menu, and Undo and Redo can change the count. Every other
-// handler has to save through one of the first three here, which are proved to leave it alone.
+// handler has to save through one of the first three here, which are proved to leave it alone. The
+// fourth only takes up the desk that another tab has saved.
 claim never uses Storage.set except [
   state.store_scenarios,
   state.confirm_call,
   state.withdraw_call,
+  state.give_way_to,
   Count,
   RaceMenu,
   UndoButtons,
@@ -36,6 +38,7 @@ claim never uses Storage.set except [
   state.change_race,
   state.open_desk,
   state.restore,
+  state.give_way_to,
   state.withdraw_call,
 ]
 
@@ -59,6 +62,18 @@ const commands = [
 var screen = Screen.scenarios
 
 view Page() {
+  if state.is_out_of_date {
+    <main>
+      <p class="alert danger" role="alert">
+        "This tab is out of date, and can't read the race that another tab has saved. Reload it."
+      </p>
+    </main>
+  } else {
+    <OpenDesk/>
+  }
+}
+
+view OpenDesk() {
   var listener = shortcuts.Listener()
 
   fn press(key: KeyEvent) {
@@ -102,6 +117,11 @@ view Page() {
         </div>
       </tabs.Panel>
     </main>
+    if state.has_unsaved_changes {
+      <p id="unsaved" class="alert danger" role="alert">
+        "Your changes couldn't be saved on this device, and will be lost if you reload or another tab saves. Each new change tries again, and the Race menu can download them."
+      </p>
+    }
     <dialog.ConfirmDialog/>
     <toasts.ToastList/>
     <tooltips.Tooltips/>

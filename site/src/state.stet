@@ -21,17 +21,30 @@ import ./standing { contest }
 // may yet be canceled.
 data Gesture { start: Scenario, first_move: Move }
 
+const desk_key = "desk"
+
 // Earlier versions of the page saved here. It stands in until the first save in `store`.
-live earlier_store = storage.slot("desk", sample.desk(), from_text: read_stored_desk)
+live earlier_store = storage.slot(desk_key, sample.desk(), from_text: read_stored_desk)
 
 // Only the `:unsent` area keeps its latest saves when the browser crashes.
 live store = storage.slot(
-  "desk",
+  desk_key,
   @earlier_store.value,
   from_text: read_stored_desk,
   area: :unsent,
+  shows_notice: false,
   on.outside_change: on_change_in_another_tab(),
 )
+
+// A slot that has unsaved changes ignores other tabs, and won't save over them either. So this tab
+// listens too, and keeps the text that was stored when it last caught up.
+live other_tabs = storage.watch(desk_key, on.outside_change: catch_up())
+var known_text: Text? = none
+
+pub live has_unsaved_changes = @store.has_failed
+
+// Whether another tab has saved a desk that this one can't take up. Only a reload ends that.
+pub var is_out_of_date = false
 
 var history = undo.History<Desk>.new(max_steps: 200)
 var gesture: Gesture? = none
@@ -226,7 +239,26 @@ fn restore(desk: Desk) {
 
 // A tab hears of another's save a moment late. A step that began from the desk before that save
 // would take it back, either at once or when it's undone.
-fn catch_up() { @store.read_again() }
+fn catch_up() {
+  text = Storage.get(:unsent, desk_key)
+  if @has_unsaved_changes and text != @known_text and not @is_out_of_date { give_way_to(text) }
+  @known_text = text
+  @store.read_again()
+}
+
+// Another tab has saved `text` while this one had unsaved changes, and the saved race wins. If the
+// storage has only been emptied, there's none to give way to.
+fn give_way_to(text: Text?) {
+  theirs = read_stored_desk(text else return @store.set(@store.value))
+  on_change_in_another_tab()
+  @is_out_of_date = theirs is none
+  @store.set(theirs else return)
+  toasts.show(
+    "Another tab has saved the race, so this tab's unsaved changes were dropped.",
+    kind: :warning,
+    duration: 0s,
+  )
+}
 
 // An undo would erase what the other tab has done.
 fn on_change_in_another_tab() {

@@ -1,6 +1,6 @@
 // What a tab does when the browser's storage won't take its changes.
 import json
-import test_tabs { BrowserTab, css, open_tab }
+import test_tabs { BrowserTab, css, open_tab, role }
 import ./call { status }
 import ./fixtures { confirmed, one_pile }
 import ./pages { badge, counted, finishes, open_race, save_as, saved_desk, submit_batch }
@@ -30,6 +30,30 @@ test "a tab that couldn't save takes the race that another saves, and goes on fr
   for tab in [first, second] { expect tab.is_visible("Ames leads Bell by 800 votes") }
   first.reload()
   expect first.is_visible("Ames leads Bell by 800 votes")
+}
+
+test "a tab that can't read what another has saved is out of date, and offers no call or control" {
+  tab = open_race(confirmed(one_pile([5000, 4000], 500, 900)))
+  tab.set_storage_full(true)
+  save_as(tab, "Steady")
+  tab.set_storage_full(false)
+  tab.store(:unsent, "desk", "from a later version")
+  tab.press("ctrl+z")
+  expect tab.has_text(role(:alert), "This tab is out of date")
+  expect not tab.screen().lower_ascii().contains("unreachable")
+  expect tab.count(css("button, input")) == 0
+  expect tab.stored(:unsent, "desk") == "from a later version"
+}
+
+test "emptying the storage to make room saves a tab's changes" {
+  tab = open_race(one_pile([5000, 4000], 500, 900))
+  tab.set_storage_full(true)
+  save_as(tab, "Steady")
+  tab.set_storage_full(false)
+  tab.store(:unsent, "desk", none)
+  expect not tab.has_text(css("body"), "couldn't be saved")
+  tab.reload()
+  expect counted(tab) == [5000, 4000] and tab.is_visible("Open Steady")
 }
 
 // The last two are another tab's saves, each of which makes or ends the call.
