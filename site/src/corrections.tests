@@ -1,0 +1,41 @@
+// What a count that's corrected downward does to its pile's estimate.
+import test_tabs { BrowserTab, css }
+import ./fixtures { one_pile }
+import ./pages { badge, drop_lines, fill, open_count, pile_rows, submit_batch }
+
+with test_tabs
+
+// The batch should have been 500 and 500. It leaves 10,000 and 3,500, with 0 to 500 left.
+fn edit_after_a_mistyped_batch(entries: [(Str, Str)]) -> BrowserTab {
+  tab = open_count(one_pile([5000, 3000], 3000, 6000))
+  submit_batch(tab, 5000, 500)
+  tab.click("Edit Port · Mail")
+  fill(tab, entries)
+  tab
+}
+
+fn effect(tab: BrowserTab) -> List<Text> { tab.texts(css("#pile-effect")) }
+
+test "mending a mistyped batch gives its votes back to the highest estimate, as one step" {
+  tab = edit_after_a_mistyped_batch([("Ames", "5,500")])
+  shown = effect(tab)
+  tab.click("Save pile")
+  expect pile_rows(tab) == ["Port · Mail City 5,500 3,500 0 5,000"] and badge(tab) == "Not settled"
+  expect shown == ["The count falls by 4,500 votes, so the highest estimate will be 5,000."]
+  expect drop_lines(tab).size == 1 and drop_lines(tab)[0].starts_with("Drop 1: 5,500 votes")
+
+  tab.click("Undo")
+  expect pile_rows(tab) == ["Port · Mail City 10,000 3,500 0 500"]
+}
+
+test "a highest estimate that's changed is taken as entered, and only a net fall raises one" {
+  (label, typed, ames, row) = each(
+    ("Highest estimate", "800", "5,500", "5,500 3,500 0 800"),
+    ("Bell", "8,000", "5,500", "5,500 8,000 0 500"),
+    ("Bell", "3,500", "10,200", "10,200 3,500 0 500"),
+  )
+  tab = edit_after_a_mistyped_batch([("Ames", ames), (label, typed)])
+  expect effect(tab).is_empty()
+  tab.click("Save pile")
+  expect pile_rows(tab) == ["Port · Mail City {row}"]
+}
