@@ -1,7 +1,9 @@
 // What a count that's corrected downward does to its pile's estimate.
 import test_tabs { BrowserTab, css }
 import ./fixtures { one_pile }
-import ./pages { badge, drop_lines, fill, open_count, pile_rows, submit_batch }
+import ./pages {
+  badge, drop_lines, fill, open_count, paste_returns, pile_rows, saved_desk, submit_batch,
+}
 
 with test_tabs
 
@@ -38,4 +40,28 @@ test "a highest estimate that's changed is taken as entered, and only a net fall
   expect effect(tab).is_empty()
   tab.click("Save pile")
   expect pile_rows(tab) == ["Port · Mail City {row}"]
+}
+
+// Each way to correct a count without touching its highest estimate.
+type Route = by_table | edit_votes | edit_votes_and_lowest | edit_votes_and_name
+
+test "however a count falls, its votes plus its highest estimate stay as they were" {
+  (ames, bell) = each((4999, 3000), (5000, 0), (0, 0), (4000, 3999), (6000, 1000))
+  route = Route.all[each(0..Route.all.size)]
+  tab = open_count(one_pile([5000, 3000], 300, 600))
+  if route == :by_table {
+    paste_returns(tab, ["District,Type,Ames,Bell", "Port,Mail,{ames},{bell}"])
+    tab.click("Accept corrections")
+    tab.click("Apply")
+  } else {
+    tab.click("Edit Port · Mail")
+    if route == :edit_votes_and_name { tab.type("District", "Quay") }
+    if route == :edit_votes_and_lowest { tab.type("Lowest estimate", "601") }
+    fill(tab, [("Ames", "{ames}"), ("Bell", "{bell}")])
+    tab.click("Save pile")
+  }
+
+  pile = saved_desk(tab).race.piles[0]
+  expect pile.counted == [ames, bell] and ames + bell + pile.remaining.high == 8600
+  expect pile.remaining.low == if route == :edit_votes_and_lowest { 601 } else { 300 }
 }
