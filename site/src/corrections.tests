@@ -42,6 +42,19 @@ test "a highest estimate that's changed is taken as entered, and only a net fall
   expect pile_rows(tab) == ["Port · Mail City {row}"]
 }
 
+test "a fall can take the highest estimate to 999,999,999, and no further" {
+  tab = open_count(one_pile([5000, 3000], 0, 999_999_000))
+  tab.click("Edit Port · Mail")
+  tab.type("Ames", "4000")
+  tab.click("Save pile")
+  expect tab.has_text(css("form .alert"), "highest estimate past 999,999,999")
+  expect effect(tab).is_empty() and saved_desk(tab).race.piles[0].counted == [5000, 3000]
+
+  tab.type("Ames", "4001")
+  tab.click("Save pile")
+  expect pile_rows(tab) == ["Port · Mail City 4,001 3,000 0 999,999,999"]
+}
+
 // Each way to correct a count without touching its highest estimate.
 type Route = by_table | edit_votes | edit_votes_and_lowest | edit_votes_and_name
 

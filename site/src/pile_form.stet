@@ -3,10 +3,13 @@ import text_search
 import unicode
 import widgets/combobox
 import widgets/dialog
-import ./entry { is_same_name }
+import ./entry { highest_after_edit, is_same_name }
+import ./figures { vote_count }
 import ./number_field { CountField }
 import ./race { Area, Estimate, Kind, Pile, Votes, max_district_size }
 import ./state
+
+const too_large_a_fall = "That fall would take the highest estimate past 999,999,999. Enter a new one."
 
 pub view PileForm(original: Pile?, on.close) {
   var shown = state.race
@@ -29,8 +32,9 @@ pub view PileForm(original: Pile?, on.close) {
   }
 
   fn submit() {
-    (some(fewest), some(most)) = (@low, @high)
+    (some(fewest), some(entered)) = (@low, @high)
       else return refuse("Enter both estimates. If nothing is left to count, enter 0.")
+    most = highest_for(entered) else return refuse(too_large_a_fall)
     if fewest > most {
       return refuse("The lowest estimate can't be above the highest.")
     }
@@ -56,6 +60,10 @@ pub view PileForm(original: Pile?, on.close) {
 
     state.put_pile(@shown, original, pile) catch refusal { return refuse(refusal.reason) }
     on.close()
+  }
+
+  fn highest_for(entered: Votes) -> Votes? {
+    highest_after_edit(original else return entered, blanks_as_zero(@counted), entered)
   }
 
   fn refuse(reason: Str) { @problem = reason }
@@ -103,6 +111,11 @@ pub view PileForm(original: Pile?, on.close) {
         <CountField id="lowest" label="Lowest estimate" count={edit @low}/>
         <CountField id="highest" label="Highest estimate" count={edit @high}/>
       </fieldset>
+      if @high is some(entered) and highest_for(entered) is some(most) and most > entered {
+        <p id="pile-effect">
+          "The count falls by {vote_count(most - entered)}, so the highest estimate will be {most.with_commas()}."
+        </p>
+      }
       if @problem is some(reason) { <p class="alert danger" role="alert">{reason}</p> }
       <footer>
         if original is some(pile) {
