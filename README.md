@@ -26,6 +26,12 @@ Your work is kept in the browser, even if that crashes. Undo goes back 200 steps
 
 If a save fails, as when the browser's storage is full, the tab warns for as long as it has unsaved changes, and each new change tries again. If another tab saves meanwhile, the saved race wins: this tab shows it, says that its own changes were dropped, and saves as usual from then on. If it can't read that race, it shows only that it's out of date, until it's reloaded. If the storage has been emptied instead, it saves the race that it has.
 
+## Names
+
+In a table's cells and headings, and in districts' and candidates' names in the forms, any run of spaces counts as one ordinary space, no-break ones included. Case is ignored, and so is whether an accent was typed as a character of its own. Other look-alike names are distinct, such as those with another kind of hyphen or apostrophe, or a letter from another alphabet.
+
+An older race or file may have one pile, or one candidate's name, under two spacings. It opens with every vote, and both piles take batches and edits. A row or a heading that could mean either is a problem, until one is renamed or removed. Until then, that district's piles also keep their spellings.
+
 ## Correcting a count
 
 A net fall under *Edit* raises the pile's highest estimate by as much, as a table's correction does, since those votes may be counted again. The form shows the new figure before it's saved, and refuses one past 999,999,999. A highest estimate that's changed to another number in the same edit is taken as entered. A net rise leaves the estimates alone, and so does removing a candidate.

@@ -1,20 +1,19 @@
 // Reads a desk from a file or from the browser's storage. Either may have been edited by hand.
 import json
 import ./desk { Desk }
-import ./entry { is_same_name }
 import ./lineup { Entrant, problem_with }
+import ./names { is_same_in_a_file }
 import ./race { Pile, Race }
 import ./scenario { Scenario }
 
-// A file has to keep the rules that the forms do.
+// A file has to keep the rules that the forms do, except about spacing.
 pub fn read_desk(text: Str) -> Desk? {
   claim if result is some(desk) { desk.race.has_distinct_ids() }
 
   desk = try read_stored_desk(text)
   (race, piles) = (desk.race, desk.race.piles)
-  if problem_with(race.title, race.candidates.map(name => Entrant { name })) is not none {
-    return none
-  }
+  lineup = race.candidates.map(name => Entrant { name })
+  if problem_with(race.title, lineup, is_same: is_same_in_a_file) is not none { return none }
 
   if piles.any(pile => pile.district.is_blank() or piles.any(other => clash(pile, other))) {
     return none
@@ -44,7 +43,7 @@ pub fn read_stored_desk(text: Str) -> Desk? {
 // A district has one spelling, one area, and one pile of each type.
 fn clash(pile: Pile, other: Pile) -> Bool {
   pile.id != other.id
-    and is_same_name(pile.district, other.district)
+    and is_same_in_a_file(pile.district, other.district)
     and (pile.district != other.district or pile.area != other.area or pile.kind == other.kind)
 }
 

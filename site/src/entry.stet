@@ -1,6 +1,6 @@
 // The rules for entering the count.
-import unicode
 import ./call { status }
+import ./names { is_same_name }
 import ./race { Estimate, Pile, Race, Votes, max_votes }
 
 pub table Refusal          | reason: Str {
@@ -90,17 +90,20 @@ pub fn with_batch_counted(race: Race, seen: Pile, batch: [Int]) -> Race {
   }
 
   claim if succeeds {
-    every i, other in race.piles { other == seen or is_same_count(result.piles[i], other) }
+    every i, other in race.piles { other == seen or result.piles[i] == other }
   }
+
+  claim if succeeds and race.has_distinct_ids() { result.has_distinct_ids() }
 
   // A batch leaves a race confirmed just when it was called.
   claim if succeeds { result.is_confirmed == (status(race) == :called) }
 
-  if not race.piles.has(seen) { fail Refusal.changed_elsewhere }
+  position = race.piles.find(seen) else fail Refusal.changed_elsewhere
+  var piles = copy race.piles
+  piles[position] = with_batch(seen, batch)
 
   // A file may be confirmed and yet have too small a lead, and that mustn't turn into a call.
-  is_confirmed = status(race) == :called
-  Race { ..with_pile(race, copy seen, with_batch(seen, batch)), is_confirmed }
+  Race { ..copy race, piles, is_confirmed: status(race) == :called }
 }
 
 // Puts `pile` in place of `seen`, which is how it stood when the analyst began to edit it. Without
@@ -144,20 +147,36 @@ pub fn with_pile(race: Race, seen: Pile?, pile: Pile) -> Race {
 
   if pile.counted.size != race.candidates.size { fail Refusal.changed_elsewhere }
 
+  // Until the district is respelled below, the pile has a spelling that the race already knows.
+  stays = seen is some(original) and is_same_place(original, pile)
+  neighbor = if stays {
+    seen
+  } else {
+    race.piles.first_where(other => share_a_district(other, pile))
+  }
+
+  district = neighbor?.district else pile.district
+
   var piles = copy race.piles
   if seen is some(original) {
     position = piles.find(original) else fail Refusal.changed_elsewhere
-    piles[position] = Pile { ..pile, id: original.id }
+    piles[position] = Pile { ..pile, id: original.id, district }
   } else {
-    piles.push(Pile { ..pile, id: unused_id(piles) })
+    piles.push(Pile { ..pile, id: unused_id(piles), district })
   }
 
-  if piles.count(other => share_a_district(other, pile) and other.kind == pile.kind) > 1 {
+  if not stays and race.piles.any(other => is_same_place(other, pile)) {
     fail Refusal.duplicate_pile
   }
 
+  // A race from an earlier version may have a pile twice, with only the spellings to tell the two
+  // apart. It couldn't be read again without those.
+  kinds = piles.filter(other => share_a_district(other, pile)).map(other => other.kind)
+  has_a_pile_twice = Set.of(kinds).size < kinds.size
   for edit other in piles {
-    if share_a_district(other, pile) { (other.district, other.area) = (pile.district, pile.area) }
+    if not share_a_district(other, pile) { continue }
+    other.area = pile.area
+    if not has_a_pile_twice { other.district = pile.district }
   }
 
   has_same_figures = seen?.counted == pile.counted and seen?.remaining == pile.remaining
@@ -172,10 +191,10 @@ pub fn unused_id(piles: [Pile]) -> Size {
   id
 }
 
-fn share_a_district(first: Pile, second: Pile) -> Bool {
-  is_same_name(first.district, second.district)
+fn is_same_place(first: Pile, second: Pile) -> Bool {
+  first.kind == second.kind and share_a_district(first, second)
 }
 
-pub fn is_same_name(first: Str, second: Str) -> Bool {
-  unicode.name_key(first) == unicode.name_key(second)
+fn share_a_district(first: Pile, second: Pile) -> Bool {
+  is_same_name(first.district, second.district)
 }

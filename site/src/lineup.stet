@@ -1,6 +1,6 @@
 // Renames, adds and removes candidates, keeping each one's votes and shares with them.
 import ./desk { Desk, Saved }
-import ./entry { is_same_name }
+import ./names { is_same_name }
 import ./race { Candidate, Pile, Race }
 import ./scenario { Scenario, Typed }
 import ./shares { Shares }
@@ -8,11 +8,15 @@ import ./shares { Shares }
 // `was` is the candidate's position in the old lineup, or none for a newcomer.
 pub data Entrant { name: Text = "", was: Candidate? = none }
 
-pub fn problem_with(title: Str, lineup: [Entrant]) -> Text? {
+pub fn problem_with(
+  title: Str,
+  lineup: [Entrant],
+  is_same: fn(Str, Str) -> Bool = is_same_name,
+) -> Text? {
   if title.is_empty() { return "Give the race a title." }
   for entrant in lineup {
     if entrant.name.is_empty() { return "Give every candidate a name." }
-    if lineup.count(other => is_same_name(other.name, entrant.name)) > 1 {
+    if lineup.count(other => is_same(other.name, entrant.name)) > 1 {
       return "Two candidates are named {entrant.name}."
     }
   }

@@ -1,15 +1,16 @@
 // Adds a pile, or corrects or removes one.
 import text_search
-import unicode
 import widgets/combobox
 import widgets/dialog
-import ./entry { highest_after_edit, is_same_name }
+import ./entry { highest_after_edit }
 import ./figures { vote_count }
+import ./names { is_same_name, single_spaced }
 import ./number_field { CountField }
 import ./race { Area, Estimate, Kind, Pile, Votes, max_district_size }
 import ./state
 
-const too_large_a_fall = "That fall would take the highest estimate past 999,999,999. Enter a new one."
+const too_large_a_fall =
+  "That fall would take the highest estimate past 999,999,999. Enter a new one."
 
 pub view PileForm(original: Pile?, on.close) {
   var shown = state.race
@@ -23,7 +24,8 @@ pub view PileForm(original: Pile?, on.close) {
   var problem: Text? = none
 
   live neighbor = state.race.piles.first_where(pile => is_same_name(pile.district, @district))
-  live suggestions = state.race.districts().filter(name => text_search.contains(name, @district))
+  live suggestions = state.race.districts()
+    .filter(name => text_search.contains(single_spaced(name), single_spaced(@district)))
 
   // A name may match a district's only on its way to a longer one, so the area can go back.
   fn set_district(name: Str) {
@@ -43,7 +45,7 @@ pub view PileForm(original: Pile?, on.close) {
     name: Text = if original is none and @neighbor is some(known) {
       known.district
     } else {
-      unicode.trim(@district)
+      single_spaced(@district)
     }
 
     if name.is_empty() { return refuse("Give the district a name.") }

@@ -4,6 +4,7 @@ import unicode
 import widgets/dialog
 import ./desk { Desk }
 import ./lineup { Entrant, problem_with }
+import ./names { single_spaced }
 import ./race { Race, max_candidates }
 import ./state
 
@@ -16,7 +17,7 @@ pub view RaceForm(original: Race?, on.started, on.close) {
 
   fn submit() {
     name = unicode.trim(@title)
-    trimmed = @entrants.map(entrant => Entrant { ..entrant, name: unicode.trim(entrant.name) })
+    trimmed = @entrants.map(entrant => Entrant { ..entrant, name: single_spaced(entrant.name) })
     @problem = problem_with(name, trimmed)
     if @problem is not none { return }
 

@@ -1,5 +1,5 @@
 // Finds the pile that each row of a pasted table is for.
-import unicode
+import ./names { name_key }
 import ./race { Area, Kind, Pile, Race, max_district_size }
 import ./returns_table { Addition, Problem, Table, Update }
 import ./returns_text { Row, read_rows }
@@ -11,12 +11,12 @@ pub fn read_table(text: Str, race: Race) -> Table {
   var problems = List<Problem>()
   rows = read_rows(text, race.candidates, edit problems)
   districts = districts_of(race, rows)
-  places = race.piles.map(pile => (unicode.name_key(pile.district), pile.kind))
+  places = race.piles.map(pile => (name_key(pile.district), pile.kind))
 
   var updates = List<Update>(), additions = List<Addition>()
   var first_lines = Map<(Text, Kind), Size>()
   for row in rows {
-    (line, district_key) = (row.line, unicode.name_key(row.district else continue))
+    (line, district_key) = (row.line, name_key(row.district else continue))
     district = districts.get(district_key) else panic("every row's district is listed")
     district.check(row, edit problems)
 
@@ -51,13 +51,13 @@ fn districts_of(race: Race, rows: [Row]) -> Map<Text, District> {
   var districts = Map<Text, District>()
   for pile in race.piles {
     known = District { name: pile.district, area: pile.area, is_new: false }
-    _ = districts.get_or_insert(unicode.name_key(pile.district), known)
+    _ = districts.get_or_insert(name_key(pile.district), known)
   }
 
   for row in rows {
     name = row.district else continue
     edit district =
-      districts.get_or_insert(unicode.name_key(name), District { name, area: none, is_new: true })
+      districts.get_or_insert(name_key(name), District { name, area: none, is_new: true })
     if district.area is none { district.area = row.area }
   }
 

@@ -1,7 +1,7 @@
 // Reads the rows of a pasted table. It goes on past a problem, so that they can all be listed.
 import csv
 import unicode
-import ./entry { is_same_name }
+import ./names { is_same_name, single_spaced }
 import ./number_field { read_votes }
 import ./race { Area, Candidate, Estimate, Kind, Votes }
 import ./returns_table { Problem }
@@ -60,12 +60,19 @@ fn split(
   separator: csv.Separator,
   edit problems: List<Problem>,
 ) -> List<Text>? {
-  rows = csv.rows(csv.repair(line, separator, leniency: leniency), separator) catch _ {
+  // Only ordinary spaces are skipped around a cell's quotes.
+  plain = if separator == '\t' {
+    line.split('\t').list().map(part => single_spaced(part)).join("\t")
+  } else {
+    single_spaced(line)
+  }
+
+  rows = csv.rows(csv.repair(plain, separator, leniency: leniency), separator) catch _ {
     problems.push(Problem(number, "A double quote is out of place, or isn't closed."))
     return none
   }
 
-  rows.flat_map(cells => cells.map(cell => "{unicode.trim(cell)}"))
+  rows.flat_map(cells => cells.map(cell => single_spaced(cell)))
 }
 
 // Returns each column with its place in the line. A candidate may be named "Type" or "Area", so a
@@ -77,7 +84,15 @@ fn find_columns(
   edit problems: List<Problem>,
 ) -> List<(Column, Size)> {
   var required: List<(Column, Text)> = [(:district, "District"), (:kind, "Type")]
-  for candidate, name in candidates { required.push((:votes(candidate), name)) }
+  for candidate, name in candidates {
+    required.push((:votes(candidate), name))
+
+    // A race from an earlier version may have two, and a heading could then mean either.
+    if candidates[..candidate].any(earlier => is_same_name(earlier, name)) {
+      problems.push(Problem(line, "The race has two candidates named {name}. Rename one of them."))
+    }
+  }
+
   optional: List<(Column, Text)> = [(:area, "Area"), (:lowest, "Lowest"), (:highest, "Highest")]
   known = copy required + optional
 

@@ -6,7 +6,7 @@ import ./desk_file { read_desk }
 import ./entry { with_batch_counted, with_pile }
 import ./fixtures { two_piles }
 import ./lineup { Entrant, problem_with }
-import ./pages { choose, fill, open_count, paste_returns, pile_rows }
+import ./pages { choose, fill, open_count, paste_returns, pile_rows, saved_desk }
 import ./race { Area, Kind, Pile, Race }
 import ./returns_match { read_table }
 
@@ -63,6 +63,25 @@ test "a file with both spellings opens, and takes no row for them until one goes
   paste_returns(tab, [headings, tarn_row.replace("7000", "7100")])
   tab.click("Apply")
   expect pile_rows(tab).size == 2 and has_lead(tab, "3,100")
+}
+
+test "the forms keep a name with single spaces" with test_tabs {
+  tab = open_count(tarn_race())
+  tab.click("Edit Port · Mail")
+  tab.type("District", "Port \u{a0}Ansel")
+  tab.click("Save pile")
+  choose(tab, "Title and candidates…")
+  tab.type("Candidate 1", "Van\u{a0}Ames")
+  tab.click("Save race")
+  race = saved_desk(tab).race
+  expect race.piles[1].district == "Port Ansel" and race.candidates[0] == "Van Ames"
+}
+
+test "a heading that could mean either of two candidates is a problem" {
+  race = Race { ..two_piles(), candidates: ["Van Dam", "Van  Dam"] }
+  pasted = read_table("District,Type,Van  Dam,Van Dam\nPort,Mail,3000,2000", race)
+  expect pasted.problems.map(problem => (Int(problem.line), problem.reason))
+    == [(1, "The race has two candidates named Van  Dam. Rename one of them.")]
 }
 
 table Space | text: Str {
