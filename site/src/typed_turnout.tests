@@ -3,7 +3,9 @@ import json
 import test_tabs { BrowserTab, css, open_blank_tab, open_tab }
 import ./desk { Desk }
 import ./fixtures { one_pile, two_piles }
-import ./pages { choose, counted, finishes, open_race, save_as, save_unheard, submit_batch }
+import ./pages {
+  choose, counted, finishes, open_race, paste_returns, save_as, save_unheard, submit_batch,
+}
 
 with test_tabs
 
@@ -210,4 +212,50 @@ test "a batch comes off a typed number, in a saved scenario too" {
   tab.click("Scenarios")
   expect turnout(tab) == ("7,333", "58") and finishes(tab) == [13_733, 11_600]
   expect tab.texts(css("#presenter li dd")) == ["13,733", "11,600"]
+}
+
+fn correct_port_downward(tab: BrowserTab, by_table: Bool) {
+  tab.click("The count")
+  if by_table {
+    paste_returns(tab, ["District,Type,Ames,Bell", "Port,Mail,1000,3000"])
+    tab.click("Accept corrections")
+    tab.click("Apply")
+  } else {
+    tab.click("Edit Port · Mail")
+    tab.type("Ames", "1000")
+    tab.type("Bell", "3000")
+    tab.click("Save pile")
+  }
+
+  tab.click("Scenarios")
+}
+
+fn count_a_thousand(tab: BrowserTab) {
+  tab.click("The count")
+  submit_batch(tab, 400, 600)
+  tab.click("Scenarios")
+}
+
+test "a batch comes off a typed number after the count has been corrected downward" {
+  tab = open_with_8333()
+  save_as(tab, "The clerk's figure")
+  correct_port_downward(tab, each(true, false))
+  expect tab.value(field) == "8,333" and tab.texts(css(".ends span")) == ["6,000", "11,000"]
+
+  count_a_thousand(tab)
+  for _ in 0..2 {
+    expect tab.value(field) == "7,333" and finishes(tab) == [11_853, 12_480]
+    expect tab.texts(css("#presenter li dd")) == ["11,853", "12,480"]
+    tab.reload()
+  }
+}
+
+test "a fall gives back what had come off a typed number, and no more" {
+  tab = open_with_8333()
+  count_a_thousand(tab)
+  expect tab.value(field) == "7,333"
+  correct_port_downward(tab, each(true, false))
+  expect tab.value(field) == "8,333"
+  count_a_thousand(tab)
+  expect tab.value(field) == "7,333"
 }
