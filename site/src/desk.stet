@@ -1,7 +1,7 @@
 // Everything that the page keeps.
 import json { Json }
 import ./drop { Drop, drop_between }
-import ./entry { Refusal, with_batch_counted }
+import ./entry { Refusal, with_batch_counted, with_pile }
 import ./moves { Move }
 import ./race { Pile, Race, max_votes }
 import ./returns_table { Table, changes_in, problems_in, with_table }
@@ -57,6 +57,9 @@ pub fn Desk.save_scenario(edit self, name: Str) {
     none => @saved.push(saved)
   }
 }
+
+// Adds a pile, or corrects the one that was `seen`.
+pub fn Desk.put_pile(edit self, seen: Pile?, pile: Pile) { @race = with_pile(@race, seen, pile) }
 
 // Counts a batch that was entered by hand, for the pile as it was `seen`.
 pub fn Desk.add_batch(edit self, seen: Pile, batch: [Int]) {

@@ -5,7 +5,7 @@ import widgets/toasts
 import ./call
 import ./desk { Desk }
 import ./desk_file { read_stored_desk }
-import ./entry { Refusal, with_pile }
+import ./entry { Refusal }
 import ./lineup { Entrant, with_lineup }
 import ./moves { Echo, Move, resumed }
 import ./needs { overall_need }
@@ -127,7 +127,7 @@ pub fn delete_scenario(name: Str) {
 }
 
 pub fn put_pile(shown: Race, seen: Pile?, pile: Pile) {
-  change_race(shown, desk => desk.race = with_pile(desk.race, seen, pile))
+  change_race(shown, desk => desk.put_pile(seen, pile))
 }
 
 pub fn add_batch(shown: Race, seen: Pile, batch: [Int]) {
