@@ -45,10 +45,10 @@ A net fall under *Edit* raises the pile's highest estimate by as much, as a tabl
 - Once the slider, an echo or the dot moves that pile by a step or more, it goes on from the nearest step and the typed number is gone. *Reset sliders* clears it too. Moving shares and *Swing to break-even* leave it alone.
 - It's part of the scenario, so it's saved with it, in every tab and in a downloaded file, and is never rounded to a step. Older files and stored races have none.
 
-The ticket didn't say how a typed number meets the estimate or the later count. These are open to the owner's correction:
+A typed number meets the estimate and the later count in this way:
 
 - **No pile is ever projected outside its estimate,** since the badge and the sentence rely on it. To try a figure beyond it, edit the estimate first. If a revised estimate leaves a typed number outside, the pile projects the nearer end for as long as that's so. Otherwise revising it leaves the number alone.
-- **Votes that the pile gains afterwards come off the number,** in saved scenarios too, or they'd be both counted and projected. So 8,333 is 7,333 after a batch of 1,000. It never rises above what was typed, unless the lowest estimate does, and a change of candidates leaves it as it stands.
+- **Votes that the pile gains afterwards come off the number,** in saved scenarios too, or they'd be both counted and projected. So 8,333 is 7,333 after a batch of 1,000. A fall in the count gives back what had come off, and every later gain comes off again. It never rises above what was typed, unless the lowest estimate does, and a change of candidates leaves it as it stands.
 
 ## Pasting the returns
 

@@ -59,7 +59,16 @@ pub fn Desk.save_scenario(edit self, name: Str) {
 }
 
 // Adds a pile, or corrects the one that was `seen`.
-pub fn Desk.put_pile(edit self, seen: Pile?, pile: Pile) { @race = with_pile(@race, seen, pile) }
+pub fn Desk.put_pile(edit self, seen: Pile?, pile: Pile) {
+  claim if fails { identical(self, old self) }
+  claim if succeeds {
+    has_followed(old self, with_pile(old @race, seen, pile), self)
+  }
+
+  claim identical(@drops, old @drops)
+
+  @set_count(with_pile(@race, seen, pile))
+}
 
 // Counts a batch that was entered by hand, for the pile as it was `seen`.
 pub fn Desk.add_batch(edit self, seen: Pile, batch: [Int]) {
@@ -97,9 +106,20 @@ pub fn Desk.apply_table(edit self, seen: Race, pasted: Table, accepts_correction
   @count(counted)
 }
 
-// The race is `counted`, any drop in it has joined the earlier ones, and nothing else has changed.
+// The race is `counted`, and every scenario is as it was, but that its typed numbers have followed.
+spec fn has_followed(before: Desk, counted: Race, after: Desk) -> Bool {
+  identical(after.race, counted)
+    and identical(after.scenario, before.scenario.following(before.race, counted))
+    and after.saved.size == before.saved.size
+    and every i, saved in before.saved {
+      after.saved[i].name == saved.name
+        and identical(after.saved[i].scenario, saved.scenario.following(before.race, counted))
+    }
+}
+
+// Besides that, any drop in `counted` has joined the earlier ones.
 spec fn has_counted(before: Desk, counted: Race, after: Desk) -> Bool {
-  identical(after, Desk { ..before, race: counted, drops: after.drops })
+  has_followed(before, counted, after)
     and match drop_between(before.race, before.scenario, counted) {
       some(drop) => after.drops == before.drops + [drop]
       none => after.drops == before.drops
@@ -109,6 +129,13 @@ spec fn has_counted(before: Desk, counted: Race, after: Desk) -> Bool {
 // Takes the race with its latest returns, and notes the drop that their batches make.
 fn Desk.count(edit self, take counted: Race) {
   if drop_between(@race, @scenario, counted) is some(drop) { @drops.push(drop) }
+  @set_count(counted)
+}
+
+// Batches, tables and edits all come through here, so that no typed number misses a gain.
+fn Desk.set_count(edit self, take counted: Race) {
+  @scenario = @scenario.following(@race, counted)
+  for edit saved in @saved { saved.scenario = saved.scenario.following(@race, counted) }
   @race = counted
 }
 

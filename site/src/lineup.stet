@@ -100,12 +100,19 @@ fn recast(scenario: Scenario, race: Race, lineup: [Entrant]) -> Scenario {
 }
 
 // A removed candidate's votes leave the count, which mustn't hide what a pile has gained since its
-// number was typed. So that number starts again from what's left of it.
+// number was typed. So the gain is carried over, and any of it that's more than the new count comes
+// off for good, since no fall could give that back.
 fn recounted(take typed: Map<Size, Typed>, race: Race, lineup: [Entrant]) -> Map<Size, Typed> {
   for pile in race.piles {
-    ballots = (typed.get(pile.id) else continue).left_in(pile)
+    number = copy typed.get(pile.id) else continue
     counted = carried_over(pile.counted, lineup).sum()
-    if counted != pile.counted.sum() { typed[pile.id] = Typed { ballots, counted } }
+    if counted == pile.counted.sum() { continue }
+
+    start = counted - number.gained_in(pile)
+    typed[pile.id] = Typed {
+      ballots: max(0, number.ballots + min(0, start)),
+      counted: max(0, start),
+    }
   }
 
   typed

@@ -10,7 +10,7 @@ pub const full_turnout = 100
 // ballots, it still makes sense after the estimate has been revised.
 pub type Turnout = Int where 0 <= it <= full_turnout
 
-// An exact turnout: `ballots` more were expected when the pile had `counted` votes in all.
+// An exact turnout: `ballots` more are expected, less whatever the pile has above `counted` votes.
 pub data Typed { ballots: Votes, counted: Size }
 
 // The maps are keyed by a pile's id, and have only what the analyst has moved. A pile's `typed`
@@ -50,14 +50,23 @@ pub fn nearest_step(estimate: Estimate, ballots: Votes) -> Turnout {
 }
 
 // Votes that the pile has gained since were among the typed ballots, so they come off.
-pub fn Typed.left_in(self, pile: Pile) -> Votes {
-  gained = max(0, pile.counted.sum() - @counted)
-  max(0, @ballots - gained)
+pub fn Typed.gained_in(self, pile: Pile) -> Int { max(0, pile.counted.sum() - @counted) }
+
+// The typed number once its pile has gone from `before` to `after`.
+pub fn Typed.following(self, before: Pile, after: Pile) -> Typed {
+  // Every gain comes off, and a fall gives back only what had come off.
+  spec rise = after.counted.sum() - before.counted.sum()
+  claim result.ballots == @ballots and result.gained_in(after) == max(0, @gained_in(before) + rise)
+  claim if rise == 0 { result == self }
+
+  // The count may have been corrected to below `counted`, and a gain is measured from there.
+  if after.counted.sum() <= before.counted.sum() { return self }
+  Typed { ballots: @ballots, counted: min(@counted, before.counted.sum()) }
 }
 
 // The estimate may have been revised since, and no projection goes outside it.
 fn Typed.ballots_in(self, pile: Pile) -> Votes {
-  @left_in(pile).clamp(pile.remaining.low, pile.remaining.high)
+  (@ballots - @gained_in(pile)).clamp(pile.remaining.low, pile.remaining.high)
 }
 
 pub fn Scenario.is_untouched(self) -> Bool {
@@ -116,6 +125,27 @@ pub fn Scenario.shares_of(self, race: Race, pile: Pile) -> Shares {
     some(chosen) if chosen.parts.size == race.candidates.size => chosen
     else => Shares.of_votes(nearest_count(race, pile).1)
   }
+}
+
+// The scenario once the count has changed. `after` has the same piles in the same order, and then
+// any new ones.
+pub fn Scenario.following(self, before: Race, after: Race) -> Scenario {
+  require before.piles.size <= after.piles.size
+  claim identical(result, Scenario { ..self, typed: result.typed })
+  claim if before.has_distinct_ids() {
+    every at, pile in before.piles {
+      result.typed.get(pile.id)
+        == @typed.get(pile.id).map(typed => typed.following(pile, after.piles[at]))
+    }
+  }
+
+  var scenario = copy self
+  for at, pile in before.piles {
+    typed = @typed.get(pile.id) else continue
+    scenario.typed[pile.id] = typed.following(pile, after.piles[at])
+  }
+
+  scenario
 }
 
 // A pile that has gone has to be forgotten, since a later one may be given its id.
