@@ -1,7 +1,8 @@
 // A press on a control while a field still holds a number that hasn't been entered.
 import test_tabs { BrowserTab, css }
+import ./desk { Desk }
 import ./fixtures { two_piles }
-import ./pages { open_race }
+import ./pages { open_race, saved_desk }
 
 with test_tabs
 
@@ -46,4 +47,54 @@ test "a click on a share's track goes on from the percentage that was just typed
   tab.type("Bell's percentage", "70")
   click_track(tab, "Bell's share", 0.9)
   expect tab.value("Bell's percentage") == "90.0"
+}
+
+// Moves the slider with this label, or else the dot.
+fn move_control(tab: BrowserTab, slider: Str?, by_touch: Bool) {
+  if slider is some(label) {
+    if not by_touch { return click_track(tab, label, 0.9) }
+    (x, y) = point_on(tab, label, 0.9)
+    tab.finger_down(label, x, y)
+    tab.finger_up()
+  } else if by_touch {
+    tab.finger_down(css("#dot"), 12.0, 12.0)
+    tab.finger_move(css("#plot"), 300.0, 40.0)
+    tab.finger_up()
+  } else {
+    tab.point_at(css("#dot"), 12.0, 12.0)
+    tab.pointer_down()
+    tab.point_at(css("#plot"), 300.0, 40.0)
+    tab.pointer_up()
+  }
+}
+
+// The desk as it is, and after each step that Undo can take.
+fn undo_all(tab: BrowserTab) -> List<Desk> {
+  tab.focus("Scenario name")
+  var desks: List<Desk> = [saved_desk(tab)]
+  while tab.is_enabled("Undo") {
+    tab.click("Undo")
+    desks.push(saved_desk(tab))
+  }
+
+  desks
+}
+
+test "whatever is typed and whatever is then moved, it's as if Enter had come between" {
+  set_time_limit(120s)
+  (field, typed) = each((ballots, "6333"), ("Bell's percentage", "5"))
+  slider = each(some("Turnout"), some("Bell's share"), some("Ames's share"), none)
+  by_touch = each(false, true)
+
+  tab = open_race(two_piles())
+  tab.click("Every pile")
+  var outcomes = List<List<Desk>>()
+  for has_enter in [true, false] {
+    tab.type(field, typed)
+    if has_enter { tab.press("enter") }
+    move_control(tab, slider, by_touch)
+    outcomes.push(undo_all(tab))
+  }
+
+  expect outcomes[0].size > 1 and outcomes[1] == outcomes[0]
 }
