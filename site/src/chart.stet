@@ -2,6 +2,7 @@
 // SVG. The words and the dots are laid over them, so that they keep their size on a phone.
 import ./figures { signed }
 import ./frame { Frame, margin, ticks }
+import ./number_field { finish_typing }
 import ./projection { Outlook, project }
 import ./scenario { Scenario }
 import ./state
@@ -10,8 +11,9 @@ import ./state
 const key_swing = 10
 const key_turnout = 5
 
-// The frame is held still during a drag, or it would slide away under the pointer.
-data Drag { pointer: Int, frame: Frame }
+// The frame is held still during a drag, or it would slide away under the pointer. It's none until
+// the first move, since the press may have entered a typed number, which is no part of the drag.
+data Drag { pointer: Int, frame: Frame? = none }
 
 pub view Chart() {
   var drag: Drag? = none
@@ -22,12 +24,17 @@ pub view Chart() {
 
   fn grab(pointer: PointerEvent) {
     if pointer.button != 0 { return }
-    state.end_gesture()
-    @drag = Drag { pointer: pointer.id, frame: @frame }
+    finish_typing("dot")
+    @drag = Drag { pointer: pointer.id }
   }
 
   fn drag_to(pointer: PointerEvent) {
     if @drag?.pointer != pointer.id { return }
+    if @drag?.frame is none {
+      state.end_gesture()
+      @drag = Drag { pointer: pointer.id, frame: @frame }
+    }
+
     ballots = @frame.ballots_at(pointer.x / pointer.width)
     state.slide(:aim(state.chase, ballots, @frame.points_at(pointer.y / pointer.height)))
   }
@@ -38,7 +45,7 @@ pub view Chart() {
   }
 
   fn cancel() {
-    if @drag is not none { state.cancel_gesture() }
+    if @drag?.frame is not none { state.cancel_gesture() }
     @drag = none
   }
 

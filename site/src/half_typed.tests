@@ -49,6 +49,16 @@ test "a click on a share's track goes on from the percentage that was just typed
   expect tab.value("Bell's percentage") == "90.0"
 }
 
+test "Escape on the dot doesn't take back the number that was typed before it was pressed" {
+  tab = open_race(two_piles())
+  tab.type(ballots, "8333")
+  tab.point_at(css("#dot"), 12.0, 12.0)
+  tab.pointer_down()
+  if each(false, true) { tab.point_at(css("#plot"), 300.0, 40.0) }
+  tab.press("escape")
+  expect tab.value(ballots) == "8,333"
+}
+
 // Moves the slider with this label, or else the dot.
 fn move_control(tab: BrowserTab, slider: Str?, by_touch: Bool) {
   if slider is some(label) {

@@ -3,7 +3,7 @@ import widgets/toasts
 import ./figures { ballots_within, extent, percent, tenths }
 import ./moves { Echo }
 import ./needs { share_needed_alone }
-import ./number_field { read_percentage, read_votes }
+import ./number_field { finish_typing, read_percentage, read_votes }
 import ./projection { Projection }
 import ./race { Candidate, Pile }
 import ./scenario { Basis, Turnout, full_turnout, nearest_count }
@@ -72,6 +72,7 @@ view TurnoutSlider(pile: Pile, ballots: Int) {
         disabled={pile.remaining.low == pile.remaining.high}
         style.--filled="{@turnout}%"
         value={@turnout}
+        on.pointerdown={finish_typing("turnout")}
         on.input={set_turnout(value)}
       />
       <div class="ends">
@@ -141,6 +142,7 @@ view ShareSlider(pile: Pile, projection: Projection, candidate: Candidate, mark:
     <strong>{@name}</strong>
     <div class="track">
       <input
+        id="share-{candidate}"
         type="range"
         min="0"
         max={whole}
@@ -149,6 +151,7 @@ view ShareSlider(pile: Pile, projection: Projection, candidate: Candidate, mark:
         disabled={pile.remaining.high == 0}
         style.--filled="{extent(@share, whole)}%"
         value={@share}
+        on.pointerdown={finish_typing("share-{candidate}")}
         on.input={set_share(value)}
       />
       if mark is some(needed) {

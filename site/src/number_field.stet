@@ -42,6 +42,12 @@ pub view CountField(id: HtmlName, label: Str, edit count: Votes?, placeholder: S
   </div>
 }
 
+// Call this as the control with this id is pressed, so that a typed number is taken first. A mouse
+// would move a slider before it left the field, and a finger wouldn't leave the field at all.
+pub fn finish_typing(id: Str) {
+  if not Window.find("[inputmode]:focus", "").is_empty() { Window.focus(id) }
+}
+
 // Reads a table's cell as a CountField reads what's typed in English. Stet doesn't offer that
 // reader by itself, so a test compares the two.
 pub fn read_votes(cell: Str) -> Votes? {
