@@ -128,12 +128,16 @@ spec fn has_counted(before: Desk, counted: Race, after: Desk) -> Bool {
 
 // Takes the race with its latest returns, and notes the drop that their batches make.
 fn Desk.count(edit self, take counted: Race) {
+  claim has_counted(old self, old counted, self)
+
   if drop_between(@race, @scenario, counted) is some(drop) { @drops.push(drop) }
   @set_count(counted)
 }
 
 // Batches, tables and edits all come through here, so that no typed number misses a gain.
 fn Desk.set_count(edit self, take counted: Race) {
+  claim has_followed(old self, old counted, self) and identical(@drops, old @drops)
+
   @scenario = @scenario.following(@race, counted)
   for edit saved in @saved { saved.scenario = saved.scenario.following(@race, counted) }
   @race = counted
