@@ -56,7 +56,7 @@ A typed number meets the estimate and the later count in this way:
     Vale,Election day,7300,3200
     Port,Mail,2400,4100
 
-The headings, in any order, are District, Type and every candidate, and optionally Area, Lowest and Highest. Cells are split by tabs if the heading line has one, and otherwise by commas, and may be in double quotes. Case, surrounding spaces and blank lines are ignored. Names and numbers follow the forms' rules.
+The headings, in any order, are District, Type and every candidate, and optionally Area, Lowest and Highest. Cells are split by tabs if the heading line has one, and otherwise by commas, and may be in double quotes. Case, extra spaces and blank lines are ignored. Names and numbers follow the forms' rules.
 
 Each row gives one pile's running totals, and unlisted piles stay as they are.
 
@@ -102,13 +102,13 @@ A table's batches together make one drop, and so does a batch that's entered by 
 
 ## The rules that it keeps
 
-The proofs cover the calculations behind the page, whenever those give an answer. That the controls ask for the right moves in the right order, and that the page draws what it's given, is only tested. REVIEWS.md lists the known bugs.
+The proofs cover the calculations behind the page, whenever those give an answer. That the controls ask for the right moves in the right order, and that the page draws what it's given, is only tested. REVIEWS.md has the cases that reviews have raised.
 
 What's proved of a slider or an echo is about one move, from a given scenario. Choosing that scenario is only tested. Moves in a row on one slider count as a single move, from where the first began.
 
 | Rule | Proved | Only tested |
 |-|-|-|
-| Counted votes never change when a slider moves. | Apart from The count, the Race menu, Undo and Redo, a control can save only a change to the scenarios or the call (app.stet). A change to the scenarios leaves the race as it was (desk.stet). A projection starts from the race's counted totals (projection.stet). | That the one line that saves a change to the scenarios, `store_scenarios` in state.stet, does nothing else. |
+| Counted votes never change when a slider moves. | Apart from The count, the Race menu, Undo and Redo, a control can save only a change to the scenarios or the call, or take up another tab's save (app.stet). A change to the scenarios leaves the race as it was (desk.stet). A projection starts from the race's counted totals (projection.stet). | That the one line that saves a change to the scenarios, `store_scenarios` in state.stet, does nothing else, and that `give_way_to` saves no count of its own making. |
 | Projected votes are whole numbers that add up to their pile. | Each pile has the scenario's turnout and shares, and stays within its estimate. Its votes add up exactly, none is negative, and each is less than one vote from its exact share. A candidate finishes with their count plus their votes in every pile, and the finishes add up to the count plus all the projected ballots (projection.stet, scenario.stet). | Which count a pile's shares follow until they're moved. |
 | A lead is called unreachable just when it exceeds the highest estimate of all remaining ballots, and is confirmed. | The race is called in just that case (call.stet), and then no rival draws level even by winning every one of those ballots (standing.stet). Only the form that shows the figures can ask to confirm them (app.stet), and it can't once the piles have changed (desk.stet). | That a confirmation is saved and read back, and that an older file has none. |
 | A call is withdrawn when its figures change. | Entering or correcting a pile keeps a confirmation just when every vote and estimate stays as it was (entry.stet), and removing one never does (desk.stet). Editing the candidates keeps it just when nobody is added or removed, even if their names are swapped (lineup.stet). A batch that's taken leaves the race confirmed just when it was called (entry.stet), and the same leader is then still out of reach (standing.stet). | That a batch above the highest estimate withdraws the call, and the warning from Undo and Redo. |
@@ -118,11 +118,12 @@ What's proved of a slider or an echo is about one move, from a given scenario. C
 | A change can be echoed across similar piles. | Each similar pile moves by the same points or steps, as far as it can, and no other pile moves. Moving a turnout puts it at the step that was asked for and leaves the shares alone. Moving a share leaves the turnouts alone. An arrow key on the dot moves every pile alike (moves.stet). | Where a drag of the dot, or *Swing to break-even*, ends up. |
 | A pile projects exactly the number that's typed. | If the number is within the estimate, the pile's projected votes add up to it. If it's outside, or is already the pile's, nothing changes. The slider is at the nearest step, halves up, and each similar pile goes as many steps, as far as it can (moves.stet, scenario.stet). | Reading the text, the message, and the step for Undo. That saving, reloading and downloading keep the number exact, and that an older file gives the same figures. |
 | A typed number lasts until its pile's turnout moves. | A slider's move, an echo or an arrow key clears it just when that pile goes a step or more. Shares and *Swing to break-even* keep it, and *Reset sliders* clears it (moves.stet). | The same for a drag of the dot, and that the number stays gone when a slider comes back. |
-| Votes that a pile gains come off its typed number. | The number is saved with its pile's count at the time. Any rise above that count comes off, and the pile projects the rest, or the nearer end of its estimate (scenario.stet). So after a count is corrected downward, batches don't come off until it's back where it was, which is bug 1 in REVIEWS.md. | That the right count is saved with the number. That a change of candidates leaves the number as it stands. |
+| Votes that a pile gains come off its typed number. | After a batch, a table or an edit, in the working scenario and every saved one, a pile's net gain has come off, and a net fall has given back only what had come off. The pile projects the rest, or the nearer end of its estimate. Nothing else in a scenario changes (desk.stet, scenario.stet). | That a change of candidates leaves the number as it stands, along with what a fall would give back. |
 | What's needed is enough, and a tie isn't. | The even swing, which adds the same points in every pile, puts the trailing candidate past the leader. So does every larger one, but a tenth of a point less doesn't. The same holds of the share that's needed in one pile alone. There's no such swing or share just when winning every ballot in question wouldn't do (needs.stet). | That moving the sliders there gives that finish, the table's rows, and the chart. |
 | The figures for what's needed agree. | *Needs* has no answer just when there's no even swing. Its votes are the fewest that pass the leader if the other candidates take the number that it names, and its share is enough to give those votes (needs.stet). | That this number is what the others take at the even swing, and that the share is no higher than rounding explains. |
 | A batch moves votes from the estimate to the count. | The race gains just the batch's votes, and as many come off its pile's highest estimate, and off the lowest until that's zero. Every other pile keeps its votes and estimates (entry.stet). | That the race takes a batch that fits its pile. |
-| An edit changes only what it's about. | A pile is entered with the votes and estimates that were given. Adding, correcting or removing one leaves the others' as they were, and a pile is removed just when it's still as it was seen (entry.stet, desk.stet). When the candidates change, each one who stays keeps their votes in every pile, and a newcomer has none (lineup.stet). | That a valid pile is taken and a duplicate refused, that shares stay with their candidate, and that a form is refused once another tab has changed the race's title or candidates. |
+| Correcting a count downward never shrinks its votes plus its highest estimate. | The highest estimate that's worked out for an edit keeps that sum after a net fall, and is refused just when it would pass 999,999,999. If it was changed, or there's no net fall, it's the one that was entered (entry.stet). A table's row that gives no estimates keeps the sum too (returns_table.stet). | That the form shows that figure and saves it. |
+| An edit changes only what it's about. | A pile is entered with the votes and estimates that the form passes on. Adding, correcting or removing one leaves the others' as they were, and a pile is removed just when it's still as it was seen (entry.stet, desk.stet). When the candidates change, each one who stays keeps their votes in every pile, and a newcomer has none (lineup.stet). | That a valid pile is taken and a duplicate refused, that shares stay with their candidate, and that a form is refused once another tab has changed the race's title or candidates. |
 | A table is applied whole, exactly as previewed, or changes no vote or estimate. | Once its text is read, a table is applied just when the race is as it was previewed, no problem is listed, and any fall has been accepted. Otherwise no vote or estimate changes (desk.stet). Each row's figures in the preview are those that the pile gets (returns_table.stet). | Reading the text, finding its problems and matching its rows to piles. That applying it again changes nothing. The preview's labels, headline and badge. |
 | After a table, each listed pile has exactly its row's totals. | It has them, and any estimates that the row gives. If the row gives none, the pile's counted votes plus its highest estimate are as before, and only a net rise lowers its lowest. A new pile is added as it was read, and no other pile changes (returns_table.stet). | That a row's totals and estimates are the ones in its text. |
 | A table keeps the call just when it only adds batches that fit. | A called race stays called just when every pile is unchanged, or is as a batch within its highest estimate would leave it. The call stays with the same leader, and no table makes a call (returns_table.stet). | That *Apply* with too large a rise withdraws the call. It doesn't if that row's pile or totals can't be read. |
@@ -132,11 +133,17 @@ The proofs about which piles move suppose that no two have the same id. That's p
 
 Some rules are checked at run time, whenever a value is made or loaded: shares add up to 100%, a lowest estimate isn't above its highest, a pile has a count for each candidate, and a table with no problems lists none of the race's piles twice. *Needs* also checks on every call that the even swing leaves the two candidates more ballots than the lead.
 
-Who is named in a tie, the words for a finished count, and the number fields are only tested. So are saving, files, undo and working in several tabs, except as above. Browsers have no lock on their storage, so if two tabs save within a few milliseconds, one change may be lost. Surviving a crash was tried by hand, by killing Chromium.
+Who is named in a tie, the words for a finished count, the number fields, and which names count as the same are only tested. So are saving, failed saves, files, undo and working in several tabs, except as above. Browsers have no lock on their storage, so if two tabs save within a few milliseconds, one change may be lost. Surviving a crash was tried by hand, by killing Chromium, and so was a failed save in a tab that was then frozen or left.
+
+## Limits
+
+- A file that's been edited by hand may hold blank or overlong names.
+- A too-large rise keeps the call if it's in a row that can't be read, as when a total is blank or the row could mean either of two piles.
+- The sentence rounds its condition, so the same one, such as "if Bell takes about 50%", can come before either winner.
 
 ## Where the brief was silent
 
-- A file is refused if the forms couldn't have entered its race, as when two candidates share a name or a district has two spellings.
+- A file is refused if two candidates share a name, a pile is there twice, or a district has two spellings or two areas. Names that differ in the spaces inside them count as different here.
 - A stored race that can't be read isn't offered as a download. The page shows the sample with a warning, and the damaged text stays in the browser's storage.
 - A batch lowers both of its pile's estimates, and the lowest stops at zero.
 - In a table, each row is one line, and line numbers count blank lines. A line of nothing but separators is blank. A blank Area, or a blank Lowest and Highest, is as if it weren't given.
@@ -144,7 +151,7 @@ Who is named in a tie, the words for a finished count, and the number fields are
 - A new district takes its spelling and its Area from the first of its rows that has them, and its name has at most 60 characters.
 - If a candidate is named like another heading, such as "Area", the columns of that name are taken in this order: District or Type, the candidate, and then Area, Lowest or Highest.
 - A fall that would take a highest estimate past 999,999,999 is a problem, unless the row gives estimates.
-- A table with problems has no resulting headline or badge. Its too-large rise withdraws the call whatever else is wrong, and is judged by the pile's latest figures, as a batch is.
+- A table with problems has no resulting headline or badge. A too-large rise in a row that can be read withdraws the call whatever else is wrong, and is judged by the pile's latest figures, as a batch is.
 - Raising a pile's votes under *Edit* makes no drop. If two candidates were level in second place, a drop names the one whom the headline did.
 - A saved scenario keeps its turnouts and shares, and not its result. Its sentence follows the latest count.
 - A turnout that wasn't typed is a place in a pile's range, and starts in the middle. Until they're moved, a pile's shares follow its own count, or else its district's, or else the race's.

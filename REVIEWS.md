@@ -1,5 +1,7 @@
 # Reviews
 
+Each review describes the page as it then was. Bugs 1, 2 and 4 have since been fixed, and so have the pile that was counted twice and the estimate that an edit left used up. Bug 3 is now one of README.md's limits. The other cases stand.
+
 ## 2027-01-08, at 5ed1a97
 
 Tried on the built page in Chromium, with real keys and clicks:
