@@ -49,6 +49,17 @@ test "a click on a share's track goes on from the percentage that was just typed
   expect tab.value("Bell's percentage") == "90.0"
 }
 
+test "a click counts just the same where the thumb was, and where the typed number puts it" {
+  (fraction, expected) = each((0.5, "8,000"), (0.51, "8,040"), (0.59, "8,360"))
+  tab = open_race(two_piles())
+  tab.type(ballots, "8333")
+  if each(false, true) { tab.press("enter") }
+  click_track(tab, "Turnout", fraction)
+  expect tab.value(ballots) == expected
+  tab.click("Undo")
+  expect tab.value(ballots) == "8,333"
+}
+
 test "Escape on the dot doesn't take back the number that was typed before it was pressed" {
   tab = open_race(two_piles())
   tab.type(ballots, "8333")
