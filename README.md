@@ -38,7 +38,7 @@ A net fall under *Edit* raises the pile's highest estimate by as much, as a tabl
 
 ## Typing a turnout
 
-*Ballots in this scenario* shows the picked pile's projected ballots, and is disabled when the Turnout slider is. Enter, or leaving the field, takes a changed number as one step for Undo. Pressing a slider or the dot takes it first, as if Enter had been pressed, and the same goes for a share's percentage.
+*Ballots in this scenario* shows the picked pile's projected ballots, and is disabled when the Turnout slider is. Enter, or leaving the field, takes a changed number as one step for Undo. Pressing a slider or the dot takes it first, as if Enter had been pressed, and the same goes for a share's percentage. While either field has the focus, a click on a slider's thumb counts as one on its track.
 
 - It reads numbers as a table's cells are read. For other text, a blank, or a number outside the pile's estimate, it says what it takes and changes nothing.
 - The pile then projects exactly that many ballots. Its slider sits at the nearest step, halves up, and an echo moves similar piles by as many steps as the slider went.

@@ -51,6 +51,9 @@ strong, label, #echo-label { color: var(--color); font-weight: 700 }
   background: var(--card);
 }
 
+/* A typed number may move the thumb from under a press, so that counts as one on the track. */
+.sliders:has([inputmode]:focus) [type="range"]::-webkit-slider-thumb { pointer-events: none }
+
 /* The middle of the thumb stops half a thumb from each end, so the mark's scale does too. */
 .marks { position: absolute; inset: 0 9px; pointer-events: none }
 .mark { position: absolute; inset-block: calc(50% - 0.8rem); width: 3px; translate: -50%; background: var(--foreground) }
