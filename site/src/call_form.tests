@@ -4,8 +4,8 @@ import ./desk { Desk }
 import ./drawn { with_lead_near_the_estimate }
 import ./fixtures { confirmed, one_pile, small_race }
 import ./pages {
-  badge, choose, confirm_call, fill, open_count, open_race, pile_rows, save_as, save_unheard,
-  saved_desk, submit_batch,
+  badge, choose, confirm_call, downloaded_file, fill, open_count, open_file, open_file_elsewhere,
+  open_race, pile_rows, save_as, save_elsewhere, save_unheard, saved_desk, store_text, submit_batch,
 }
 import ./race { Pile, Race }
 
@@ -123,7 +123,7 @@ test "confirming is refused if another tab has changed the figures, heard or not
     else => theirs.piles.push(Pile { ..one_pile([0, 0], 0, 0).piles[0], id: 2, kind: :early })
   }
 
-  tab.store(:unsent, "desk", json.encode(Desk { race: theirs }), is_heard: each(true, false))
+  save_elsewhere(tab, Desk { race: theirs }, is_heard: each(true, false))
   expect tab.texts(css("#call-figures strong")) == ["1 pile", "at most 200 ballots"]
   tab.click("Confirm")
   expect tab.has_text(css("form .alert"), "changed in another tab")
@@ -142,27 +142,14 @@ test "another tab's slider doesn't stop a confirmation, and nor does its batch s
   expect saved_desk(tab).race == one_pile([6000, 3050], 0, 150)
 }
 
-fn open_file(tab: BrowserTab, text: Str) {
-  tab.add_file("desk.json", "application/json", text.bytes)
-  choose(tab, "Open a file…")
-  tab.drop_files(css(".drop-zone"), ["desk.json"])
-}
-
-fn open_in_a_new_browser(name: Str, text: Str) -> BrowserTab {
-  tab = open_tab("/", browser: name)
-  open_file(tab, text)
-  tab
-}
-
 test "a call goes into a file, but doesn't outlast an estimate that's raised by hand" {
   set_time_limit(120s)
   tab = enter_vale()
   confirm_call(tab)
-  choose(tab, "Download as a file")
-  written = tab.downloads()[0].text()
-  expect badge(open_in_a_new_browser("studio", written)) == "Unreachable"
+  written = downloaded_file(tab)
+  expect badge(open_file_elsewhere(written)) == "Unreachable"
 
-  edited = open_in_a_new_browser("laptop", written.replace(`"high":200`, `"high":3000`))
+  edited = open_file_elsewhere(written.replace(`"high":200`, `"high":3000`), browser: "laptop")
   expect badge(edited) == "Not settled" and edited.count(css("#standing button")) == 0
 
   edited.click("The count")
@@ -174,10 +161,10 @@ test "a call goes into a file, but doesn't outlast an estimate that's raised by 
 
 test "a file or a stored race from before confirmations opens unconfirmed" {
   older = `{"race":{"title":"Mayor","candidates":["Ames","Bell"],"piles":[{"id":0,"district":"Vale","area":"city","kind":"election_day","counted":[6000,3000],"remaining":{"low":0,"high":200}}]},"scenario":{"turnouts":[],"shares":[]},"saved":[]}`
-  expect badge(open_in_a_new_browser("studio", older)) == "Check before calling"
+  expect badge(open_file_elsewhere(older)) == "Check before calling"
 
   tab = open_tab("/")
-  tab.store(:unsent, "desk", older)
+  store_text(tab, older)
   tab.reload()
   expect badge(tab) == "Check before calling"
 }

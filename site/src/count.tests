@@ -1,8 +1,7 @@
-import json
 import test_tabs { BrowserTab, css }
 import ./desk { Desk }
 import ./fixtures { one_pile, small_race }
-import ./pages { choose, fill, open_count, saved_desk }
+import ./pages { choose, fill, open_count, save_elsewhere, saved_desk }
 import ./race { Race }
 
 with test_tabs
@@ -52,7 +51,7 @@ test "every form is refused just when another tab has changed what it showed" {
   tab = open_count(small_race())
   fill_in(tab, chosen)
   theirs = race_after(change)
-  tab.store(:unsent, "desk", json.encode(Desk { race: theirs }))
+  save_elsewhere(tab, Desk { race: theirs })
   tab.click(chosen.button)
 
   now = saved_desk(tab).race

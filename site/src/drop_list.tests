@@ -1,6 +1,8 @@
 import test_tabs { BrowserTab, css, open_tab }
 import ./fixtures { one_pile, small_race, two_piles }
-import ./pages { choose, drop_lines, fill, open_count, submit_batch }
+import ./pages {
+  choose, downloaded_file, drop_lines, fill, open_count, open_file_elsewhere, submit_batch,
+}
 
 with test_tabs
 
@@ -45,12 +47,8 @@ test "a drop outlasts a slider, a renaming, its pile, a reload and a download" {
   tab.click("Remove pile")
   tab.reload()
   expect latest(tab) == [port_line]
-  choose(tab, "Download as a file")
 
-  other = open_tab("/", browser: "studio")
-  other.add_file("desk.json", "application/json", tab.downloads()[0].body)
-  choose(other, "Open a file…")
-  other.drop_files(css(".drop-zone"), ["desk.json"])
+  other = open_file_elsewhere(downloaded_file(tab))
   other.click("The count")
   expect drop_lines(other) == [port_line]
   expect other.texts(css("#drops dt, #drops dd")) == ["Ames", "+400", "Bell", "+1,100"]

@@ -6,14 +6,23 @@ import ./race { Race }
 
 pub fn open_race(race: Race) -> BrowserTab {
   tab = open_tab("/")
-  tab.store(:unsent, "desk", json.encode(Desk { race }))
+  save_elsewhere(tab, Desk { race })
   tab.reload()
   tab
 }
 
-// Saves a race as another tab would, before this one has been told.
+// Saves a desk as another tab would. Unless `is_heard`, this one hasn't yet been told.
+pub fn save_elsewhere(tab: BrowserTab, desk: Desk, is_heard: Bool = true) {
+  store_text(tab, json.encode(desk), is_heard: is_heard)
+}
+
 pub fn save_unheard(tab: BrowserTab, race: Race) {
-  tab.store(:unsent, "desk", json.encode(Desk { race }), is_heard: false)
+  save_elsewhere(tab, Desk { race }, is_heard: false)
+}
+
+// Puts any text where the desk is kept, as another version of the page might. None empties it.
+pub fn store_text(tab: BrowserTab, text: Str?, is_heard: Bool = true) {
+  tab.store(:unsent, "desk", text, is_heard: is_heard)
 }
 
 pub fn saved_desk(tab: BrowserTab) -> Desk {
@@ -29,6 +38,29 @@ pub fn open_count(race: Race) -> BrowserTab {
 pub fn choose(tab: BrowserTab, menu_item: Str) {
   tab.click("Race")
   tab.click(menu_item)
+}
+
+pub fn downloaded_file(tab: BrowserTab) -> Text {
+  choose(tab, "Download as a file")
+  tab.downloads()[0].text()
+}
+
+pub fn open_file(
+  tab: BrowserTab,
+  text: Str,
+  name: Str = "desk.json",
+  content_type: Str = "application/json",
+) {
+  tab.add_file(name, content_type, text.bytes)
+  choose(tab, "Open a file…")
+  tab.drop_files(css(".drop-zone"), [name])
+}
+
+// Opens a file in a browser that has storage of its own.
+pub fn open_file_elsewhere(text: Str, browser: Str = "studio") -> BrowserTab {
+  tab = open_tab("/", browser: browser)
+  open_file(tab, text)
+  tab
 }
 
 // Types each text into the field with that label.

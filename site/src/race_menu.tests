@@ -1,6 +1,8 @@
 import test_tabs { TabStorageArea, css, open_tab }
 import ./fixtures { small_race }
-import ./pages { choose, counted, finishes, open_race, save_as }
+import ./pages {
+  choose, counted, downloaded_file, finishes, open_file, open_file_elsewhere, open_race, save_as,
+}
 
 with test_tabs
 
@@ -8,20 +10,14 @@ test "a downloaded desk opens in another browser" {
   tab = open_race(small_race())
   tab.type("Bell's share", "800")
   save_as(tab, "Surge")
-  choose(tab, "Download as a file")
 
-  other = open_tab("/", browser: "studio")
-  other.add_file("desk.json", "application/json", tab.downloads()[0].body)
-  choose(other, "Open a file…")
-  other.drop_files(css(".drop-zone"), ["desk.json"])
+  other = open_file_elsewhere(downloaded_file(tab))
   expect finishes(other) == [2700, 2880, 420] and other.is_visible("Open Surge")
 }
 
 test "a file that isn't a desk is turned away" {
   tab = open_race(small_race())
-  tab.add_file("notes.txt", "text/plain", "Call the studio".bytes)
-  choose(tab, "Open a file…")
-  tab.drop_files(css(".drop-zone"), ["notes.txt"])
+  open_file(tab, "Call the studio", name: "notes.txt", content_type: "text/plain")
   expect tab.is_visible("That file isn't a race from this page, or it has been damaged.")
   tab.click("Cancel")
   expect counted(tab) == [2000, 1700, 300]

@@ -1,9 +1,9 @@
-import json
 import test_tabs { BrowserTab, css, open_tab }
 import ./desk { Desk }
 import ./fixtures { confirmed, one_pile, two_piles }
 import ./pages {
-  badge, drop_lines, open_count, paste_returns, pile_rows, save_unheard, saved_desk, submit_batch,
+  badge, drop_lines, open_count, paste_returns, pile_rows, save_elsewhere, save_unheard, saved_desk,
+  submit_batch,
 }
 import ./race { Pile, Race }
 
@@ -197,7 +197,7 @@ test "any change to the race refuses a table, heard or not, and a slider doesn't
     else => theirs.scenario.turnouts[1] = 100
   }
 
-  tab.store(:unsent, "desk", json.encode(theirs), is_heard: each(true, false))
+  save_elsewhere(tab, theirs, is_heard: each(true, false))
   tab.click("Apply")
   if theirs.race == two_piles() {
     expect drop_lines(tab)[0].ends_with("needed 67.6% there.")

@@ -6,7 +6,7 @@ import ./desk_file { read_desk }
 import ./entry { with_batch_counted, with_pile }
 import ./fixtures { two_piles }
 import ./lineup { Entrant, problem_with }
-import ./pages { choose, fill, open_count, paste_returns, pile_rows, saved_desk }
+import ./pages { choose, fill, open_count, open_file, paste_returns, pile_rows, saved_desk }
 import ./race { Area, Kind, Pile, Race }
 import ./returns_match { read_table }
 
@@ -44,9 +44,7 @@ test "a file with both spellings opens, and takes no row for them until one goes
   var race = tarn_race()
   race.piles.insert(1, Pile { ..race.piles[0], id: 2, district: "High  Tarn" })
   tab = open_tab("/")
-  tab.add_file("desk.json", "application/json", json.encode(Desk { race }).bytes)
-  choose(tab, "Open a file…")
-  tab.drop_files(css(".drop-zone"), ["desk.json"])
+  open_file(tab, json.encode(Desk { race }))
   tab.reload()
   tab.click("The count")
   expect pile_rows(tab).size == 3 and has_lead(tab, "7,000")

@@ -1,8 +1,7 @@
-import json
 import test_tabs { BrowserTab, css }
 import ./desk { Desk }
 import ./fixtures { small_race }
-import ./pages { open_race }
+import ./pages { open_race, save_elsewhere }
 import ./race { Estimate, Kind, Race }
 
 with test_tabs
@@ -77,7 +76,7 @@ test "the strip follows the pick when another tab moves it, and otherwise stays 
   tab.focus("Adjust Ward 6 · Mail")
   top = tab.bounding_box(css(".masthead")).y
   race.piles[63].remaining.high = 1000
-  tab.store(:unsent, "desk", json.encode(Desk { race }))
+  save_elsewhere(tab, Desk { race })
   (stack, strip) = (tab.bounding_box("Ward 16 · Provisional"), tab.bounding_box(css(".stacks")))
   expect stack.x + stack.width < strip.x + strip.width + 1.0
   expect top < 0.0 and tab.bounding_box(css(".masthead")).y == top

@@ -1,7 +1,7 @@
 import json
 import test_tabs { BrowserTab, css, open_tab }
 import ./fixtures { one_pile, small_race }
-import ./pages { counted, finishes, open_race, save_as, save_unheard, saved_desk }
+import ./pages { counted, finishes, open_race, save_as, save_elsewhere, save_unheard, saved_desk }
 
 with test_tabs
 
@@ -114,7 +114,7 @@ test "no run of steps takes back what another tab has saved" {
   theirs.race.piles[3].counted = [5, 6, 7]
   theirs.scenario.turnouts[4] = 9
   theirs.save_scenario("Theirs")
-  tab.store(:unsent, "desk", json.encode(theirs), is_heard: false)
+  save_elsewhere(tab, theirs, is_heard: false)
 
   for number, step in later {
     take_step(tab, step, earlier.size + number)

@@ -1,10 +1,10 @@
 // The ticket's cases for "Ballots in this scenario", and how it meets the count.
-import json
 import test_tabs { BrowserTab, css, open_blank_tab, open_tab }
 import ./desk { Desk }
 import ./fixtures { one_pile, two_piles }
 import ./pages {
-  choose, counted, finishes, open_race, paste_returns, save_as, save_unheard, submit_batch,
+  counted, downloaded_file, finishes, open_file_elsewhere, open_race, paste_returns, save_as,
+  save_elsewhere, save_unheard, submit_batch,
 }
 
 with test_tabs
@@ -152,21 +152,12 @@ test "a typed number is saved, reloaded, shared and downloaded with its scenario
   expect_the_clerks_figure(tab)
   expect_the_clerks_figure(second)
 
-  choose(tab, "Download as a file")
-  expect_the_clerks_figure(open_elsewhere(tab.downloads()[0].body))
-}
-
-fn open_elsewhere(file: [u8]) -> BrowserTab {
-  tab = open_tab("/", browser: "studio")
-  tab.add_file("desk.json", "application/json", file)
-  choose(tab, "Open a file…")
-  tab.drop_files(css(".drop-zone"), ["desk.json"])
-  tab
+  expect_the_clerks_figure(open_file_elsewhere(downloaded_file(tab)))
 }
 
 test "a file from before turnouts could be typed gives the same figures" {
   older = `{"race":{"title":"Mayor","candidates":["Ames","Bell"],"piles":[{"id":0,"district":"Vale","area":"rural","kind":"election_day","counted":[7000,3000],"remaining":{"low":1000,"high":3000}},{"id":1,"district":"Port","area":"city","kind":"mail","counted":[2000,3000],"remaining":{"low":6000,"high":10000}}],"is_confirmed":false},"scenario":{"turnouts":[[1,58]],"shares":[]},"saved":[],"drops":[]}`
-  tab = open_elsewhere(older.bytes)
+  tab = open_file_elsewhere(older)
   expect turnout(tab) == ("8,320", "58") and finishes(tab) == [13_728, 11_592]
 }
 
@@ -182,7 +173,7 @@ test "both ends of the estimate can be typed, in any language" {
   tab = open_blank_tab()
   tab.set_language(each("en", "de"))
   tab.visit("/")
-  tab.store(:unsent, "desk", json.encode(Desk { race: two_piles() }))
+  save_elsewhere(tab, Desk { race: two_piles() })
   tab.reload()
   for (typed, step) in [("6,000", "0"), ("10,000", "100")] {
     enter(tab, typed)

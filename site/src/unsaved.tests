@@ -1,9 +1,11 @@
 // What a tab does when the browser's storage won't take its changes.
-import json
 import test_tabs { BrowserTab, css, open_tab, role }
 import ./call { status }
 import ./fixtures { confirmed, one_pile }
-import ./pages { badge, counted, finishes, open_race, save_as, saved_desk, submit_batch }
+import ./pages {
+  badge, counted, finishes, open_race, save_as, save_elsewhere, saved_desk, store_text,
+  submit_batch,
+}
 import ./projection { project }
 
 with test_tabs
@@ -37,7 +39,7 @@ test "a tab that can't read what another has saved is out of date, and offers no
   tab.set_storage_full(true)
   save_as(tab, "Steady")
   tab.set_storage_full(false)
-  tab.store(:unsent, "desk", "from a later version")
+  store_text(tab, "from a later version")
   tab.press("ctrl+z")
   expect tab.has_text(role(:alert), "This tab is out of date")
   expect not tab.screen().lower_ascii().contains("unreachable")
@@ -50,7 +52,7 @@ test "emptying the storage to make room saves a tab's changes" {
   tab.set_storage_full(true)
   save_as(tab, "Steady")
   tab.set_storage_full(false)
-  tab.store(:unsent, "desk", none)
+  store_text(tab, none)
   expect not tab.has_text(css("body"), "couldn't be saved")
   tab.reload()
   expect counted(tab) == [5000, 4000] and tab.is_visible("Open Steady")
@@ -92,7 +94,7 @@ test "whatever fails and whoever saves, a tab shows what's saved or warns, and m
         var theirs = saved_desk(tab)
         theirs.race.piles[0].counted[0] += 100
         theirs.race.is_confirmed = not theirs.race.is_confirmed
-        tab.store(:unsent, "desk", json.encode(theirs), is_heard: step == :heard_save)
+        save_elsewhere(tab, theirs, is_heard: step == :heard_save)
       }
     }
 
