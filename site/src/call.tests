@@ -2,7 +2,9 @@
 import test_tabs { BrowserTab, css, open_tab }
 import ./fixtures { one_pile, small_race }
 import ./drawn { with_lead_near_the_estimate }
-import ./pages { badge, choose, fill, open_count, save_as, save_unheard, submit_batch }
+import ./pages {
+  badge, choose, edit_port, fill, open_count, remove_port, save_as, save_unheard, submit_batch,
+}
 import ./race { Votes }
 
 with test_tabs
@@ -51,21 +53,12 @@ fn take_step(tab: BrowserTab, step: Step) {
       fill(tab, [("District", "Moor"), ("Lowest estimate", "0"), ("Highest estimate", "0")])
       tab.click("Save pile")
     }
-    :remove_pile => {
-      tab.click("Edit Port · Mail")
-      tab.click("Remove pile")
-    }
-    :rename_pile => correct(tab, "District", "Harbor")
-    :correct_votes => correct(tab, "Ames", "301")
-    :correct_lowest => correct(tab, "Lowest estimate", "599")
-    :correct_highest => correct(tab, "Highest estimate", "1399")
+    :remove_pile => remove_port(tab)
+    :rename_pile => edit_port(tab, [("District", "Harbor")])
+    :correct_votes => edit_port(tab, [("Ames", "301")])
+    :correct_lowest => edit_port(tab, [("Lowest estimate", "599")])
+    :correct_highest => edit_port(tab, [("Highest estimate", "1399")])
   }
-}
-
-fn correct(tab: BrowserTab, label: Str, text: Str) {
-  tab.click("Edit Port · Mail")
-  tab.type(label, text)
-  tab.click("Save pile")
 }
 
 fn expect_call(tab: BrowserTab, is_called: Bool) {

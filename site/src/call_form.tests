@@ -4,8 +4,9 @@ import ./desk { Desk }
 import ./drawn { with_lead_near_the_estimate }
 import ./fixtures { confirmed, one_pile, small_race }
 import ./pages {
-  badge, choose, confirm_call, downloaded_file, fill, open_count, open_file, open_file_elsewhere,
-  open_race, pile_rows, save_as, save_elsewhere, save_unheard, saved_desk, store_text, submit_batch,
+  badge, choose, confirm_call, downloaded_file, edit_port, fill, open_count, open_file,
+  open_file_elsewhere, open_race, pile_rows, remove_port, save_as, save_elsewhere, save_unheard,
+  saved_desk, store_text, submit_batch,
 }
 import ./race { Pile, Race }
 
@@ -48,9 +49,7 @@ test "a batch that fits keeps the call, and a revised estimate withdraws it" {
   expect tab.is_visible("Ames leads Bell by 800 votes") and badge(tab) == "Unreachable"
   expect pile_rows(tab) == ["Port · Mail City 5,100 4,300 100 500"]
 
-  tab.click("Edit Port · Mail")
-  tab.type("Highest estimate", "600")
-  tab.click("Save pile")
+  edit_port(tab, [("Highest estimate", "600")])
   expect badge(tab) == "Check before calling"
 }
 
@@ -87,8 +86,7 @@ test "a call survives a reload and reaches a second tab, until a pile is added" 
   tab.click("Save pile")
   expect badge(tab) == "Not settled" and tab.count(css("#standing button")) == 0
 
-  tab.click("Edit Port · Mail")
-  tab.click("Remove pile")
+  remove_port(tab)
   expect badge(tab) == "Check before calling" and badge(second) == "Check before calling"
 }
 

@@ -1,6 +1,6 @@
 import test_tabs { BrowserTab, css }
 import ./fixtures { one_pile, small_race }
-import ./pages { counted, finishes, open_count, open_race, save_unheard }
+import ./pages { counted, drag_dot, finishes, open_count, open_race, save_unheard }
 
 with test_tabs
 
@@ -23,14 +23,6 @@ test "the line, the estimates and the dot are drawn where the axes say" {
   // This ties the race, with a gain of 300 in 2,000 ballots.
   tab.type("Bell's share", "697")
   expect tab.attribute(css("#dot"), "style") == "left: 50%; top: 50%;"
-}
-
-// Presses the dot, and moves it to a fraction of the plot's width and height.
-fn drag_dot(tab: BrowserTab, across: F64, down: F64) {
-  plot = tab.bounding_box(css("#plot"))
-  tab.hover(css("#dot"))
-  tab.pointer_down()
-  tab.point_at(css("#plot"), across * plot.width, down * plot.height)
 }
 
 test "the dot follows a drag across the line, and the count stays as it was" {
@@ -65,8 +57,7 @@ test "Escape takes back a drag, but not the one before it" {
 
 test "a touch that's interrupted changes nothing" {
   tab = open_race(small_race())
-  tab.finger_down(css("#dot"), 12.0, 12.0)
-  tab.finger_move(css("#plot"), 300.0, 20.0)
+  drag_dot(tab, 0.55, 0.05, by_touch: true)
   expect tab.has_text(css("#outcome"), "ahead")
   tab.cancel_touch()
   expect finishes(tab) == [2850, 2680, 470]
@@ -128,8 +119,7 @@ test "however a drag is taken back, and wherever in the history, it leaves no tr
     for is_touch in [false, true] {
       for _ in 0..undone { tab.click("Undo") }
       if is_touch {
-        tab.finger_down(css("#dot"), 12.0, 12.0)
-        tab.finger_move(css("#plot"), 300.0, 20.0)
+        drag_dot(tab, 0.55, 0.05, by_touch: true)
         tab.cancel_touch()
       } else {
         drag_dot(tab, 0.3, 0.2)

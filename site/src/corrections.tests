@@ -2,7 +2,8 @@
 import test_tabs { BrowserTab, css }
 import ./fixtures { one_pile }
 import ./pages {
-  badge, drop_lines, fill, open_count, paste_returns, pile_rows, saved_desk, submit_batch,
+  badge, begin_editing_port, drop_lines, edit_port, open_count, paste_returns, pile_rows,
+  saved_desk, submit_batch,
 }
 
 with test_tabs
@@ -11,8 +12,7 @@ with test_tabs
 fn edit_after_a_mistyped_batch(entries: [(Str, Str)]) -> BrowserTab {
   tab = open_count(one_pile([5000, 3000], 3000, 6000))
   submit_batch(tab, 5000, 500)
-  tab.click("Edit Port · Mail")
-  fill(tab, entries)
+  begin_editing_port(tab, entries)
   tab
 }
 
@@ -44,9 +44,7 @@ test "a highest estimate that's changed is taken as entered, and only a net fall
 
 test "a fall can take the highest estimate to 999,999,999, and no further" {
   tab = open_count(one_pile([5000, 3000], 0, 999_999_000))
-  tab.click("Edit Port · Mail")
-  tab.type("Ames", "4000")
-  tab.click("Save pile")
+  edit_port(tab, [("Ames", "4000")])
   expect tab.has_text(css("form .alert"), "highest estimate past 999,999,999")
   expect effect(tab).is_empty() and saved_desk(tab).race.piles[0].counted == [5000, 3000]
 
@@ -67,11 +65,10 @@ test "however a count falls, its votes plus its highest estimate stay as they we
     tab.click("Accept corrections")
     tab.click("Apply")
   } else {
-    tab.click("Edit Port · Mail")
-    if route == :edit_votes_and_name { tab.type("District", "Quay") }
-    if route == :edit_votes_and_lowest { tab.type("Lowest estimate", "601") }
-    fill(tab, [("Ames", "{ames}"), ("Bell", "{bell}")])
-    tab.click("Save pile")
+    var entries = List<(Str, Str)>()
+    if route == :edit_votes_and_name { entries.push(("District", "Quay")) }
+    if route == :edit_votes_and_lowest { entries.push(("Lowest estimate", "601")) }
+    edit_port(tab, entries + [("Ames", "{ames}"), ("Bell", "{bell}")])
   }
 
   pile = saved_desk(tab).race.piles[0]

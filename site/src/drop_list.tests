@@ -1,7 +1,8 @@
 import test_tabs { BrowserTab, css, open_tab }
 import ./fixtures { one_pile, small_race, two_piles }
 import ./pages {
-  choose, downloaded_file, drop_lines, fill, open_count, open_file_elsewhere, submit_batch,
+  choose, downloaded_file, drop_lines, edit_port, fill, open_count, open_file_elsewhere,
+  remove_port, submit_batch,
 }
 
 with test_tabs
@@ -43,8 +44,7 @@ test "a drop outlasts a slider, a renaming, its pile, a reload and a download" {
   tab.click("Remove candidate 1")
   tab.click("Save race")
   tab.click("The count")
-  tab.click("Edit Port · Mail")
-  tab.click("Remove pile")
+  remove_port(tab)
   tab.reload()
   expect latest(tab) == [port_line]
 
@@ -73,9 +73,7 @@ test "an edit or a refused batch makes no drop, and a new race has none" {
   tab = open_count(one_pile([600, 400], 100, 300))
   submit_batch(tab, 0, 301)
   tab.click("Cancel")
-  tab.click("Edit Port · Mail")
-  tab.type("Bell", "450")
-  tab.click("Save pile")
+  edit_port(tab, [("Bell", "450")])
   expect drop_lines(tab).is_empty()
 
   submit_batch(tab, 0, 300)

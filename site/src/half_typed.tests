@@ -1,8 +1,8 @@
 // A press on a control while a field still holds a number that hasn't been entered.
-import test_tabs { BrowserTab, css }
+import test_tabs { BrowserTab }
 import ./desk { Desk }
 import ./fixtures { two_piles }
-import ./pages { open_race, saved_desk }
+import ./pages { drag_dot, open_race, press_dot, saved_desk }
 
 with test_tabs
 
@@ -63,9 +63,7 @@ test "a click counts just the same where the thumb was, and where the typed numb
 test "Escape on the dot doesn't take back the number that was typed before it was pressed" {
   tab = open_race(two_piles())
   tab.type(ballots, "8333")
-  tab.point_at(css("#dot"), 12.0, 12.0)
-  tab.pointer_down()
-  if each(false, true) { tab.point_at(css("#plot"), 300.0, 40.0) }
+  if each(false, true) { drag_dot(tab, 0.55, 0.1) } else { press_dot(tab) }
   tab.press("escape")
   expect tab.value(ballots) == "8,333"
 }
@@ -77,15 +75,9 @@ fn move_control(tab: BrowserTab, slider: Str?, by_touch: Bool) {
     (x, y) = point_on(tab, label, 0.9)
     tab.finger_down(label, x, y)
     tab.finger_up()
-  } else if by_touch {
-    tab.finger_down(css("#dot"), 12.0, 12.0)
-    tab.finger_move(css("#plot"), 300.0, 40.0)
-    tab.finger_up()
   } else {
-    tab.point_at(css("#dot"), 12.0, 12.0)
-    tab.pointer_down()
-    tab.point_at(css("#plot"), 300.0, 40.0)
-    tab.pointer_up()
+    drag_dot(tab, 0.55, 0.1, by_touch: by_touch)
+    if by_touch { tab.finger_up() } else { tab.pointer_up() }
   }
 }
 

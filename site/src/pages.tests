@@ -96,7 +96,22 @@ fn leading_number(text: Text) -> Int {
 
 pub fn badge(tab: BrowserTab) -> Text { tab.texts(css("#standing .badge")).join(" ") }
 
-// Submits a batch for Port's mail, from the count's screen.
+// This and the next three are for Port's mail, and begin on the count's screen.
+pub fn begin_editing_port(tab: BrowserTab, entries: [(Str, Str)]) {
+  tab.click("Edit Port · Mail")
+  fill(tab, entries)
+}
+
+pub fn edit_port(tab: BrowserTab, entries: [(Str, Str)]) {
+  begin_editing_port(tab, entries)
+  tab.click("Save pile")
+}
+
+pub fn remove_port(tab: BrowserTab) {
+  tab.click("Edit Port · Mail")
+  tab.click("Remove pile")
+}
+
 pub fn submit_batch(tab: BrowserTab, ames: Int, bell: Int) {
   tab.click("Add batch to Port · Mail")
   fill(tab, [("Ames", "{ames}"), ("Bell", "{bell}")])
@@ -112,4 +127,22 @@ pub fn confirm_call(tab: BrowserTab) {
 pub fn paste_returns(tab: BrowserTab, lines: [Str]) {
   tab.click("Paste returns")
   tab.paste("Running totals", lines.join("\n"))
+}
+
+pub fn press_dot(tab: BrowserTab) {
+  tab.hover(css("#dot"))
+  tab.pointer_down()
+}
+
+// Presses the dot, and moves it to a fraction of the plot's width and height. It's still held.
+pub fn drag_dot(tab: BrowserTab, across: F64, down: F64, by_touch: Bool = false) {
+  plot = tab.bounding_box(css("#plot"))
+  (x, y) = (across * plot.width, down * plot.height)
+  if by_touch {
+    tab.finger_down(css("#dot"), 12.0, 12.0)
+    tab.finger_move(css("#plot"), x, y)
+  } else {
+    press_dot(tab)
+    tab.point_at(css("#plot"), x, y)
+  }
 }

@@ -6,7 +6,9 @@ import ./desk_file { read_desk }
 import ./entry { with_batch_counted, with_pile }
 import ./fixtures { two_piles }
 import ./lineup { Entrant, problem_with }
-import ./pages { choose, fill, open_count, open_file, paste_returns, pile_rows, saved_desk }
+import ./pages {
+  choose, edit_port, fill, open_count, open_file, paste_returns, pile_rows, saved_desk,
+}
 import ./race { Area, Kind, Pile, Race }
 import ./returns_match { read_table }
 
@@ -65,9 +67,7 @@ test "a file with both spellings opens, and takes no row for them until one goes
 
 test "the forms keep a name with single spaces" with test_tabs {
   tab = open_count(tarn_race())
-  tab.click("Edit Port · Mail")
-  tab.type("District", "Port \u{a0}Ansel")
-  tab.click("Save pile")
+  edit_port(tab, [("District", "Port \u{a0}Ansel")])
   choose(tab, "Title and candidates…")
   tab.type("Candidate 1", "Van\u{a0}Ames")
   tab.click("Save race")

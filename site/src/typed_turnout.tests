@@ -3,8 +3,8 @@ import test_tabs { BrowserTab, css, open_blank_tab, open_tab }
 import ./desk { Desk }
 import ./fixtures { one_pile, two_piles }
 import ./pages {
-  counted, downloaded_file, finishes, open_file_elsewhere, open_race, paste_returns, save_as,
-  save_elsewhere, save_unheard, submit_batch,
+  counted, downloaded_file, drag_dot, edit_port, finishes, open_file_elsewhere, open_race,
+  paste_returns, save_as, save_elsewhere, save_unheard, submit_batch,
 }
 
 with test_tabs
@@ -87,9 +87,7 @@ test "a typed number is still gone when a slider or its echo comes back to the s
 
 test "Escape brings back a typed number that a drag of the dot had moved" {
   tab = open_with_8333()
-  tab.point_at(css("#dot"), 10, 10)
-  tab.pointer_down()
-  tab.point_at(css("#plot"), 100, 100)
+  drag_dot(tab, 0.2, 0.3)
   expect tab.value(field) != "8,333"
   tab.press("escape")
   expect turnout(tab) == ("8,333", "58")
@@ -212,10 +210,7 @@ fn correct_port_downward(tab: BrowserTab, by_table: Bool) {
     tab.click("Accept corrections")
     tab.click("Apply")
   } else {
-    tab.click("Edit Port · Mail")
-    tab.type("Ames", "1000")
-    tab.type("Bell", "3000")
-    tab.click("Save pile")
+    edit_port(tab, [("Ames", "1000"), ("Bell", "3000")])
   }
 
   tab.click("Scenarios")

@@ -3,7 +3,7 @@ import test_tabs { BrowserTab, css, open_tab, role }
 import ./call { status }
 import ./fixtures { confirmed, one_pile }
 import ./pages {
-  badge, counted, finishes, open_race, save_as, save_elsewhere, saved_desk, store_text,
+  badge, counted, edit_port, finishes, open_race, save_as, save_elsewhere, saved_desk, store_text,
   submit_batch,
 }
 import ./projection { project }
@@ -19,9 +19,7 @@ test "a tab that couldn't save takes the race that another saves, and goes on fr
   first.set_storage_full(false)
 
   second.click("The count")
-  second.click("Edit Port · Mail")
-  second.type("Highest estimate", "5000")
-  second.click("Save pile")
+  edit_port(second, [("Highest estimate", "5000")])
   expect badge(first) == "Not settled" and not first.has_text(css("body"), "unreachable")
   expect first.has_text(css("body"), "unsaved changes were dropped")
   expect not first.has_text(css("body"), "couldn't be saved")
