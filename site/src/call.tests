@@ -1,4 +1,4 @@
-// Tries everything that the analyst can do, against the ticket's list of what withdraws a call.
+// Tries everything that the analyst can do, against README.md's list of what withdraws a call.
 import test_tabs { BrowserTab, css, open_tab }
 import ./fixtures { one_pile, small_race }
 import ./drawn { with_lead_near_the_estimate }

@@ -63,8 +63,8 @@ test "a row isn't guessed to be for one of two piles that are spelled alike" {
 // What the table says of a pile. A move is taken off a total, or added to it.
 type Returned = unlisted | same | rises([u8; 6]) | moves([i8; 6]) | estimated([i8; 6], u8, u8)
 
-// The pile that a row should leave, worked out from the ticket's words, and that row. A pile is
-// none if the row is a problem.
+// The pile that a row should leave, worked out from the rules in README.md, and that row. A pile
+// is none if the row is a problem.
 fn model_row(pile: Pile, returned: Returned) -> (Pile?, Text) {
   counted = List.filled_by(
     pile.counted.size,
@@ -92,7 +92,7 @@ fn model_row(pile: Pile, returned: Returned) -> (Pile?, Text) {
   (Pile { ..pile, counted, remaining: Estimate { low, high } }, "{row},,")
 }
 
-test "any table is applied whole as the ticket says, or not at all, and only once" (
+test "any table is applied whole as its rows say, or not at all, and only once" (
   drawn: DrawnRace,
   returns: [Returned; 5],
   has_new_pile: Bool,

@@ -1,6 +1,6 @@
 import ./fixtures { one_pile, small_race }
 
-fn is_called(race: Race) -> Bool { is_unreachable(race, contest(race)) }
+fn has_unreachable_lead(race: Race) -> Bool { is_unreachable(race, contest(race)) }
 
 test "the runner-up chases, unless another trailing candidate is wanted" {
   expect contest(small_race()) == Contest { leader: 0, chaser: 1, lead: 300 }
@@ -14,11 +14,11 @@ test "the leader and the runner-up are found wherever they're listed" {
 }
 
 test "a lead has to exceed the highest estimate, and not just equal it" {
-  expect is_called(one_pile([600, 400], 0, 199))
-  expect not is_called(one_pile([600, 400], 0, 200))
+  expect has_unreachable_lead(one_pile([600, 400], 0, 199))
+  expect not has_unreachable_lead(one_pile([600, 400], 0, 200))
 }
 
 test "a tie is never unreachable, and nor is a race with no piles" {
-  expect not is_called(one_pile([500, 500], 0, 0))
-  expect not is_called(Race { title: "Mayor", candidates: ["Ames", "Bell"] })
+  expect not has_unreachable_lead(one_pile([500, 500], 0, 0))
+  expect not has_unreachable_lead(Race { title: "Mayor", candidates: ["Ames", "Bell"] })
 }

@@ -1,4 +1,4 @@
-// The ticket's cases for "Ballots in this scenario", and how it meets the count.
+// A number that's typed in "Ballots in this scenario", and how it meets the count.
 import test_tabs { BrowserTab, css, open_blank_tab, open_tab }
 import ./desk { Desk }
 import ./fixtures { one_pile, two_piles }
