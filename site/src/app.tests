@@ -1,8 +1,25 @@
 import test_tabs { BrowserTab, css, open_tab }
 import ./fixtures { one_pile, small_race }
-import ./pages { open_race, save_as }
+import ./pages { drop_lines, open_race, paste_returns, pile_rows, save_as }
 
 with test_tabs
+
+test "a first visit takes a drop for the sample" {
+  tab = open_tab("/")
+  expect tab.texts(css("#needed dd"))[0] == "56.8%"
+
+  tab.click("The count")
+  paste_returns(tab, ["District,Type,Whitlock,Okafor,Reyes", "Port Ansel,Mail,3312,7669,621"])
+  tab.click("Apply")
+  expect tab.is_visible("Whitlock leads Okafor by 11,713 votes")
+  expect pile_rows(tab)[1] == "Port Ansel · Mail City 3,312 7,669 621 11,000 23,000"
+  expect drop_lines(tab)
+    == ["Drop 1: 4,000 votes from 1 pile. Okafor took 70.0%, and needed 65.7% there."]
+
+  tab.click("Scenarios")
+  expect tab.texts(css("#needed dd"))[0] == "56.0%"
+  expect tab.texts(css("#sentence"))[0].ends_with("Whitlock and Okafor could finish neck and neck.")
+}
 
 test "both screens fit a phone, even with long names" {
   var race = small_race()

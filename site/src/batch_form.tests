@@ -1,6 +1,6 @@
 import test_tabs { css, open_tab, role }
-import ./fixtures { one_pile, small_race }
-import ./pages { choose, counted, fill, open_count, pile_rows }
+import ./fixtures { called_race, confirmed, one_pile, small_race }
+import ./pages { badge, choose, counted, fill, open_count, pile_rows, save_unheard, submit_batch }
 
 with test_tabs
 
@@ -25,6 +25,42 @@ test "a batch that's larger than the highest estimate is refused" {
 
   tab.press("escape")
   expect counted(tab) == [600, 400] and tab.is_visible("Not settled")
+}
+
+test "a batch can take a candidate to 999,999,999 votes and no further, and keeps the call" {
+  tab = open_count(confirmed(one_pile([999_999_990, 3000], 0, 100)))
+  submit_batch(tab, 10, 0)
+  expect tab.texts(css("form .alert"))
+    == ["A pile can't hold more than 999,999,999 votes for one candidate."]
+  expect badge(tab) == "Unreachable"
+
+  tab.click("Cancel")
+  submit_batch(tab, 9, 0)
+  expect pile_rows(tab) == ["Port · Mail City 999,999,999 3,000 0 91"]
+    and badge(tab) == "Unreachable"
+}
+
+test "news that a batch withdrew the call gives way to typing, or to another tab's change" {
+  tab = open_count(called_race())
+  submit_batch(tab, 0, 901)
+  expect tab.has_text(css("form .alert"), "the call is withdrawn")
+
+  is_retyped = each(true, false)
+  if is_retyped {
+    tab.type("Bell", "902")
+    expect tab.count(css("form .alert")) == 0
+  } else {
+    save_unheard(tab, one_pile([5000, 4000], 500, 800))
+  }
+
+  tab.click("Add to the count")
+  expect tab.texts(css("form .alert")) == [
+    if is_retyped {
+      "That's more than the highest estimate. Edit the pile's estimate first."
+    } else {
+      "This has been changed in another tab. Cancel, and open it again."
+    },
+  ]
 }
 
 test "when a batch changes the leader, the old leader becomes the chaser" {

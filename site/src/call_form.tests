@@ -2,7 +2,7 @@ import json
 import test_tabs { BrowserTab, css, open_tab, wait }
 import ./desk { Desk }
 import ./drawn { with_lead_near_the_estimate }
-import ./fixtures { confirmed, one_pile, small_race }
+import ./fixtures { called_race, confirmed, one_pile, small_race }
 import ./pages {
   badge, choose, confirm_call, downloaded_file, edit_port, fill, open_count, open_file,
   open_file_elsewhere, open_race, pile_rows, remove_port, save_as, save_elsewhere, save_unheard,
@@ -44,7 +44,7 @@ test "a race isn't called because batches have run its estimate down" {
 }
 
 test "a batch that fits keeps the call, and a revised estimate withdraws it" {
-  tab = open_count(confirmed(one_pile([5000, 4000], 500, 900)))
+  tab = open_count(called_race())
   submit_batch(tab, 100, 300)
   expect tab.is_visible("Ames leads Bell by 800 votes") and badge(tab) == "Unreachable"
   expect pile_rows(tab) == ["Port · Mail City 5,100 4,300 100 500"]
@@ -194,7 +194,7 @@ test "Undo and Redo step through a call, and warn just when they bring it back" 
 
 test "Undo warns when it puts one called race in place of another, or calls another winner" {
   set_time_limit(120s)
-  tab = open_race(confirmed(one_pile([5000, 4000], 500, 900)))
+  tab = open_race(called_race())
   (title, ames, bell) = each(("Sheriff", 90, 10), ("Mayor", 10, 90))
   other = Race { ..confirmed(one_pile([ames, bell], 0, 5)), title }
   open_file(tab, json.encode(Desk { race: other }))

@@ -1,6 +1,6 @@
 // What a count that's corrected downward does to its pile's estimate.
 import test_tabs { BrowserTab, css }
-import ./fixtures { one_pile }
+import ./fixtures { called_race, one_pile }
 import ./pages {
   badge, begin_editing_port, drop_lines, edit_port, open_count, paste_returns, pile_rows,
   saved_desk, submit_batch,
@@ -40,6 +40,28 @@ test "a highest estimate that's changed is taken as entered, and only a net fall
   expect effect(tab).is_empty()
   tab.click("Save pile")
   expect pile_rows(tab) == ["Port · Mail City {row}"]
+}
+
+test "retyping the same highest estimate doesn't stop a fall from raising it, and ending a call" {
+  tab = open_count(called_race())
+  begin_editing_port(tab, [("Ames", "4,900"), ("Highest estimate", "900")])
+  expect effect(tab) == ["The count falls by 100 votes, so the highest estimate will be 1,000."]
+  tab.click("Save pile")
+  expect pile_rows(tab) == ["Port · Mail City 4,900 4,000 500 1,000"]
+    and badge(tab) == "Not settled"
+
+  tab.click("Undo")
+  expect badge(tab) == "Unreachable" and tab.is_visible("That changed the count or its estimates.")
+  expect tab.is_visible("That brought back the call that the lead is unreachable.")
+}
+
+test "a table's correction that gives estimates gets just those, even if they're the old ones" {
+  (given, left) = each(("6000,10000", "6,000 10,000"), (",", "6,000 11,000"))
+  tab = open_count(one_pile([2000, 3000], 6000, 10_000))
+  paste_returns(tab, ["District,Type,Ames,Bell,Lowest,Highest", "Port,Mail,1000,3000,{given}"])
+  tab.click("Accept corrections")
+  tab.click("Apply")
+  expect pile_rows(tab) == ["Port · Mail City 1,000 3,000 {left}"]
 }
 
 test "a fall can take the highest estimate to 999,999,999, and no further" {

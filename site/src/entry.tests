@@ -1,5 +1,5 @@
 import ./drawn { DrawnRace, with_lead_near_the_estimate }
-import ./fixtures { confirmed, one_pile, small_race }
+import ./fixtures { called_race, one_pile, small_race }
 import ./standing { contest }
 
 fn port_mail() -> Pile { small_race().piles[1] }
@@ -58,7 +58,7 @@ test "in any race, a batch that fits is taken once, and changes only its own pil
 }
 
 test "a pile's names can be corrected without ending a call, but its figures can't" {
-  race = confirmed(one_pile([5000, 4000], 500, 900))
+  race = called_race()
   seen = race.piles[0]
   renamed = Pile { ..seen, district: "Vale", area: :rural, kind: :early }
   for pile in [seen, renamed] { expect status(with_pile(race, seen, pile)) == :called }

@@ -75,3 +75,6 @@ pub fn two_piles() -> Race {
 }
 
 pub fn confirmed(race: Race) -> Race { Race { ..race, is_confirmed: true } }
+
+// Ames leads by 1,000 votes with at most 900 ballots left, and the call is confirmed.
+pub fn called_race() -> Race { confirmed(one_pile([5000, 4000], 500, 900)) }

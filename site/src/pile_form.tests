@@ -1,6 +1,10 @@
 import test_tabs { css, open_tab, role }
-import ./fixtures { small_race }
-import ./pages { choose, counted, fill, finishes, open_count, open_race, pile_rows, save_as }
+import ./fixtures { confirmed, one_pile, small_race }
+import ./pages {
+  badge, choose, counted, edit_port, fill, finishes, open_count, open_race, pile_rows, save_as,
+  saved_desk,
+}
+import ./race { Race }
 
 with test_tabs
 
@@ -23,6 +27,21 @@ test "a new pile joins its district, and a blank count is 0" {
   tab.click("Save pile")
   expect pile_rows(tab)[4] == "Vale · Early Rural 0 1,000 0 5 9"
   expect tab.is_visible("Bell leads Ames by 700 votes")
+}
+
+test "an edit respells its whole district, but not the one that it leaves, and keeps the call" {
+  mail = one_pile([2000, 3000], 0, 100)
+  day = Pile { ..mail.piles[0], id: 0, kind: :election_day, counted: [7000, 3000] }
+  tab = open_count(confirmed(Race { ..mail, piles: [day, mail.piles[0]] }))
+  edit_port(tab, [("District", "PORT")])
+  expect saved_desk(tab).race.piles.map(pile => pile.district) == ["PORT", "PORT"]
+  expect badge(tab) == "Unreachable"
+
+  tab.click("Edit PORT · Mail")
+  tab.type("District", "Quay")
+  tab.click("Save pile")
+  expect saved_desk(tab).race.piles.map(pile => pile.district) == ["PORT", "Quay"]
+  expect badge(tab) == "Unreachable"
 }
 
 test "a district that's already in the race is suggested, and brings its area" {

@@ -1,6 +1,6 @@
 import test_tabs { BrowserTab, css, open_tab }
 import ./desk { Desk }
-import ./fixtures { confirmed, one_pile, two_piles }
+import ./fixtures { called_race, confirmed, one_pile, two_piles }
 import ./pages {
   badge, drop_lines, open_count, paste_returns, pile_rows, save_elsewhere, save_unheard, saved_desk,
   submit_batch,
@@ -206,8 +206,6 @@ test "any change to the race refuses a table, heard or not, and a slider doesn't
   }
 }
 
-fn called_race() -> Race { confirmed(one_pile([5000, 4000], 500, 900)) }
-
 test "a table keeps the call just when it's as a batch that fits" {
   (row, figures, shown) = each(
     ("5100,4300,,", "5,100 4,300 100 500", "Unreachable"),
@@ -248,6 +246,29 @@ test "pressing Apply with too large a rise withdraws the call and says so, and C
   expect badge(tab) == "Check before calling"
   tab.click("Undo")
   expect badge(tab) == "Unreachable" and tab.is_disabled("Undo")
+}
+
+test "too large a rise withdraws the call only if its row can be read" {
+  (ames, is_confirmed) = each(("", true), ("5000", false))
+  tab = open_count(called_race())
+  paste_returns(tab, [headings, "Port,Mail,{ames},20000"])
+  tab.click("Apply")
+  expect saved_desk(tab) == Desk { race: Race { ..called_race(), is_confirmed } }
+  expect badge(tab) == if is_confirmed { "Unreachable" } else { "Check before calling" }
+}
+
+test "news that a table withdrew the call outlasts another tab's change, until the next preview" {
+  tab = open_count(called_race())
+  paste_returns(tab, [headings, "Port,Mail,5000,4901"])
+  tab.click("Apply")
+  save_unheard(tab, one_pile([5000, 4000], 500, 800))
+  tab.click("Apply")
+  expect tab.has_text(css("#refusal"), "the call is withdrawn")
+
+  tab.click("Preview again")
+  expect tab.count(css("#refusal")) == 0
+  tab.click("Apply")
+  expect tab.texts(css("#refusal")) == ["Nothing was applied. Mend every problem first."]
 }
 
 test "a table that's refused for any other reason keeps the call" {

@@ -1,5 +1,5 @@
 import ./desk { Desk }
-import ./fixtures { confirmed, one_pile, two_piles }
+import ./fixtures { called_race, confirmed, one_pile, two_piles }
 import ./race { Votes }
 
 // A table whose only row is for the race's first pile.
@@ -73,7 +73,7 @@ test "a call is kept just by a row that's unchanged, or is as a batch that fits"
 }
 
 test "new piles get ids of their own, and end a call" {
-  race = confirmed(one_pile([5000, 4000], 500, 900))
+  race = called_race()
   pile = Pile { ..one_pile([0, 0], 0, 0).piles[0], district: "Vale" }
   additions = [
     Addition { line: 2, pile },

@@ -3,7 +3,7 @@ import test_tabs { BrowserTab, css, open_blank_tab, open_tab }
 import ./desk { Desk }
 import ./fixtures { one_pile, two_piles }
 import ./pages {
-  counted, downloaded_file, drag_dot, edit_port, finishes, open_file_elsewhere, open_race,
+  choose, counted, downloaded_file, drag_dot, edit_port, finishes, open_file_elsewhere, open_race,
   paste_returns, save_as, save_elsewhere, save_unheard, submit_batch,
 }
 
@@ -103,6 +103,14 @@ test "each changed number is a step to undo, and an unchanged one isn't" {
   expect turnout(tab) == ("8,002", "50") and not tab.is_disabled("Reset sliders")
   tab.click("Undo")
   expect turnout(tab) == ("8,001", "50")
+}
+
+test "Undo goes back 200 steps, and no further" {
+  set_time_limit(240s)
+  tab = open_race(one_pile([2000, 3000], 6000, 10_000))
+  for ballots in 8001..=8201 { enter(tab, "{ballots}") }
+  for _ in 0..200 { tab.click("Undo") }
+  expect tab.is_disabled("Undo") and tab.value(field) == "8,001"
 }
 
 test "an echo moves similar piles by as many steps as the slider went" {
@@ -244,4 +252,19 @@ test "a fall gives back what had come off a typed number, and no more" {
   expect tab.value(field) == "8,333"
   count_a_thousand(tab)
   expect tab.value(field) == "7,333"
+}
+
+test "removing a candidate leaves a typed number, and what a fall would give back to it" {
+  tab = open_race(one_pile([2000, 3000, 1000], 6000, 10_000))
+  enter(tab, "8,333")
+  count_a_thousand(tab)
+  choose(tab, "Title and candidates…")
+  tab.click("Remove candidate 3")
+  tab.click("Save race")
+  expect tab.value(field) == "7,333" and tab.texts(css(".ends span")) == ["5,000", "9,000"]
+
+  tab.click("The count")
+  edit_port(tab, [("Ames", "2,000")])
+  tab.click("Scenarios")
+  expect tab.value(field) == "7,733" and tab.texts(css(".ends span")) == ["5,000", "9,400"]
 }

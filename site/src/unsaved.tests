@@ -1,7 +1,7 @@
 // What a tab does when the browser's storage won't take its changes.
 import test_tabs { BrowserTab, css, open_tab, role }
 import ./call { status }
-import ./fixtures { confirmed, one_pile }
+import ./fixtures { called_race, confirmed, one_pile }
 import ./pages {
   badge, counted, edit_port, finishes, open_race, save_as, save_elsewhere, saved_desk, store_text,
   submit_batch,
@@ -11,7 +11,7 @@ import ./projection { project }
 with test_tabs
 
 test "a tab that couldn't save takes the race that another saves, and goes on from there" {
-  first = open_race(confirmed(one_pile([5000, 4000], 500, 900)))
+  first = open_race(called_race())
   second = open_tab("/")
   first.set_storage_full(true)
   save_as(first, "Steady")
@@ -33,7 +33,7 @@ test "a tab that couldn't save takes the race that another saves, and goes on fr
 }
 
 test "a tab that can't read what another has saved is out of date, and offers no call or control" {
-  tab = open_race(confirmed(one_pile([5000, 4000], 500, 900)))
+  tab = open_race(called_race())
   tab.set_storage_full(true)
   save_as(tab, "Steady")
   tab.set_storage_full(false)
