@@ -1,6 +1,6 @@
 // The rules for entering the count.
 import ./call { status }
-import ./names { is_same_name }
+import ./district { is_duplicate, share_a_district, spelling_given }
 import ./race { Estimate, Pile, Race, Votes, max_votes }
 
 pub table Refusal          | reason: Str {
@@ -107,8 +107,8 @@ pub fn with_batch_counted(race: Race, seen: Pile, batch: [Int]) -> Race {
 }
 
 // Puts `pile` in place of `seen`, which is how it stood when the analyst began to edit it. Without
-// a `seen`, it's added under a new id. Its area and its spelling become those of its whole
-// district.
+// a `seen`, it's added under a new id. Its area becomes that of its whole district, and
+// district.stet says which spelling does.
 pub fn with_pile(race: Race, seen: Pile?, pile: Pile) -> Race {
   claim if succeeds {
     result.title == race.title and result.candidates == race.candidates
@@ -145,42 +145,40 @@ pub fn with_pile(race: Race, seen: Pile?, pile: Pile) -> Race {
         })
   }
 
-  if pile.counted.size != race.candidates.size { fail Refusal.changed_elsewhere }
+  if is_out_of_date(race, seen, pile) { fail Refusal.changed_elsewhere }
+  if is_duplicate(race, seen, pile) { fail Refusal.duplicate_pile }
 
-  // Until the district is respelled below, the pile has a spelling that the race already knows.
-  stays = seen is some(original) and is_same_place(original, pile)
-  neighbor = if stays {
-    seen
-  } else {
-    race.piles.first_where(other => share_a_district(other, pile))
-  }
-
-  district = neighbor?.district else pile.district
-
-  var piles = copy race.piles
-  if seen is some(original) {
-    position = piles.find(original) else fail Refusal.changed_elsewhere
-    piles[position] = Pile { ..pile, id: original.id, district }
-  } else {
-    piles.push(Pile { ..pile, id: unused_id(piles), district })
-  }
-
-  if not stays and race.piles.any(other => is_same_place(other, pile)) {
-    fail Refusal.duplicate_pile
-  }
-
-  // A race from an earlier version may have a pile twice, with only the spellings to tell the two
-  // apart. It couldn't be read again without those.
-  kinds = piles.filter(other => share_a_district(other, pile)).map(other => other.kind)
-  has_a_pile_twice = Set.of(kinds).size < kinds.size
+  spelling = spelling_given(race, seen, pile)
+  var piles = placed(race.piles, seen, Pile { ..pile, district: spelling.name })
   for edit other in piles {
     if not share_a_district(other, pile) { continue }
     other.area = pile.area
-    if not has_a_pile_twice { other.district = pile.district }
+    if spelling.is_for_all { other.district = spelling.name }
   }
 
-  has_same_figures = seen?.counted == pile.counted and seen?.remaining == pile.remaining
-  Race { ..copy race, piles, is_confirmed: race.is_confirmed and has_same_figures }
+  Race { ..copy race, piles, is_confirmed: race.is_confirmed and has_same_figures(seen, pile) }
+}
+
+// Whether the candidates, or the pile that was `seen`, have changed since the form opened.
+fn is_out_of_date(race: Race, seen: Pile?, pile: Pile) -> Bool {
+  pile.counted.size != race.candidates.size
+    or (seen is some(original) and not race.piles.has(original))
+}
+
+// `pile` takes the place and the id of `seen`, or else goes last under a new id.
+fn placed(take piles: List<Pile>, seen: Pile?, pile: Pile) -> List<Pile> {
+  if seen is some(original) {
+    position = piles.find(original) else panic("an edit that's out of date is refused first")
+    piles[position] = Pile { ..pile, id: original.id }
+  } else {
+    piles.push(Pile { ..pile, id: unused_id(piles) })
+  }
+
+  piles
+}
+
+fn has_same_figures(seen: Pile?, pile: Pile) -> Bool {
+  seen?.counted == pile.counted and seen?.remaining == pile.remaining
 }
 
 pub fn unused_id(piles: [Pile]) -> Size {
@@ -189,12 +187,4 @@ pub fn unused_id(piles: [Pile]) -> Size {
   var id: Size = piles.size
   while piles.any(pile => pile.id == id) { id += 1 }
   id
-}
-
-fn is_same_place(first: Pile, second: Pile) -> Bool {
-  first.kind == second.kind and share_a_district(first, second)
-}
-
-fn share_a_district(first: Pile, second: Pile) -> Bool {
-  is_same_name(first.district, second.district)
 }

@@ -2,9 +2,10 @@
 import text_search
 import widgets/combobox
 import widgets/dialog
+import ./district { first_pile_in, spelling_asked_for }
 import ./entry { highest_after_edit }
 import ./figures { vote_count }
-import ./names { is_same_name, single_spaced }
+import ./names { single_spaced }
 import ./number_field { CountField }
 import ./race { Area, Estimate, Kind, Pile, Votes, max_district_size }
 import ./state
@@ -23,14 +24,13 @@ pub view PileForm(original: Pile?, on.close) {
   var high = original?.remaining.high
   var problem: Text? = none
 
-  live neighbor = state.race.piles.first_where(pile => is_same_name(pile.district, @district))
   live suggestions = state.race.districts()
     .filter(name => text_search.contains(single_spaced(name), single_spaced(@district)))
 
   // A name may match a district's only on its way to a longer one, so the area can go back.
   fn set_district(name: Str) {
     @district = name
-    @area = @neighbor?.area else @chosen_area
+    @area = first_pile_in(state.race, name)?.area else @chosen_area
   }
 
   fn submit() {
@@ -41,13 +41,7 @@ pub view PileForm(original: Pile?, on.close) {
       return refuse("The lowest estimate can't be above the highest.")
     }
 
-    // A new pile joins its district under the spelling that's already there.
-    name: Text = if original is none and @neighbor is some(known) {
-      known.district
-    } else {
-      single_spaced(@district)
-    }
-
+    name = spelling_asked_for(state.race, original, @district)
     if name.is_empty() { return refuse("Give the district a name.") }
 
     remaining = Estimate { low: fewest, high: most }
