@@ -1,7 +1,8 @@
 // The rules for entering the count.
 import ./call { status }
 import ./district { is_duplicate, share_a_district, spelling_given }
-import ./race { Estimate, Pile, Race, Votes, max_votes }
+import ./race { Pile, Race, max_votes }
+import ./remaining { left_after_batch }
 
 pub table Refusal          | reason: Str {
   duplicate_pile           | "That district already has a pile of that type."
@@ -35,30 +36,11 @@ pub fn with_batch(pile: Pile, batch: [Int]) -> Pile {
       and every i in 0..batch.size { result.counted[i] == pile.counted[i] + batch[i] }
   }
 
-  size = batch.sum()
-  if size > pile.remaining.high { fail Refusal.batch_too_large }
-
+  remaining = left_after_batch(pile, batch) else fail Refusal.batch_too_large
   counted = List.filled_by(batch.size, i => pile.counted[i] + batch[i])
   if counted.any(votes => votes > max_votes) { fail Refusal.too_many_votes }
 
-  remaining = Estimate { low: max(0, pile.remaining.low - size), high: pile.remaining.high - size }
   Pile { ..pile, counted, remaining }
-}
-
-// The highest estimate that the pile `seen` has once it's edited, unless that's too large. Votes
-// that are taken back may be counted again, so they're added to one that was left alone.
-pub fn highest_after_edit(seen: Pile, counted: [Int], entered: Votes) -> Votes? {
-  spec size = seen.counted.sum() + seen.remaining.high
-  claim if entered != seen.remaining.high or counted.sum() >= seen.counted.sum() {
-    result == entered
-  } else if result is some(highest) {
-    counted.sum() + highest == size
-  } else {
-    size - counted.sum() > max_votes
-  }
-
-  if entered != seen.remaining.high { return entered }
-  Votes.of(entered + max(0, seen.counted.sum() - counted.sum()))
 }
 
 // Two piles may differ in their district's spelling and area, and still be the same count.

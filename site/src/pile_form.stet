@@ -3,11 +3,11 @@ import text_search
 import widgets/combobox
 import widgets/dialog
 import ./district { first_pile_in, spelling_asked_for }
-import ./entry { highest_after_edit }
 import ./figures { vote_count }
 import ./names { single_spaced }
 import ./number_field { CountField }
 import ./race { Area, Estimate, Kind, Pile, Votes, max_district_size }
+import ./remaining { highest_after_edit }
 import ./state
 
 const too_large_a_fall =

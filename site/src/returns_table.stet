@@ -4,6 +4,7 @@ import ./drop { is_batch }
 import ./entry { Refusal, unused_id }
 import ./figures { vote_count }
 import ./race { Estimate, Pile, Race, max_votes }
+import ./remaining { left_after, left_after_row, net_rise }
 import ./standing { contest, is_unreachable, total_for }
 
 part proofs/returns_table
@@ -35,22 +36,6 @@ pub fn Table.is_for(self, race: Race) -> Bool {
   ) and @additions.all(addition => addition.pile.counted.size == race.candidates.size)
 }
 
-fn net_rise(pile: Pile, totals: [Int]) -> Int { totals.sum() - pile.counted.sum() }
-
-// What's left of a pile's estimate after a net `rise`, unless that's no estimate at all. Votes that
-// are taken back may be counted again, but needn't be, so a fall raises only the highest.
-fn left_after(remaining: Estimate, rise: Int) -> Estimate? {
-  claim (result is none) == (rise > remaining.high or remaining.high - rise > max_votes)
-  claim if result is some(left) {
-    left.high == remaining.high - rise
-      and left.low == if rise > 0 { max(0, remaining.low - rise) } else { remaining.low }
-  }
-
-  high = remaining.high - rise
-  if not (0 <= high <= max_votes) { return none }
-  Estimate { low: max(0, remaining.low - max(0, rise)), high }
-}
-
 // The pile as a row leaves it, or none if the row can't be taken without new estimates.
 fn updated(pile: Pile, update: Update) -> Pile? {
   claim if result is some(after) { is_as_listed(pile, update, after) }
@@ -58,7 +43,7 @@ fn updated(pile: Pile, update: Update) -> Pile? {
     == (update.estimate is none
       and not (0 <= pile.counted.sum() + pile.remaining.high - update.totals.sum() <= max_votes))
 
-  remaining = try (update.estimate else left_after(pile.remaining, net_rise(pile, update.totals)))
+  remaining = try left_after_row(pile, update.totals, update.estimate)
   Pile { ..copy pile, counted: update.totals, remaining }
 }
 
