@@ -1,6 +1,8 @@
 // Whether the race is called. The badge and every sentence go by `status`.
 import ./race { Pile, Race }
-import ./standing { contest, is_unreachable }
+import ./standing { contest, is_unreachable, total_for }
+
+part proofs/call
 
 pub table Status | label: Str {
   open           | "Not settled"
@@ -36,4 +38,13 @@ pub fn is_new_call(before: Race, after: Race) -> Bool {
 pub fn is_upset_by(race: Race, seen: Pile, batch: [Int]) -> Bool {
   status(race) == :called
     and race.piles.any(pile => pile.name() == seen.name() and batch.sum() > pile.remaining.high)
+}
+
+// The pile has taken a batch that fits, which may be empty. A call outlasts such a change.
+pub spec fn is_as_a_batch_leaves_it(before: Pile, after: Pile) -> Bool {
+  size = after.counted.sum() - before.counted.sum()
+  after.counted.size == before.counted.size
+    and (every candidate, votes in before.counted { after.counted[candidate] >= votes })
+    and after.remaining.high == before.remaining.high - size
+    and after.remaining.low == max(0, before.remaining.low - size)
 }

@@ -1,8 +1,9 @@
 // The rules for entering the count.
-import ./call { status }
+import ./call { a_call_outlasts_batches, is_as_a_batch_leaves_it, status }
 import ./district { is_duplicate, share_a_district, spelling_given }
 import ./race { Pile, Race, max_votes }
 import ./remaining { left_after_batch }
+import ./standing { contest }
 
 pub table Refusal          | reason: Str {
   duplicate_pile           | "That district already has a pile of that type."
@@ -73,6 +74,10 @@ pub fn with_batch_counted(race: Race, seen: Pile, batch: [Int]) -> Race {
 
   claim if succeeds {
     every i, other in race.piles { other == seen or result.piles[i] == other }
+  }
+
+  claim if succeeds {
+    every i, pile in race.piles { is_as_a_batch_leaves_it(pile, result.piles[i]) }
   }
 
   claim if succeeds and race.has_distinct_ids() { result.has_distinct_ids() }
@@ -169,4 +174,17 @@ pub fn unused_id(piles: [Pile]) -> Size {
   var id: Size = piles.size
   while piles.any(pile => pile.id == id) { id += 1 }
   id
+}
+
+// The harm to rule out is a call that a batch makes, ends or passes to another candidate.
+pub proof fn a_batch_leaves_the_call_as_it_was(race: Race, seen: Pile, batch: [Int]) {
+  require batch.size == seen.counted.size and batch.all(votes => 0 <= votes <= max_votes)
+  claim if with_batch_counted(race, seen, batch) returns after {
+    (status(after) == :called) == (status(race) == :called)
+      and if status(race) == :called { contest(after).leader == contest(race).leader }
+  }
+
+  if with_batch_counted(race, seen, batch) returns after and status(race) == :called {
+    a_call_outlasts_batches(race, after)
+  }
 }

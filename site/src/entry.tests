@@ -1,7 +1,6 @@
 import ./drawn { DrawnRace, with_lead_near_the_estimate }
 import ./fixtures { called_race, one_pile, small_race }
 import ./race { Estimate }
-import ./standing { contest }
 
 fn port_mail() -> Pile { small_race().piles[1] }
 

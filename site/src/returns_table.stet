@@ -1,13 +1,11 @@
 // What a table of running totals does to the count.
-import ./call { status }
+import ./call { a_call_outlasts_batches, is_as_a_batch_leaves_it, status }
 import ./drop { is_batch }
 import ./entry { Refusal, unused_id }
 import ./figures { vote_count }
 import ./race { Estimate, Pile, Race, max_votes }
 import ./remaining { left_after, left_after_row, net_rise }
-import ./standing { contest, is_unreachable, total_for }
-
-part proofs/returns_table
+import ./standing { contest }
 
 pub data Problem { line: Size, reason: Text }
 
@@ -90,15 +88,6 @@ spec fn is_as_listed(before: Pile, update: Update, after: Pile) -> Bool {
         and after.remaining.low
           == if rise > 0 { max(0, before.remaining.low - rise) } else { before.remaining.low }
     }
-}
-
-// This is what `with_batch` claims of its result, for a batch that may be empty.
-spec fn is_as_a_batch_leaves_it(before: Pile, after: Pile) -> Bool {
-  size = after.counted.sum() - before.counted.sum()
-  after.counted.size == before.counted.size
-    and (every candidate, votes in before.counted { after.counted[candidate] >= votes })
-    and after.remaining.high == before.remaining.high - size
-    and after.remaining.low == max(0, before.remaining.low - size)
 }
 
 // The race once the whole table is applied. The preview shows this, and Apply saves it.

@@ -79,17 +79,3 @@ pub proof fn an_unreachable_lead_holds(race: Race, rival: Candidate, gained: Int
     race.counted_for(rival) + gained < race.counted_for(closest.leader)
   }
 }
-
-// A batch takes no more off a lead than it takes off the highest estimate, so a call outlasts it.
-// `after` is as `with_batch_counted` claims it to be.
-pub proof fn an_unreachable_lead_outlasts(batch: [Int], before: Race, after: Race) {
-  require batch.size == before.candidates.size and batch.size == after.candidates.size
-  require every candidate, votes in batch {
-    votes >= 0 and after.counted_for(candidate) == before.counted_for(candidate) + votes
-  }
-
-  require after.most_remaining() == before.most_remaining() - batch.sum()
-
-  spec (was, now) = (contest(before), contest(after))
-  claim if is_unreachable(before, was) { is_unreachable(after, now) and now.leader == was.leader }
-}

@@ -1,6 +1,8 @@
-part of returns_table
+part of call
 
-proof fn a_call_outlasts_batches(before: Race, after: Race) {
+// A batch takes no more off a lead than it takes off the highest estimate. The claims about a table
+// and about a batch that's entered by hand both rest on this.
+pub proof fn a_call_outlasts_batches(before: Race, after: Race) {
   require before.candidates == after.candidates and before.piles.size == after.piles.size
   require every i, pile in before.piles { is_as_a_batch_leaves_it(pile, after.piles[i]) }
   require is_unreachable(before, contest(before))
