@@ -41,7 +41,7 @@ test "every gain comes off a typed number, and a fall gives back just what had c
   (race, scenario) = (drawn.race(), drawn.scenario())
   var desk = Desk { race, scenario, saved: [Saved { name: "Kept", scenario }] }
   var came_off = race.piles.map(
-    pile => max(0, pile.counted.sum() - (scenario.typed.get(pile.id)?.counted else 0))
+    pile => max(0, pile.counted.sum() - (scenario.typed.get(pile.id)?.baseline else 0))
   )
 
   for (picked, step) in steps {

@@ -55,8 +55,8 @@ pub fn DrawnRace.scenario(self) -> Scenario {
   for at, drawn in @piles {
     if drawn.turnout is some(turnout) { scenario.turnouts[id_at(at)] = turnout }
     if drawn.typed is some((ballots, gained)) {
-      counted = max(0, drawn.counted[..@candidates].sum(votes => Int(votes)) - gained)
-      scenario.typed[id_at(at)] = Typed { ballots: Int(drawn.low) + ballots, counted }
+      baseline = max(0, drawn.counted[..@candidates].sum(votes => Int(votes)) - gained)
+      scenario.typed[id_at(at)] = Typed { ballots: Int(drawn.low) + ballots, baseline }
     }
 
     weights = (drawn.weights else continue)[..@candidates].map(weight => Int(weight))

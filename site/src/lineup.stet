@@ -2,7 +2,7 @@
 import ./desk { Desk, Saved }
 import ./names { is_same_name }
 import ./race { Candidate, Pile, Race }
-import ./scenario { Scenario, Typed }
+import ./scenario { Scenario }
 import ./shares { Shares }
 
 // `was` is the candidate's position in the old lineup, or none for a newcomer.
@@ -96,26 +96,13 @@ fn recast(scenario: Scenario, race: Race, lineup: [Entrant]) -> Scenario {
     }
   }
 
-  Scenario { ..copy scenario, shares, typed: recounted(copy scenario.typed, race, lineup) }
-}
-
-// A removed candidate's votes leave the count, which mustn't hide what a pile has gained since its
-// number was typed. So the gain is carried over, and any of it that's more than the new count comes
-// off for good, since no fall could give that back.
-fn recounted(take typed: Map<Size, Typed>, race: Race, lineup: [Entrant]) -> Map<Size, Typed> {
+  var typed = copy scenario.typed
   for pile in race.piles {
     number = copy typed.get(pile.id) else continue
-    counted = carried_over(pile.counted, lineup).sum()
-    if counted == pile.counted.sum() { continue }
-
-    start = counted - number.gained_in(pile)
-    typed[pile.id] = Typed {
-      ballots: max(0, number.ballots + min(0, start)),
-      counted: max(0, start),
-    }
+    typed[pile.id] = number.after_lineup_change(pile, carried_over(pile.counted, lineup).sum())
   }
 
-  typed
+  Scenario { ..copy scenario, shares, typed }
 }
 
 fn keeps_every_place(lineup: [Entrant], count: Size) -> Bool {

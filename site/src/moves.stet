@@ -220,7 +220,7 @@ fn with_ballots(race: Race, start: Scenario, moved: Pile, ballots: Votes, echo: 
 
   steps = nearest_step(moved.remaining, ballots) - start.turnout_of(moved)
   var scenario = turned_out(start, race.piles.filter(pile => echo.reaches(moved, pile)), steps)
-  scenario.typed[moved.id] = Typed { ballots, counted: moved.counted.sum() }
+  scenario.typed[moved.id] = Typed { ballots, baseline: moved.counted.sum() }
   scenario
 }
 

@@ -147,7 +147,7 @@ test "aiming leaves the turnouts alone if the estimates are exact" (ballots: u16
 // Vale's ballots and Port's, after a move from a scenario with `typed` in Port.
 fn ballots_after(typed: u16, move: Move) -> List<Int> {
   var start = Scenario {}
-  start.typed[1] = Typed { ballots: typed, counted: 5000 }
+  start.typed[1] = Typed { ballots: typed, baseline: 5000 }
   project(two_piles(), after(two_piles(), start, move)).piles.map(pile => pile.ballots)
 }
 

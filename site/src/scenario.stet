@@ -10,8 +10,10 @@ pub const full_turnout = 100
 // ballots, it still makes sense after the estimate has been revised.
 pub type Turnout = Int where 0 <= it <= full_turnout
 
-// An exact turnout: `ballots` more are expected, less whatever the pile has above `counted` votes.
-pub data Typed { ballots: Votes, counted: Size }
+// An exact turnout. The pile is expected to finish with `baseline` plus `ballots` votes, so
+// whatever it counts above the baseline comes off the ballots. They start as the pile's count and
+// the number that was typed, and only `following` and `after_lineup_change` move them.
+pub data Typed { ballots: Votes, baseline: Size }
 
 // The maps are keyed by a pile's id, and have only what the analyst has moved. A pile's `typed`
 // number takes the place of its step in `turnouts`.
@@ -21,7 +23,8 @@ pub data Scenario {
   typed: Map<Size, Typed> = Map(),
 }
 
-Typed is Json
+// Stored races and files have the baseline under its first name.
+Typed is Json { baseline as "counted" }
 Scenario is Json
 
 // Where a pile's shares come from until the analyst moves them.
@@ -49,19 +52,31 @@ pub fn nearest_step(estimate: Estimate, ballots: Votes) -> Turnout {
   ((ballots - estimate.low) * full_turnout + width / 2) / width
 }
 
-// Votes that the pile has gained since were among the typed ballots, so they come off.
-pub fn Typed.gained_in(self, pile: Pile) -> Int { max(0, pile.counted.sum() - @counted) }
+// The votes above the baseline, which were among the typed ballots until they were counted.
+fn Typed.gained_in(self, pile: Pile) -> Int { max(0, pile.counted.sum() - @baseline) }
 
-// The typed number once its pile has gone from `before` to `after`.
+// The typed number once a batch, a table or an edit has taken its pile from `before` to `after`.
 pub fn Typed.following(self, before: Pile, after: Pile) -> Typed {
   // Every gain comes off, and a fall gives back only what had come off.
   spec rise = after.counted.sum() - before.counted.sum()
   claim result.ballots == @ballots and result.gained_in(after) == max(0, @gained_in(before) + rise)
   claim if rise == 0 { result == self }
 
-  // The count may have been corrected to below `counted`, and a gain is measured from there.
+  // A count that was corrected to below the baseline brings it down, so that the gain comes off.
   if after.counted.sum() <= before.counted.sum() { return self }
-  Typed { ballots: @ballots, counted: min(@counted, before.counted.sum()) }
+  Typed { ballots: @ballots, baseline: min(@baseline, before.counted.sum()) }
+}
+
+// The typed number once a change of candidates has left the pile `before` with `total` votes. A
+// removed candidate's votes aren't a fall, so the baseline goes down with them, and the gain stays.
+pub fn Typed.after_lineup_change(self, before: Pile, total: Int) -> Typed {
+  if total == before.counted.sum() { return self }
+
+  gained = @gained_in(before)
+  if gained <= total { return Typed { ballots: @ballots, baseline: total - gained } }
+
+  // No fall could give back more than the new total, so the rest of the gain comes off for good.
+  Typed { ballots: max(0, @ballots - (gained - total)), baseline: 0 }
 }
 
 // The estimate may have been revised since, and no projection goes outside it.
@@ -96,14 +111,14 @@ pub fn Scenario.ballots_of(self, pile: Pile) -> Votes {
 
   // A typed number is exact, less any votes gained since, or else as near as the estimate allows.
   claim if @typed.get(pile.id) is some(typed) {
-    left = typed.ballots - max(0, pile.counted.sum() - typed.counted)
+    left = typed.ballots - max(0, pile.counted.sum() - typed.baseline)
     result == max(pile.remaining.low, min(pile.remaining.high, left))
   }
 
   // No ballot is both counted and projected: unless its lowest estimate says so, the pile never
   // finishes larger than the typed number made it.
   claim if @typed.get(pile.id) is some(typed) and result > pile.remaining.low {
-    pile.counted.sum() + result <= typed.counted + typed.ballots
+    pile.counted.sum() + result <= typed.baseline + typed.ballots
   }
 
   match @typed.get(pile.id) {

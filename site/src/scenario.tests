@@ -8,12 +8,17 @@ fn port(counted: List<Int>, low: Votes, high: Votes) -> Pile {
 
 fn ballots_and_step(pile: Pile) -> (Int, Int) {
   var scenario = Scenario {}
-  scenario.typed[pile.id] = Typed { ballots: 8333, counted: 5000 }
+  scenario.typed[pile.id] = Typed { ballots: 8333, baseline: 5000 }
   (scenario.ballots_of(pile), scenario.turnout_of(pile))
 }
 
 test "a typed number is exact, and its slider sits at the nearest step" {
   expect ballots_and_step(port([2000, 3000], 6000, 10_000)) == (8333, 58)
+}
+
+test "a typed number is stored in the form that it has always had" {
+  (typed, stored) = (Typed { ballots: 8333, baseline: 5000 }, `{"ballots":8333,"counted":5000}`)
+  expect json.encode(typed) == stored and json.try_decode<Typed>(stored) == typed
 }
 
 test "halfway between two steps is the higher one" {
