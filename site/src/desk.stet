@@ -62,12 +62,12 @@ pub fn Desk.save_scenario(edit self, name: Str) {
 pub fn Desk.put_pile(edit self, seen: Pile?, pile: Pile) {
   claim if fails { identical(self, old self) }
   claim if succeeds {
-    has_followed(old self, with_pile(old @race, seen, pile), self)
+    has_taken_count(old self, with_pile(old @race, seen, pile), self)
   }
 
   claim identical(@drops, old @drops)
 
-  @set_count(with_pile(@race, seen, pile))
+  @take_count(with_pile(@race, seen, pile))
 }
 
 // Counts a batch that was entered by hand, for the pile as it was `seen`.
@@ -75,10 +75,10 @@ pub fn Desk.add_batch(edit self, seen: Pile, batch: [Int]) {
   require batch.size == seen.counted.size and batch.all(votes => 0 <= votes <= max_votes)
   claim if fails { identical(self, old self) }
   claim if succeeds {
-    has_counted(old self, with_batch_counted(old @race, seen, batch), self)
+    has_taken_count_and_drop(old self, with_batch_counted(old @race, seen, batch), self)
   }
 
-  @count(with_batch_counted(@race, seen, batch))
+  @take_count_and_drop(with_batch_counted(@race, seen, batch))
 }
 
 // Applies a whole table, unless the race has changed since it was `seen` in the preview.
@@ -93,7 +93,9 @@ pub fn Desk.apply_table(edit self, seen: Race, pasted: Table, accepts_correction
       and problems_in(seen, pasted).is_empty()
       and (accepts_corrections or not has_a_fall))
   claim if fails { identical(self, old self) }
-  claim if succeeds { has_counted(old self, with_table(seen, pasted), self) }
+  claim if succeeds {
+    has_taken_count_and_drop(old self, with_table(seen, pasted), self)
+  }
 
   if @race != seen { fail Refusal.changed_elsewhere }
 
@@ -103,11 +105,11 @@ pub fn Desk.apply_table(edit self, seen: Race, pasted: Table, accepts_correction
     fail Refusal.corrections_not_accepted
   }
 
-  @count(counted)
+  @take_count_and_drop(counted)
 }
 
 // The race is `counted`, and every scenario is as it was, but that its typed numbers have followed.
-spec fn has_followed(before: Desk, counted: Race, after: Desk) -> Bool {
+spec fn has_taken_count(before: Desk, counted: Race, after: Desk) -> Bool {
   identical(after.race, counted)
     and identical(after.scenario, before.scenario.following(before.race, counted))
     and after.saved.size == before.saved.size
@@ -118,29 +120,29 @@ spec fn has_followed(before: Desk, counted: Race, after: Desk) -> Bool {
 }
 
 // Besides that, any drop in `counted` has joined the earlier ones.
-spec fn has_counted(before: Desk, counted: Race, after: Desk) -> Bool {
-  has_followed(before, counted, after)
+spec fn has_taken_count_and_drop(before: Desk, counted: Race, after: Desk) -> Bool {
+  has_taken_count(before, counted, after)
     and match drop_between(before.race, before.scenario, counted) {
       some(drop) => after.drops == before.drops + [drop]
       none => after.drops == before.drops
     }
 }
 
-// Takes the race with its latest returns, and notes the drop that their batches make.
-fn Desk.count(edit self, take counted: Race) {
-  claim has_counted(old self, old counted, self)
-
-  if drop_between(@race, @scenario, counted) is some(drop) { @drops.push(drop) }
-  @set_count(counted)
-}
-
 // Batches, tables and edits all come through here, so that no typed number misses a gain.
-fn Desk.set_count(edit self, take counted: Race) {
-  claim has_followed(old self, old counted, self) and identical(@drops, old @drops)
+fn Desk.take_count(edit self, take counted: Race) {
+  claim has_taken_count(old self, old counted, self) and identical(@drops, old @drops)
 
   @scenario = @scenario.following(@race, counted)
   for edit saved in @saved { saved.scenario = saved.scenario.following(@race, counted) }
   @race = counted
+}
+
+// A batch or a table also notes the drop that it makes, which an edit doesn't.
+fn Desk.take_count_and_drop(edit self, take counted: Race) {
+  claim has_taken_count_and_drop(old self, old counted, self)
+
+  if drop_between(@race, @scenario, counted) is some(drop) { @drops.push(drop) }
+  @take_count(counted)
 }
 
 // Removes a pile, unless it has changed since it was `seen`.
