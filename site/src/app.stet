@@ -15,16 +15,17 @@ import ./presenter { Presenter }
 import ./race_menu { RaceMenu }
 import ./scoreboard { Scoreboard }
 import ./state
+import ./store
 import ./where_table { WhereTable }
 
 // Only the count's screen, the Race menu, and Undo and Redo can change the count. Every other
 // handler has to save through one of the first three here, which are proved to leave it alone. The
 // fourth only takes up the desk that another tab has saved.
 claim never uses Storage.set except [
-  state.store_scenarios,
+  store.change_scenarios,
   state.confirm_call,
   state.withdraw_call,
-  state.give_way_to,
+  store.give_way_to,
   Count,
   RaceMenu,
   UndoButtons,
@@ -34,11 +35,11 @@ claim never uses Storage.set except [
 // A form has no way to save but `change_race`, which refuses one that's out of date, unless it
 // replaces the whole desk or only withdraws a call.
 claim never uses Storage.set except [
-  state.store_scenarios,
+  store.change_scenarios,
   state.change_race,
   state.open_desk,
   state.restore,
-  state.give_way_to,
+  store.give_way_to,
   state.withdraw_call,
 ]
 
@@ -62,7 +63,7 @@ const commands = [
 var screen = Screen.scenarios
 
 view Page() {
-  if state.is_out_of_date {
+  if store.is_out_of_date {
     <main>
       <p class="alert danger" role="alert">
         "This tab is out of date, and can't read the race that another tab has saved. Reload it."
@@ -96,7 +97,7 @@ view OpenDesk() {
       <div class="tools"><UndoButtons/> <RaceMenu on.started={@screen = :count}/></div>
     </header>
     <main>
-      if state.is_unreadable {
+      if store.is_unreadable {
         <p class="alert warning" role="alert">
           "The race saved in this browser couldn't be read, so this is the sample."
         </p>
@@ -117,7 +118,7 @@ view OpenDesk() {
         </div>
       </tabs.Panel>
     </main>
-    if state.has_unsaved_changes {
+    if store.has_unsaved_changes {
       <p id="unsaved" class="alert danger" role="alert">
         "Your changes couldn't be saved on this device, and will be lost if you reload or another tab saves. Each new change tries again, and the Race menu can download them."
       </p>

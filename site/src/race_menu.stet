@@ -10,6 +10,7 @@ import ./race { Race }
 import ./race_form { RaceForm, replacement_warning }
 import ./sample
 import ./state
+import ./store
 
 type Form = start | change(Race) | open
 
@@ -51,7 +52,7 @@ action load_sample() {
 }
 
 fn download() {
-  Files.download(File([json.encode(state.whole_desk)], "election-desk.json"))
+  Files.download(File([json.encode(store.whole_desk)], "election-desk.json"))
 }
 
 view OpenDialog(on.close) {

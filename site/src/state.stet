@@ -1,10 +1,8 @@
-// The desk that's open, which is saved in the browser. Only the functions here can change it.
-import storage
+// The desk that's open, and the commands that change it.
 import extra/undo
 import widgets/toasts
 import ./call
 import ./desk { Desk }
-import ./desk_file { read_stored_desk }
 import ./entry { Refusal }
 import ./lineup { Entrant, with_lineup }
 import ./moves { Echo, Move, resumed }
@@ -12,39 +10,14 @@ import ./needs { overall_need }
 import ./projection { project }
 import ./race { Candidate, Pile, Race }
 import ./returns_match { read_table }
-import ./sample
 import ./scenario { Scenario }
 import ./standing { contest }
+import ./store
 
 // A run of moves on one control. Each is applied to `start`, so that dragging to an end and back
 // restores even an echo that stopped at a limit. It joins the history only when it ends, since it
 // may yet be canceled.
 data Gesture { start: Scenario, first_move: Move }
-
-const desk_key = "desk"
-
-// Earlier versions of the page saved here. It stands in until the first save in `store`.
-live earlier_store = storage.slot(desk_key, sample.desk(), from_text: read_stored_desk)
-
-// Only the `:unsent` area keeps its latest saves when the browser crashes.
-live store = storage.slot(
-  desk_key,
-  @earlier_store.value,
-  from_text: read_stored_desk,
-  area: :unsent,
-  shows_notice: false,
-  on.outside_change: on_change_in_another_tab(),
-)
-
-// A slot that has unsaved changes ignores other tabs, and won't save over them either. So this tab
-// listens too, and keeps the text that was stored when it last caught up.
-live other_tabs = storage.watch(desk_key, on.outside_change: catch_up())
-var known_text: Text? = none
-
-pub live has_unsaved_changes = @store.has_failed
-
-// Whether another tab has saved a desk that this one can't take up. Only a reload ends that.
-pub var is_out_of_date = false
 
 var history = undo.History<Desk>.new(max_steps: 200)
 var gesture: Gesture? = none
@@ -52,14 +25,10 @@ var picked_id: Size? = none
 var followed: Candidate? = none
 pub var echo = Echo.alone
 
-pub live is_unreadable =
-  @store.is_unreadable or (@store.found is none and @earlier_store.is_unreadable)
-
-pub live whole_desk = @store.value
-pub live race = @store.value.race
-pub live scenario = @store.value.scenario
-pub live saved = @store.value.saved
-pub live drops = @store.value.drops
+pub live race = store.whole_desk.race
+pub live scenario = store.whole_desk.scenario
+pub live saved = store.whole_desk.saved
+pub live drops = store.whole_desk.drops
 pub live call_status = call.status(@race)
 pub live outlook = project(@race, @scenario)
 pub live chase = contest(@race, @followed)
@@ -86,29 +55,29 @@ pub fn choose_echo(chosen: Echo) { @echo = chosen }
 pub fn slide(move: Move) {
   // A move knows a candidate by position, so it means nothing in another lineup.
   shown = copy @race.candidates
-  catch_up()
+  store.catch_up()
   if @race.candidates != shown { return }
 
   if @gesture is some(held) and not move.continues(held.first_move) { end_gesture() }
 
   current = copy @gesture else Gesture { start: @scenario, first_move: move }
   start = resumed(@race, current.start, @scenario)
-  store_scenarios(desk => desk.slide(start, move))
+  store.change_scenarios(desk => desk.slide(start, move))
   @gesture = current
 }
 
 pub fn end_gesture() {
   if @has_gesture_moved and @gesture is some(held) {
-    @history.record(Desk { ..@store.value, scenario: held.start })
+    @history.record(Desk { ..store.whole_desk, scenario: held.start })
   }
 
   @gesture = none
 }
 
 pub fn cancel_gesture() {
-  catch_up()
+  store.catch_up()
   start = copy @gesture?.start else return
-  store_scenarios(desk => desk.scenario = start)
+  store.change_scenarios(desk => desk.scenario = start)
   @gesture = none
 }
 
@@ -131,7 +100,7 @@ pub fn put_pile(shown: Race, seen: Pile?, pile: Pile) {
 }
 
 pub fn add_batch(shown: Race, seen: Pile, batch: [Int]) {
-  catch_up()
+  store.catch_up()
   if call.is_upset_by(@race, seen, batch) {
     withdraw_call()
     fail Refusal.call_withdrawn
@@ -143,7 +112,7 @@ pub fn add_batch(shown: Race, seen: Pile, batch: [Int]) {
 pub fn apply_table(shown: Race, text: Str, accepts_corrections: Bool) {
   // Like a batch, a rise is judged by its pile's latest figures, which another tab may have
   // changed.
-  catch_up()
+  store.catch_up()
   if read_table(text, @race).upsets_call(@race) {
     withdraw_call()
     fail Refusal.rise_withdrew_call
@@ -184,29 +153,24 @@ pub fn open_desk(opened: Desk) {
 // Makes a change that's one step to undo.
 fn change<E>(make_change: pure fn(edit Desk) fails E) fails E {
   before = begin_step()
-  @store.change(make_change)
+  store.change(make_change)
   finish_step(before)
 }
 
 fn change_scenarios(make_change: pure fn(edit Desk)) {
   before = begin_step()
-  store_scenarios(make_change)
+  store.change_scenarios(make_change)
   finish_step(before)
 }
 
-// This is the only way for the Scenarios screen to save, as the claim in app.stet says.
-fn store_scenarios(make_change: pure fn(edit Desk)) {
-  @store.change(desk => desk.change_scenarios(make_change))
-}
-
 fn begin_step() -> Desk {
-  catch_up()
+  store.catch_up()
   end_gesture()
-  @store.value
+  store.whole_desk
 }
 
 fn finish_step(before: Desk) {
-  if @store.value != before { @history.record(before) }
+  if store.whole_desk != before { @history.record(before) }
 }
 
 pub fn undo_change() {
@@ -221,10 +185,10 @@ pub fn redo_change() {
 
 fn restore(desk: Desk) {
   // Another tab may have saved a change that this one hasn't heard of yet, and that has to stay.
-  seen = copy @store.value
-  @store.change(newest => if newest == seen { newest = desk })
+  seen = copy store.whole_desk
+  store.change(newest => if newest == seen { newest = desk })
 
-  if @store.value != desk { return }
+  if store.whole_desk != desk { return }
 
   // Someone who is undoing their sliders mustn't take back real votes, or call the race, without
   // noticing.
@@ -237,31 +201,8 @@ fn restore(desk: Desk) {
   }
 }
 
-// A tab hears of another's save a moment late. A step that began from the desk before that save
-// would take it back, either at once or when it's undone.
-fn catch_up() {
-  text = Storage.get(:unsent, desk_key)
-  if @has_unsaved_changes and text != @known_text and not @is_out_of_date { give_way_to(text) }
-  @known_text = text
-  @store.read_again()
-}
-
-// Another tab has saved `text` while this one had unsaved changes, and the saved race wins. If the
-// storage has only been emptied, there's none to give way to.
-fn give_way_to(text: Text?) {
-  theirs = read_stored_desk(text else return @store.set(@store.value))
-  on_change_in_another_tab()
-  @is_out_of_date = theirs is none
-  @store.set(theirs else return)
-  toasts.show(
-    "Another tab has saved the race, so this tab's unsaved changes were dropped.",
-    kind: :warning,
-    duration: 0s,
-  )
-}
-
 // An undo would erase what the other tab has done.
-fn on_change_in_another_tab() {
+pub fn forget_history() {
   @history.clear()
   @gesture = none
 }

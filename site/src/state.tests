@@ -1,5 +1,6 @@
 import json
 import test_tabs { BrowserTab, css, open_tab }
+import ./desk_file { read_stored_desk }
 import ./fixtures { one_pile, small_race }
 import ./pages { counted, finishes, open_race, save_as, save_elsewhere, save_unheard, saved_desk }
 
