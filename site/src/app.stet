@@ -10,6 +10,7 @@ import ./break_even { BreakEven }
 import ./call_form { CallForm }
 import ./count { Count }
 import ./drop_list { DropList, LatestDrop }
+import ./history
 import ./mixer { Mixer }
 import ./presenter { Presenter }
 import ./race_menu { RaceMenu }
@@ -38,7 +39,7 @@ claim never uses Storage.set except [
   store.change_scenarios,
   state.change_race,
   state.open_desk,
-  state.restore,
+  history.restore,
   store.give_way_to,
   state.withdraw_call,
 ]
@@ -131,8 +132,8 @@ view OpenDesk() {
 
 fn run_shortcut(command: Command) {
   match command {
-    :undo => state.undo_change()
-    :redo => state.redo_change()
+    :undo => history.undo_step()
+    :redo => history.redo_step()
   }
 }
 
@@ -154,8 +155,8 @@ view UndoButtons() {
     class="ghost icon dark"
     aria-label="Undo"
     data-tip="Undo"
-    disabled={not state.can_undo}
-    on.click={state.undo_change()}
+    disabled={not history.can_undo}
+    on.click={history.undo_step()}
   >
     <Icon name={icons.undo_2}/>
   </button>
@@ -163,8 +164,8 @@ view UndoButtons() {
     class="ghost icon dark"
     aria-label="Redo"
     data-tip="Redo"
-    disabled={not state.can_redo}
-    on.click={state.redo_change()}
+    disabled={not history.can_redo}
+    on.click={history.redo_step()}
   >
     <Icon name={icons.redo_2}/>
   </button>

@@ -1,6 +1,7 @@
 // The panel that says what the chaser needs from all the uncounted ballots together.
 import ./chart { Chart }
 import ./figures { ballot_count, percent, share_of, vote_count }
+import ./gesture
 import ./state
 
 pub view BreakEven() {
@@ -16,10 +17,17 @@ pub view BreakEven() {
       <Chart/>
     }
     <div class="row">
-      <button disabled={state.even_swing is none} on.click={state.slide(:break_even(state.chase))}>
+      <button
+        disabled={state.even_swing is none}
+        on.click={gesture.slide(:break_even(state.chase))}
+      >
         "Swing to break-even"
       </button>
-      <button class="ghost" disabled={state.scenario.is_untouched()} on.click={state.slide(:reset)}>
+      <button
+        class="ghost"
+        disabled={state.scenario.is_untouched()}
+        on.click={gesture.slide(:reset)}
+      >
         "Reset sliders"
       </button>
     </div>

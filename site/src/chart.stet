@@ -2,6 +2,7 @@
 // SVG. The words and the dots are laid over them, so that they keep their size on a phone.
 import ./figures { signed }
 import ./frame { Frame, margin, ticks }
+import ./gesture
 import ./number_field { finish_typing }
 import ./projection { Outlook, project }
 import ./scenario { Scenario }
@@ -31,21 +32,21 @@ pub view Chart() {
   fn drag_to(pointer: PointerEvent) {
     if @drag?.pointer != pointer.id { return }
     if @drag?.frame is none {
-      state.end_gesture()
+      gesture.end()
       @drag = Drag { pointer: pointer.id, frame: @frame }
     }
 
     ballots = @frame.ballots_at(pointer.x / pointer.width)
-    state.slide(:aim(state.chase, ballots, @frame.points_at(pointer.y / pointer.height)))
+    gesture.slide(:aim(state.chase, ballots, @frame.points_at(pointer.y / pointer.height)))
   }
 
   fn drop() {
     @drag = none
-    state.end_gesture()
+    gesture.end()
   }
 
   fn cancel() {
-    if @drag?.frame is not none { state.cancel_gesture() }
+    if @drag?.frame is not none { gesture.cancel() }
     @drag = none
   }
 
@@ -86,7 +87,7 @@ fn nudge(key: KeyEvent) {
   }
 
   key.prevent_default()
-  state.slide(:nudge(state.chase.chaser, swing, turnout_steps))
+  gesture.slide(:nudge(state.chase.chaser, swing, turnout_steps))
 }
 
 fn margin_in(outlook: Outlook) -> F64 { margin(outlook.gain(state.chase), outlook.ballots()) }

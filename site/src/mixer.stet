@@ -1,6 +1,7 @@
 // The sliders for one pile's turnout and shares.
 import widgets/toasts
 import ./figures { ballots_within, extent, percent, tenths }
+import ./gesture
 import ./moves { Echo }
 import ./needs { share_needed_alone }
 import ./number_field { finish_typing, read_percentage, read_votes }
@@ -54,7 +55,7 @@ view Sliders(pile: Pile, projection: Projection) {
 
 view TurnoutSlider(pile: Pile, ballots: Int) {
   fn set_turnout(turnout: Int) {
-    state.slide(:turnout(pile.id, Turnout.of(turnout) else return, state.echo))
+    gesture.slide(:turnout(pile.id, Turnout.of(turnout) else return, state.echo))
   }
 
   live turnout: Int = state.scenario.turnout_of(pile)
@@ -88,7 +89,7 @@ view TurnoutSlider(pile: Pile, ballots: Int) {
 view BallotsField(pile: Pile, ballots: Int) {
   fn set_ballots(typed: Str) {
     wanted = read_votes(typed)
-    if wanted is some(number) { state.slide(:ballots(pile.id, number, state.echo)) }
+    if wanted is some(number) { gesture.slide(:ballots(pile.id, number, state.echo)) }
 
     // The move went by the latest estimate, which another tab may just have changed.
     estimate = state.race.piles[state.race.position_of(pile.id) else return].remaining
@@ -125,7 +126,7 @@ view ShareSlider(pile: Pile, projection: Projection, candidate: Candidate, mark:
   live share = projection.shares.parts[candidate]
 
   fn set_share(wanted: Int) {
-    state.slide(:share(pile.id, candidate, Share.of(wanted) else return, state.echo))
+    gesture.slide(:share(pile.id, candidate, Share.of(wanted) else return, state.echo))
   }
 
   fn set_percentage(typed: Str) {

@@ -3,8 +3,8 @@ import storage
 import widgets/toasts
 import ./desk { Desk }
 import ./desk_file { read_stored_desk }
+import ./history
 import ./sample
-import ./state
 
 const desk_key = "desk"
 
@@ -18,7 +18,7 @@ live slot = storage.slot(
   from_text: read_stored_desk,
   area: :unsent,
   shows_notice: false,
-  on.outside_change: state.forget_history(),
+  on.outside_change: history.forget(),
 )
 
 pub live whole_desk = @slot.value
@@ -61,7 +61,7 @@ fn give_way_to(stored: Text?) {
     return
   }
 
-  state.forget_history()
+  history.forget()
   theirs = read_stored_desk(text) else {
     @is_out_of_date = true
     return

@@ -1,7 +1,7 @@
-// What a tab does when the browser's storage won't take its changes.
+import json
 import test_tabs { BrowserTab, css, open_tab, role }
 import ./call { status }
-import ./fixtures { called_race, confirmed, one_pile }
+import ./fixtures { called_race, confirmed, one_pile, small_race }
 import ./pages {
   badge, counted, edit_port, finishes, open_race, save_as, save_elsewhere, saved_desk, store_text,
   submit_batch,
@@ -114,4 +114,16 @@ test "whatever fails and whoever saves, a tab shows what's saved or warns, and m
     if losses == 0 and tab.count("Dismiss") == 1 { tab.click("Dismiss") }
     expect tab.has_text(css("body"), "couldn't be saved") == is_unsaved
   }
+}
+
+// A test can't kill the browser, so this looks at where the desk is kept.
+test "a desk that an earlier version saved is carried on, in the area that outlasts a crash" {
+  tab = open_tab("/")
+  tab.store(:local, "desk", json.encode(Desk { race: small_race() }))
+  tab.reload()
+  save_as(tab, "Steady")
+  expect read_stored_desk(tab.stored(:unsent, "desk") else "")?.race == small_race()
+
+  tab.reload()
+  expect tab.is_visible("Open Steady")
 }

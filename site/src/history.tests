@@ -1,6 +1,4 @@
-import json
 import test_tabs { BrowserTab, css, open_tab }
-import ./desk_file { read_stored_desk }
 import ./fixtures { one_pile, small_race }
 import ./pages { counted, finishes, open_race, save_as, save_elsewhere, save_unheard, saved_desk }
 
@@ -123,16 +121,4 @@ test "no run of steps takes back what another tab has saved" {
     expect now.race.piles[3] == theirs.race.piles[3] and now.scenario.turnouts.get(4) == 9
     expect theirs.saved.all(kept => now.saved.has(kept))
   }
-}
-
-// A test can't kill the browser, so this looks at where the desk is kept.
-test "a desk that an earlier version saved is carried on, in the area that outlasts a crash" {
-  tab = open_tab("/")
-  tab.store(:local, "desk", json.encode(Desk { race: small_race() }))
-  tab.reload()
-  save_as(tab, "Steady")
-  expect read_stored_desk(tab.stored(:unsent, "desk") else "")?.race == small_race()
-
-  tab.reload()
-  expect tab.is_visible("Open Steady")
 }
