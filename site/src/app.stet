@@ -8,6 +8,7 @@ import widgets/toasts
 import widgets/tooltips
 import ./break_even { BreakEven }
 import ./call_form { CallForm }
+import ./commands
 import ./count { Count }
 import ./drop_list { DropList, LatestDrop }
 import ./history
@@ -19,33 +20,46 @@ import ./state
 import ./store
 import ./where_table { WhereTable }
 
-// Only the count's screen, the Race menu, and Undo and Redo can change the count. Every other
-// handler has to save through one of the first three here, which are proved to leave it alone. The
-// fourth only takes up the desk that another tab has saved.
+// Only the count's screen, the Race menu, and Undo and Redo can change the count.
 claim never uses Storage.set except [
+  // Any handler may save through these, whose changes are proved to leave the count alone.
   store.change_scenarios,
-  state.confirm_call,
-  state.withdraw_call,
+  commands.confirm_call,
+  commands.withdraw_call,
+
+  // Any step may begin with this. It takes up another tab's save, or saves this tab's desk again.
   store.give_way_to,
+
+  // These may change the count. The last is Undo and Redo by their keys.
   Count,
   RaceMenu,
   UndoButtons,
   run_shortcut,
 ]
 
-// A form has no way to save but `change_race`, which refuses one that's out of date, unless it
-// replaces the whole desk or only withdraws a call.
+// A form that's out of date can't change the race.
 claim never uses Storage.set except [
+  // The forms save through this, which refuses one if the title or the candidates have changed.
+  commands.change_race,
+
+  // This can't change the race, so the race that was shown doesn't matter.
   store.change_scenarios,
-  state.change_race,
-  state.open_desk,
+
+  // Withdrawing a call is safe whatever another tab has done.
+  commands.withdraw_call,
+
+  // This replaces the whole desk with a new race, the sample or a file, after a warning.
+  commands.open_desk,
+
+  // This is Undo and Redo, which check for themselves that no other tab has saved.
   history.restore,
+
+  // This takes up another tab's save, or saves this tab's desk again, and nothing from a form.
   store.give_way_to,
-  state.withdraw_call,
 ]
 
 // Only the form that shows the figures can confirm them.
-claim never uses state.confirm_call except [CallForm]
+claim never uses commands.confirm_call except [CallForm]
 
 const config = site.Config { base: "./" }
 
@@ -56,7 +70,7 @@ table Screen | label: Str {
 
 type Command = undo | redo
 
-const commands = [
+const undo_keys = [
   shortcuts.Command { id: Command.undo, label: "Undo", keys: "mod+z" },
   shortcuts.Command { id: Command.redo, label: "Redo", keys: "mod+shift+z" },
 ]
@@ -79,7 +93,7 @@ view OpenDesk() {
   var listener = shortcuts.Listener()
 
   fn press(key: KeyEvent) {
-    if @listener.press(key, commands) is some(command) { run_shortcut(command) }
+    if @listener.press(key, undo_keys) is some(command) { run_shortcut(command) }
   }
 
   <div on.keydown={press(event)}>

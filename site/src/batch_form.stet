@@ -1,5 +1,6 @@
 // Takes a batch of newly counted votes for one pile.
 import widgets/dialog
+import ./commands
 import ./entry { Refusal, with_batch }
 import ./figures { ballot_range, vote_count }
 import ./pile_form { VoteFields, blanks_as_zero }
@@ -14,7 +15,7 @@ pub view BatchForm(pile: Pile, on.close) {
   live batch = blanks_as_zero(@typed)
 
   fn submit() {
-    state.add_batch(@shown, pile, @batch) catch refusal {
+    commands.add_batch(@shown, pile, @batch) catch refusal {
       // A second press mustn't hide that the first withdrew the call.
       if @problem != :call_withdrawn or refusal != :batch_too_large { @problem = refusal }
       return

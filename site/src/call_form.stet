@@ -1,5 +1,6 @@
 // Where the analyst confirms a call, or withdraws it.
 import widgets/dialog
+import ./commands
 import ./figures { ballots_at_most }
 import ./state
 
@@ -12,7 +13,7 @@ pub view CallButton() {
   if state.call_status != :open {
     <button
       class="small"
-      on.click={if @is_called { state.withdraw_call() } else { @is_asking = true }}
+      on.click={if @is_called { commands.withdraw_call() } else { @is_asking = true }}
     >
       if @is_called { "Withdraw the call" } else { "Confirm the call…" }
     </button>
@@ -29,7 +30,7 @@ pub view CallForm(on.close) {
   live most = ballots_at_most(@shown.most_remaining())
 
   fn submit() {
-    state.confirm_call(@shown) catch refusal {
+    commands.confirm_call(@shown) catch refusal {
       @problem = refusal.reason
       return
     }

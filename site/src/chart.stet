@@ -1,5 +1,6 @@
 // The break-even line, with the working scenario as a dot above or below it. Only the shapes are
 // SVG. The words and the dots are laid over them, so that they keep their size on a phone.
+import ./commands
 import ./figures { signed }
 import ./frame { Frame, margin, ticks }
 import ./gesture
@@ -154,7 +155,7 @@ view Pins(frame: Frame, outlooks: [Outlook]) {
       data-tip={saved.name}
       style.left="{frame.x(outlooks[position].ballots())}%"
       style.top="{frame.y(margin_in(outlooks[position]))}%"
-      on.click={state.open_scenario(saved.name)}
+      on.click={commands.open_scenario(saved.name)}
     >
       {position + 1}
     </button>

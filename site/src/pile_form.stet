@@ -2,6 +2,7 @@
 import text_search
 import widgets/combobox
 import widgets/dialog
+import ./commands
 import ./district { first_pile_in, spelling_asked_for }
 import ./figures { vote_count }
 import ./names { single_spaced }
@@ -54,7 +55,7 @@ pub view PileForm(original: Pile?, on.close) {
       remaining,
     }
 
-    state.put_pile(@shown, original, pile) catch refusal { return refuse(refusal.reason) }
+    commands.put_pile(@shown, original, pile) catch refusal { return refuse(refusal.reason) }
     on.close()
   }
 
@@ -65,7 +66,7 @@ pub view PileForm(original: Pile?, on.close) {
   fn refuse(reason: Str) { @problem = reason }
 
   fn remove(pile: Pile) {
-    state.remove_pile(@shown, pile) catch refusal { return refuse(refusal.reason) }
+    commands.remove_pile(@shown, pile) catch refusal { return refuse(refusal.reason) }
     on.close()
   }
 

@@ -3,6 +3,7 @@
 import icons { Icon }
 import unicode
 import widgets/toasts
+import ./commands
 import ./desk { Saved }
 import ./projection { project }
 import ./sentence { for_presenter }
@@ -35,7 +36,7 @@ view SaveForm() {
   live name = unicode.trim(@typed)
 
   fn save() {
-    state.save_scenario(@name)
+    commands.save_scenario(@name)
     @typed = ""
   }
 
@@ -81,7 +82,7 @@ view Card(number: Int, saved: Saved) {
         class="small ghost icon end"
         aria-label="Delete {saved.name}"
         data-tip="Delete"
-        on.click={state.delete_scenario(saved.name)}
+        on.click={commands.delete_scenario(saved.name)}
       >
         <Icon name={icons.trash_2}/>
       </button>
@@ -101,7 +102,7 @@ view Script(sentence: Str) {
 }
 
 fn open_on_chart(saved: Saved) {
-  state.open_scenario(saved.name)
+  commands.open_scenario(saved.name)
   Window.focus("dot")
 }
 

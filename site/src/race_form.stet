@@ -2,11 +2,11 @@
 import icons { Icon }
 import unicode
 import widgets/dialog
+import ./commands
 import ./desk { Desk }
 import ./lineup { Entrant, problem_with }
 import ./names { single_spaced }
 import ./race { Race, max_candidates }
-import ./state
 
 pub const replacement_warning = "This replaces the open race and its saved scenarios. Undo brings them back until you reload or another tab makes a change."
 
@@ -22,13 +22,13 @@ pub view RaceForm(original: Race?, on.started, on.close) {
     if @problem is not none { return }
 
     if original is some(seen) {
-      state.set_lineup(seen, name, trimmed) catch refusal {
+      commands.set_lineup(seen, name, trimmed) catch refusal {
         @problem = refusal.reason
         return
       }
     } else {
       candidates = trimmed.map(entrant => entrant.name)
-      state.open_desk(Desk { race: Race { title: name, candidates } })
+      commands.open_desk(Desk { race: Race { title: name, candidates } })
       on.started()
     }
 

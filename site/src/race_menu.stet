@@ -5,6 +5,7 @@ import json
 import uploads
 import widgets/dialog
 import widgets/menus
+import ./commands
 import ./desk_file { read_desk }
 import ./race { Race }
 import ./race_form { RaceForm, replacement_warning }
@@ -47,7 +48,7 @@ action load_sample() {
     detail: replacement_warning,
     accept: "Load the sample",
   ) {
-    state.open_desk(sample.desk())
+    commands.open_desk(sample.desk())
   }
 }
 
@@ -63,7 +64,7 @@ view OpenDialog(on.close) {
 
     file = files.first() else return
     if await Files.read_text(file) is some(text) and read_desk(text) is some(desk) {
-      state.open_desk(desk)
+      commands.open_desk(desk)
       await on.close()
     } else {
       @has_failed = true

@@ -1,5 +1,6 @@
 // Takes a pasted table of running totals, and shows what it would do before it's applied.
 import widgets/dialog
+import ./commands
 import ./entry { Refusal }
 import ./returns_match { read_table }
 import ./returns_preview { Preview }
@@ -25,7 +26,7 @@ pub view ReturnsForm(on.close) {
   }
 
   fn submit() {
-    state.apply_table(@shown, @text, @accepts_corrections) catch reason {
+    commands.apply_table(@shown, @text, @accepts_corrections) catch reason {
       // The withdrawal is this form's own change, and a second press mustn't hide it.
       if reason == :rise_withdrew_call { @shown.is_confirmed = false }
       if @refusal != :rise_withdrew_call { @refusal = reason }
