@@ -1,8 +1,9 @@
 // Takes a batch of newly counted votes for one pile.
 import widgets/dialog
 import ./commands
-import ./entry { Refusal, with_batch }
+import ./entry { with_batch }
 import ./figures { ballot_range, vote_count }
+import ./form_footer { Alert, FormFooter }
 import ./pile_form { VoteFields, blanks_as_zero }
 import ./race { Pile, Votes }
 import ./state
@@ -10,30 +11,26 @@ import ./state
 pub view BatchForm(pile: Pile, on.close) {
   var shown = state.race
   var typed = List<Votes?>.filled(pile.counted.size, none)
-  var problem: Refusal? = none
+  var alert = Alert()
 
   live batch = blanks_as_zero(@typed)
 
   fn submit() {
-    commands.add_batch(@shown, pile, @batch) catch refusal {
-      // A second press mustn't hide that the first withdrew the call.
-      if @problem != :call_withdrawn or refusal != :batch_too_large { @problem = refusal }
-      return
-    }
-
+    commands.add_batch(@shown, pile, @batch) catch refusal { return @alert.refuse(refusal) }
     on.close()
   }
 
   <dialog.AlertDialog aria-labelledby="batch-title" on.close={on.close()}>
     <h2 id="batch-title">"A batch from {pile.name()}"</h2>
-    <form on.submit={submit()} on.input={@problem = none}>
+    <form on.submit={submit()} on.input={@alert.clear()}>
       <VoteFields legend="New votes in this batch" names={@shown.candidates} votes={edit @typed}/>
       <p id="batch-effect" class="muted">{describe_effect(pile, @batch)}</p>
-      if @problem is some(refusal) { <p class="alert danger" role="alert">{refusal.reason}</p> }
-      <footer>
-        <button type="button" class="end" on.click={on.close()}>"Cancel"</button>
-        <button class="primary" disabled={@batch.sum() == 0}>"Add to the count"</button>
-      </footer>
+      <FormFooter
+        alert={@alert}
+        submit_label="Add to the count"
+        can_submit={@batch.sum() > 0}
+        on.cancel={on.close()}
+      />
     </form>
   </dialog.AlertDialog>
 }

@@ -2,6 +2,7 @@
 import widgets/dialog
 import ./commands
 import ./figures { ballots_at_most }
+import ./form_footer { Alert, FormFooter }
 import ./state
 
 pub view CallButton() {
@@ -24,17 +25,13 @@ pub view CallButton() {
 // Its figures stay as they were when it opened, so that none can change just before the press.
 pub view CallForm(on.close) {
   var shown = state.race
-  var problem: Text? = none
+  var alert = Alert()
 
   live piles = @shown.piles.size.with_noun("pile", "piles")
   live most = ballots_at_most(@shown.most_remaining())
 
   fn submit() {
-    commands.confirm_call(@shown) catch refusal {
-      @problem = refusal.reason
-      return
-    }
-
+    commands.confirm_call(@shown) catch refusal { return @alert.refuse(refusal) }
     on.close()
   }
 
@@ -51,11 +48,7 @@ pub view CallForm(on.close) {
       <p>
         "Confirm only if every pile is entered and every highest estimate is still right. The presenter will then say that the lead is unreachable."
       </p>
-      if @problem is some(reason) { <p class="alert danger" role="alert">{reason}</p> }
-      <footer>
-        <button type="button" class="end" on.click={on.close()}>"Cancel"</button>
-        <button class="primary">"Confirm"</button>
-      </footer>
+      <FormFooter alert={@alert} submit_label="Confirm" on.cancel={on.close()}/>
     </form>
   </dialog.AlertDialog>
 }

@@ -5,6 +5,7 @@ import widgets/dialog
 import ./commands
 import ./district { first_pile_in, spelling_asked_for }
 import ./figures { vote_count }
+import ./form_footer { Alert, FormFooter }
 import ./names { single_spaced }
 import ./number_field { CountField }
 import ./race { Area, Estimate, Kind, Pile, Votes, max_district_size }
@@ -23,7 +24,7 @@ pub view PileForm(original: Pile?, on.close) {
   var counted = first_counts(original)
   var low = original?.remaining.low
   var high = original?.remaining.high
-  var problem: Text? = none
+  var alert = Alert()
 
   live suggestions = state.race.districts()
     .filter(name => text_search.contains(single_spaced(name), single_spaced(@district)))
@@ -36,14 +37,14 @@ pub view PileForm(original: Pile?, on.close) {
 
   fn submit() {
     (some(fewest), some(entered)) = (@low, @high)
-      else return refuse("Enter both estimates. If nothing is left to count, enter 0.")
-    most = highest_for(entered) else return refuse(too_large_a_fall)
+      else return @alert.say("Enter both estimates. If nothing is left to count, enter 0.")
+    most = highest_for(entered) else return @alert.say(too_large_a_fall)
     if fewest > most {
-      return refuse("The lowest estimate can't be above the highest.")
+      return @alert.say("The lowest estimate can't be above the highest.")
     }
 
     name = spelling_asked_for(state.race, original, @district)
-    if name.is_empty() { return refuse("Give the district a name.") }
+    if name.is_empty() { return @alert.say("Give the district a name.") }
 
     remaining = Estimate { low: fewest, high: most }
     pile = Pile {
@@ -55,7 +56,7 @@ pub view PileForm(original: Pile?, on.close) {
       remaining,
     }
 
-    commands.put_pile(@shown, original, pile) catch refusal { return refuse(refusal.reason) }
+    commands.put_pile(@shown, original, pile) catch refusal { return @alert.refuse(refusal) }
     on.close()
   }
 
@@ -63,10 +64,8 @@ pub view PileForm(original: Pile?, on.close) {
     highest_after_edit(original else return entered, blanks_as_zero(@counted), entered)
   }
 
-  fn refuse(reason: Str) { @problem = reason }
-
   fn remove(pile: Pile) {
-    commands.remove_pile(@shown, pile) catch refusal { return refuse(refusal.reason) }
+    commands.remove_pile(@shown, pile) catch refusal { return @alert.refuse(refusal) }
     on.close()
   }
 
@@ -113,14 +112,11 @@ pub view PileForm(original: Pile?, on.close) {
           "The count falls by {vote_count(most - entered)}, so the highest estimate will be {most.with_commas()}."
         </p>
       }
-      if @problem is some(reason) { <p class="alert danger" role="alert">{reason}</p> }
-      <footer>
+      <FormFooter alert={@alert} submit_label="Save pile" on.cancel={on.close()}>
         if original is some(pile) {
           <button type="button" class="ghost danger" on.click={remove(pile)}>"Remove pile"</button>
         }
-        <button type="button" class="end" on.click={on.close()}>"Cancel"</button>
-        <button class="primary">"Save pile"</button>
-      </footer>
+      </FormFooter>
     </form>
   </dialog.AlertDialog>
 }

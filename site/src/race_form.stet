@@ -4,6 +4,7 @@ import unicode
 import widgets/dialog
 import ./commands
 import ./desk { Desk }
+import ./form_footer { Alert, FormFooter }
 import ./lineup { Entrant, problem_with }
 import ./names { single_spaced }
 import ./race { Race, max_candidates }
@@ -13,19 +14,15 @@ pub const replacement_warning = "This replaces the open race and its saved scena
 pub view RaceForm(original: Race?, on.started, on.close) {
   var title: Text = original?.title else ""
   var entrants = first_lineup(original)
-  var problem: Text? = none
+  var alert = Alert()
 
   fn submit() {
     name = unicode.trim(@title)
     trimmed = @entrants.map(entrant => Entrant { ..entrant, name: single_spaced(entrant.name) })
-    @problem = problem_with(name, trimmed)
-    if @problem is not none { return }
+    if problem_with(name, trimmed) is some(problem) { return @alert.say(problem) }
 
     if original is some(seen) {
-      commands.set_lineup(seen, name, trimmed) catch refusal {
-        @problem = refusal.reason
-        return
-      }
+      commands.set_lineup(seen, name, trimmed) catch refusal { return @alert.refuse(refusal) }
     } else {
       candidates = trimmed.map(entrant => entrant.name)
       commands.open_desk(Desk { race: Race { title: name, candidates } })
@@ -84,13 +81,11 @@ pub view RaceForm(original: Race?, on.started, on.close) {
           "Removing a candidate also removes their counted votes."
         }
       </p>
-      if @problem is some(reason) { <p class="alert danger" role="alert">{reason}</p> }
-      <footer>
-        <button type="button" class="end" on.click={on.close()}>"Cancel"</button>
-        <button class="primary">
-          if original is none { "Start race" } else { "Save race" }
-        </button>
-      </footer>
+      <FormFooter
+        alert={@alert}
+        submit_label={if original is none { "Start race" } else { "Save race" }}
+        on.cancel={on.close()}
+      />
     </form>
   </dialog.AlertDialog>
 }

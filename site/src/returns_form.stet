@@ -2,6 +2,7 @@
 import widgets/dialog
 import ./commands
 import ./entry { Refusal }
+import ./form_footer { Alert, FormFooter }
 import ./returns_match { read_table }
 import ./returns_preview { Preview }
 import ./returns_table { changes_in }
@@ -13,7 +14,7 @@ pub view ReturnsForm(on.close) {
   var shown = state.race
   var text = ""
   var accepts_corrections = false
-  var refusal: Refusal? = none
+  var alert = Alert()
 
   live pasted = read_table(@text, @shown)
   live corrected_lines = changes_in(@shown, @pasted)
@@ -22,15 +23,15 @@ pub view ReturnsForm(on.close) {
 
   // A tick is for the corrections that were shown, and these may be others.
   fn preview_afresh() {
-    (@shown, @accepts_corrections, @refusal) = (state.race, false, none)
+    (@shown, @accepts_corrections) = (state.race, false)
+    @alert.clear()
   }
 
   fn submit() {
-    commands.apply_table(@shown, @text, @accepts_corrections) catch reason {
-      // The withdrawal is this form's own change, and a second press mustn't hide it.
-      if reason == :rise_withdrew_call { @shown.is_confirmed = false }
-      if @refusal != :rise_withdrew_call { @refusal = reason }
-      return
+    commands.apply_table(@shown, @text, @accepts_corrections) catch refusal {
+      // The withdrawal is this form's own change, so it doesn't put the preview out of date.
+      if refusal == :rise_withdrew_call { @shown.is_confirmed = false }
+      return @alert.refuse(refusal, words: "Nothing was applied. {explain(refusal)}")
     }
 
     on.close()
@@ -69,7 +70,7 @@ pub view ReturnsForm(on.close) {
               type="checkbox"
               aria-describedby="corrections-help"
               checked={edit @accepts_corrections}
-              on.change={@refusal = none}
+              on.change={@alert.clear()}
             />
             "Accept corrections"
           </label>
@@ -83,15 +84,12 @@ pub view ReturnsForm(on.close) {
           </p>
         </div>
       }
-      if @refusal is some(reason) {
-        <p id="refusal" class="alert danger" role="alert">
-          "Nothing was applied. {explain(reason)}"
-        </p>
-      }
-      <footer>
-        <button type="button" class="end" on.click={on.close()}>"Cancel"</button>
-        <button class="primary" disabled={@text.is_blank()}>"Apply"</button>
-      </footer>
+      <FormFooter
+        alert={@alert}
+        submit_label="Apply"
+        can_submit={not @text.is_blank()}
+        on.cancel={on.close()}
+      />
     </form>
   </dialog.AlertDialog>
 }
