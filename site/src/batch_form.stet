@@ -4,9 +4,9 @@ import ./commands
 import ./entry { with_batch }
 import ./figures { ballot_range, vote_count }
 import ./form_footer { Alert, FormFooter }
-import ./pile_form { VoteFields, blanks_as_zero }
 import ./race { Pile, Votes }
 import ./state
+import ./vote_fields { VoteFields, blanks_as_zero }
 
 pub view BatchForm(pile: Pile, on.close) {
   var shown = state.race

@@ -1,8 +1,9 @@
 // The table of piles, where the analyst keeps the count up to date.
 import fields
 import icons { Icon }
-import extra/data_table { Column, column }
+import extra/data_table { column }
 import ./batch_form { BatchForm }
+import ./pile_columns { figure_columns }
 import ./pile_form { PileForm }
 import ./race { Pile }
 import ./returns_form { ReturnsForm }
@@ -17,7 +18,9 @@ Row is fields.Fields
 pub view Count() {
   var form: Form? = none
 
-  live columns = columns_for(state.race.candidates)
+  live columns = [column("name", "Pile"), column("area", "Area")]
+    + figure_columns(state.race.candidates, rows_hold_estimates: true)
+    + [data_table.actions_column("Changes", width: 190)]
   live rows = List.filled_by(state.race.piles.size, position => row_at(position))
   live table = data_table.table(@rows, row => "{row.id}", @columns)
 
@@ -75,20 +78,6 @@ pub view Count() {
     some(:returns) => <ReturnsForm on.close={@form = none}/>
     none => {}
   }
-}
-
-// A candidate's column has their position as its field.
-fn columns_for(candidates: [Text]) -> List<Column> {
-  var columns: List<Column> = [column("name", "Pile"), column("area", "Area")]
-  for candidate, name in candidates {
-    columns.push(column("{candidate}", name, numeric: true, has_data: false))
-  }
-
-  columns + [
-    column("low", "Left, at least"),
-    column("high", "Left, at most"),
-    data_table.actions_column("Changes", width: 190),
-  ]
 }
 
 fn row_at(position: Size) -> Row {

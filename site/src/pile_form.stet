@@ -11,6 +11,7 @@ import ./number_field { CountField }
 import ./race { Area, Estimate, Kind, Pile, Votes, max_district_size }
 import ./remaining { highest_after_edit }
 import ./state
+import ./vote_fields { VoteFields, blanks_as_zero }
 
 const too_large_a_fall =
   "That fall would take the highest estimate past 999,999,999. Enter a new one."
@@ -120,23 +121,6 @@ pub view PileForm(original: Pile?, on.close) {
     </form>
   </dialog.AlertDialog>
 }
-
-// A field for each candidate's votes.
-pub view VoteFields(legend: Str, names: [Text], edit votes: List<Votes?>) {
-  <fieldset class="fields">
-    <legend>{legend}</legend>
-    for candidate, name in names key candidate {
-      <CountField
-        id="votes-{candidate}"
-        label={name}
-        placeholder="0"
-        count={edit @votes[candidate]}
-      />
-    }
-  </fieldset>
-}
-
-pub fn blanks_as_zero(votes: [Votes?]) -> List<Int> { votes.map(count => Int(count else 0)) }
 
 fn first_counts(original: Pile?) -> List<Votes?> {
   pile = original else return List.filled(state.race.candidates.size, none)

@@ -1,7 +1,8 @@
 // What a pasted table would do, row by row and to the race.
 import fields
-import extra/data_table { Column, column }
+import extra/data_table { column }
 import ./call { status }
+import ./pile_columns { figure_columns }
 import ./race { Race }
 import ./returns_table { Change, Table, changes_in, problems_in, with_table }
 import ./scoreboard { Badge }
@@ -16,7 +17,8 @@ pub view Preview(race: Race, pasted: Table) {
   live faulty_lines = Set.of(@problems.map(problem => problem.line))
   live changes = changes_in(race, pasted).filter(change => not @faulty_lines.has(change.line))
   live rows = List.filled_by(@changes.size, position => row_for(@changes[position], position))
-  live columns = columns_for(race.candidates)
+  live columns = [column("name", "Pile"), column("line", "Line"), column("effect", "Change")]
+    + figure_columns(race.candidates, rows_hold_estimates: false)
   live table = data_table.table(@rows, row => "{row.line}", @columns, default_sort: "line")
   live outcome: Race? = with_table(race, pasted) catch _ { none }
 
@@ -64,21 +66,6 @@ view Figure(before: Int?, after: Int) {
   } else {
     {after.with_commas()}
   }
-}
-
-// A candidate's column has their position as its field.
-fn columns_for(candidates: [Text]) -> List<Column> {
-  var columns: List<Column> = [
-    column("name", "Pile"), column("line", "Line"), column("effect", "Change"),
-  ]
-  for candidate, name in candidates {
-    columns.push(column("{candidate}", name, numeric: true, has_data: false))
-  }
-
-  columns + [
-    column("low", "Left, at least", numeric: true, has_data: false),
-    column("high", "Left, at most", numeric: true, has_data: false),
-  ]
 }
 
 fn row_for(change: Change, position: Size) -> Row {
