@@ -51,7 +51,8 @@ strong, label, #echo-label { color: var(--color); font-weight: 700 }
   background: var(--card);
 }
 
-/* A typed number may move the thumb from under a press, so that counts as one on the track. */
+/* This is the other half of `finish_typing` in number_field.stet. A typed number may move the thumb
+   from under a press, so that counts as one on the track. */
 .sliders:has([inputmode]:focus) [type="range"]::-webkit-slider-thumb { pointer-events: none }
 
 /* The middle of the thumb stops half a thumb from each end, so the mark's scale does too. */

@@ -44,6 +44,10 @@ pub view CountField(id: HtmlName, label: Str, edit count: Votes?, placeholder: S
 
 // Call this as the control with this id is pressed, so that a typed number is taken first. A mouse
 // would move a slider before it left the field, and a finger wouldn't leave the field at all.
+//
+// For a slider that's only half of the job. The number may move the thumb from under the press,
+// which the browser would still take for a grab of it, and the click would be lost. So a rule in
+// mixer.css lets presses through the thumb while a field has the focus, by the same selector.
 pub fn finish_typing(id: Str) {
   if not Window.find("[inputmode]:focus", "").is_empty() { Window.focus(id) }
 }
