@@ -4,8 +4,10 @@ import ./pages { drop_lines, open_race, paste_returns, pile_rows, save_as }
 
 with test_tabs
 
-test "a first visit takes a drop for the sample" {
+test "README.md's example runs as it's shown" {
+  set_time_limit(120s)
   tab = open_tab("/")
+  expect tab.is_visible("Whitlock leads Okafor by 13,513 votes")
   expect tab.texts(css("#needed dd"))[0] == "56.8%"
 
   tab.click("The count")
@@ -19,6 +21,18 @@ test "a first visit takes a drop for the sample" {
   tab.click("Scenarios")
   expect tab.texts(css("#needed dd"))[0] == "56.0%"
   expect tab.texts(css("#sentence"))[0].ends_with("Whitlock and Okafor could finish neck and neck.")
+
+  expect tab.texts(css("#pile-name")) == ["Port Ansel · Mail"]
+  tab.click("All mail")
+  tab.type("Okafor's percentage", "70")
+  tab.press("enter")
+  expect tab.texts(css("#outcome dd")) == ["2,593 ahead", "of Whitlock"]
+
+  save_as(tab, "Mail holds at 70")
+  expect tab.is_visible("Go to Mail holds at 70")
+  tab.click("Copy sentence for Mail holds at 70")
+  expect tab.copied()
+    == "Whitlock leads Okafor by 11,713 votes with up to 88,000 ballots thought to remain, so it is too early to call; if Okafor takes about 58% of roughly 67,000 more, Okafor could finish about 2,600 votes ahead, helped most by mail ballots in Port Ansel."
 }
 
 test "both screens fit a phone, even with long names" {
